@@ -1,0 +1,16 @@
+# Notes
+
+## Open questions about the spec
+- **Do students share folders?** The spec doesn't say whose loss a shared folder would be. Here each student has a home folder that only they can reach, and all of them share the blocks.
+- **May a save purge the version that it replaces?** Here it may. The old version is discarded first, and then counts like any other discarded work. Otherwise a nearly full volume would refuse a save that fits on a volume with no wastebasket. The save's result says what was purged.
+- **Do names and folders take room?** Here only a file's contents take blocks, so that a restore never needs room. An empty file or folder is still purged when it's the oldest item, though that frees nothing, and until then it takes some memory.
+- **Who loses on a tie?** Of the students with the most discarded blocks, the one whose oldest item is the oldest.
+
+## Rules that must always hold
+1. Whatever my list of losses shows comes back byte for byte, even if its folder has moved or vanished, and even if the volume is full.
+2. Restoring never overwrites or changes a live file.
+3. Whatever I delete or save over goes on my list, and stays there until I restore it or new work needs its room.
+4. Purging takes the oldest item from the student whose discarded work occupies the most blocks.
+5. Discarded work never keeps me from saving, and a call that's refused changes nothing.
+6. Deleting a folder takes no longer when there's more in it.
+7. Nobody else can read, delete or restore my work.
