@@ -1,0 +1,155 @@
+// Every student's files and folders, whether live or discarded.
+//
+// A node is discarded by taking it out of its folder. Nothing under it is visited, and it keeps its
+// name and its link to that folder, so its path goes on following the folders above it.
+import ./blocks { Chain }
+import ./problem { Problem }
+
+pub type NodeId = u32
+
+pub type Body = file(Chain) | folder(Map<Text, NodeId>)
+
+// For a folder, `size` and `blocks` are the totals of the files that are under it. They're kept up
+// to date so that deleting it doesn't have to count them. Only a home folder has no parent.
+pub data Node {
+  parent: NodeId? = none,
+  name: Text = "",
+  size: Size = 0,
+  blocks: Size = 0,
+  body: Body,
+}
+
+// A name in a folder, which may or may not be taken.
+pub data Spot { folder: NodeId, name: Str }
+
+pub type Tree { pub readonly nodes: List<Node> = [] }
+
+pub fn Tree.new() -> Tree { Tree {} }
+
+// A new node isn't in any folder until it's attached.
+pub fn Tree.new_folder(edit self) -> NodeId { @insert(Node { body: :folder(Map()) }) }
+
+pub fn Tree.new_file(edit self, chain: Chain, blocks: Size) -> NodeId {
+  @insert(Node { size: chain.size, blocks, body: :file(chain) })
+}
+
+fn Tree.insert(edit self, take node: Node) -> NodeId {
+  @nodes.push(node)
+  u32(@nodes.size - 1)
+}
+
+pub fn Tree.is_folder(self, id: NodeId) -> Bool { @nodes[id].body is :folder(_) }
+
+pub fn Tree.at(self, spot: Spot) -> NodeId? {
+  :folder(children) = @nodes[spot.folder].body else return none
+  children.get(spot.name)
+}
+
+// This is the only way into a folder, and it never replaces what's there.
+pub fn Tree.attach(edit self, id: NodeId, spot: Spot) {
+  :folder(children) = edit @nodes[spot.folder].body else panic("a spot is in a folder")
+  if children.get_or_insert(spot.name, id) != id { panic("the spot is vacant") }
+  @nodes[id].parent = spot.folder
+  @nodes[id].name = spot.name
+  @add_to_totals(spot.folder, @nodes[id].size, @nodes[id].blocks)
+}
+
+pub fn Tree.detach(edit self, id: NodeId) {
+  folder = @nodes[id].parent else panic("a home folder is never detached")
+  name = copy @nodes[id].name
+  :folder(children) = edit @nodes[folder].body else panic("a parent is a folder")
+  children.swap_remove(name)
+  @add_to_totals(folder, -@nodes[id].size, -@nodes[id].blocks)
+}
+
+fn Tree.add_to_totals(edit self, folder: NodeId, size: Int, blocks: Int) {
+  var above: NodeId? = folder
+  while above is some(id) {
+    edit node = @nodes[id]
+    node.size += size
+    node.blocks += blocks
+    above = node.parent
+  }
+}
+
+// Returns the node that a path names. The empty path names the home folder.
+pub fn Tree.find(self, home: NodeId, path: Str) -> NodeId fails Problem {
+  check_names(path)
+  @walk(home, path)
+}
+
+// Returns the spot that a path names. Its folder has to exist.
+pub fn Tree.locate(self, home: NodeId, path: Str) -> Spot fails Problem {
+  from path
+
+  check_names(path)
+  (folder_path, name) = match path.trim_chars("/").cut_last('/') {
+    (before, some(after)) => (before, after)
+    (whole, none) => ("", whole)
+  }
+
+  if name.is_empty() { fail :bad_path }
+  folder = @walk(home, folder_path)
+  if not @is_folder(folder) { fail :not_a_folder }
+  Spot { folder, name }
+}
+
+fn Tree.walk(self, home: NodeId, path: Str) -> NodeId fails Problem {
+  var id = home
+  for name in path.split('/') {
+    if name.is_empty() { continue }
+    :folder(children) = @nodes[id].body else fail :not_a_folder
+    id = children.get(name) else fail :missing
+  }
+
+  id
+}
+
+// As names, . and .. would mean something else to any program that a file is handed on to.
+fn check_names(path: Str) fails Problem {
+  if path.split('/').any(name => name == "." or name == "..") { fail :bad_path }
+}
+
+// Makes each folder of a path that doesn't exist yet. A file can only be in the way before the
+// first of those, so a failure changes nothing.
+pub fn Tree.make_folders(edit self, home: NodeId, path: Str) fails Problem {
+  check_names(path)
+  var folder = home
+  for name in path.split('/') {
+    if name.is_empty() { continue }
+    folder = @open_folder(Spot { folder, name }) else fail :not_a_folder
+  }
+}
+
+// Returns the folder at a spot, making one if the spot is vacant. Returns none if a file is there.
+fn Tree.open_folder(edit self, spot: Spot) -> NodeId? {
+  if @at(spot) is some(id) {
+    return if @is_folder(id) { id } else { none }
+  }
+
+  id = @new_folder()
+  @attach(id, spot)
+  id
+}
+
+// Returns the nodes from just below a home folder down to this one.
+fn Tree.lineage(self, id: NodeId) -> List<NodeId> {
+  var ids = List<NodeId>(), at = id
+  while @nodes[at].parent is some(parent) {
+    ids.push(at)
+    at = parent
+  }
+
+  ids.reverse()
+  ids
+}
+
+pub fn Tree.path_of(self, id: NodeId) -> Text {
+  var path = ""
+  for depth, step in @lineage(id) {
+    if depth > 0 { path.push('/') }
+    path.add(@nodes[step].name)
+  }
+
+  path
+}

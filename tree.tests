@@ -1,0 +1,58 @@
+import ./blocks { BlockStore }
+
+// Returns a tree and its home folder, which has a file of 5 bytes and 2 blocks at art/oil/heron.
+fn sample() -> (Tree, NodeId) {
+  var tree = Tree.new(), disk = BlockStore.new(2, 4) else panic("the shape is valid")
+  home = tree.new_folder()
+  tree.make_folders(home, "art/oil")
+  file = tree.new_file(disk.store("heron"), 2)
+  spot = tree.locate(home, "art/oil/heron")
+  tree.attach(file, spot)
+  (tree, home)
+}
+
+test "extra slashes mean nothing" {
+  (tree, home) = sample()
+  path = each("art/oil/heron", "/art//oil/heron/")
+  expect tree.path_of(tree.find(home, path)) == "art/oil/heron"
+  expect tree.at(tree.locate(home, path)) == tree.find(home, path)
+  expect tree.find(home, each("", "/")) == home
+}
+
+test "a path that leads nowhere says why" {
+  (tree, home) = sample()
+  expect tree.find(home, "art/ink") fails :missing
+  expect tree.locate(home, "art/ink/wren") fails :missing
+  expect tree.find(home, "art/oil/heron/beak") fails :not_a_folder
+  expect tree.locate(home, "art/oil/heron/beak") fails :not_a_folder
+  expect tree.find(home, "art/..") fails :bad_path
+  expect tree.locate(home, each("", "/", "art/.")) fails :bad_path
+}
+
+test "a refused path makes no folders" {
+  var (tree, home) = sample()
+  expect tree.make_folders(home, "ink/..") fails :bad_path
+  expect tree.make_folders(home, "art/oil/heron/beak") fails :not_a_folder
+  expect tree.nodes.size == 4
+}
+
+test "a folder's totals leave and return with it" {
+  var (tree, home) = sample()
+  oil = tree.find(home, "art/oil")
+  expect tree.nodes[home].size == 5 and tree.nodes[home].blocks == 2
+  tree.detach(oil)
+  expect tree.nodes[home].size == 0 and tree.nodes[home].blocks == 0 and tree.nodes[oil].blocks == 2
+  tree.attach(oil, Spot { folder: home, name: "oil" })
+  expect tree.nodes[home].blocks == 2 and tree.nodes[tree.find(home, "art")].blocks == 0
+}
+
+test "a detached node's path follows its folder" {
+  var (tree, home) = sample()
+  heron = tree.find(home, "art/oil/heron")
+  art = tree.find(home, "art")
+  tree.detach(heron)
+  tree.detach(art)
+  tree.attach(art, Spot { folder: home, name: "spring" })
+  expect tree.path_of(heron) == "spring/oil/heron"
+  expect tree.find(home, "spring/oil/heron") fails :missing
+}
