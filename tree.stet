@@ -153,3 +153,6 @@ pub fn Tree.path_of(self, id: NodeId) -> Text {
 
   path
 }
+
+// Whether `id` is `outer` itself, or is anywhere under it.
+pub fn Tree.is_within(self, id: NodeId, outer: NodeId) -> Bool { @lineage(id).has(outer) }

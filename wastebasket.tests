@@ -1,0 +1,62 @@
+// Returns a volume with blocks of 4 bytes, where Ann and Bo each have a folder called art.
+fn classroom(block_count: Int) -> Volume {
+  var volume = Volume.new(block_count, block_size: 4)
+  for student in ["ann", "bo"] {
+    volume.enroll(student)
+    volume.make_folders(student, "art")
+  }
+
+  volume
+}
+
+fn Volume.text(self, student: Str, path: Str) -> Text { @read(student, path).utf8_lossy() }
+
+fn Volume.names(self, student: Str, path: Str) -> List<Text> {
+  @list(student, path).map(entry => entry.name)
+}
+
+test "a volume of an impossible shape is refused" { expect Volume.new(-1) fails :bad_shape }
+
+test "files read back, and are listed by name with their totals" {
+  var volume = classroom(8)
+  volume.write("ann", "art/wren", "brown")
+  volume.write("ann", "art/heron", "grey")
+  volume.write("ann", "a note", "")
+  expect volume.text("ann", "art/wren") == "brown" and volume.free_blocks() == 5
+  expect volume.names("ann", "art") == ["heron", "wren"]
+  expect volume.list("ann") == [
+    Entry { name: "a note", kind: :file, size: 0, blocks: 0 },
+    Entry { name: "art", kind: :folder, size: 9, blocks: 3 },
+  ]
+
+  expect volume.read("ann", "art") fails :not_a_file
+  expect volume.list("ann", "a note") fails :not_a_folder
+}
+
+test "each student has a home of their own" {
+  var volume = classroom(8)
+  volume.write("ann", "art/heron", "grey")
+  expect volume.read("bo", "art/heron") fails :missing
+  expect volume.read("bo", "../ann/art/heron") fails :bad_path
+  expect volume.read("cy", "art/heron") fails :unknown_student
+  expect volume.enroll("ann") fails :already_enrolled
+}
+
+test "a file that doesn't fit is refused" {
+  var volume = classroom(1)
+  expect volume.write("ann", "wren", "brown") fails :no_room(Shortage { needed: 2, available: 1 })
+  expect volume.names("ann", "") == ["art"]
+}
+
+test "a folder moves with its contents, but not into itself or over another" {
+  var volume = classroom(8)
+  volume.make_folders("ann", "spring/week 1")
+  volume.write("ann", "art/heron", "grey")
+  volume.move("ann", "art", "spring/birds")
+  volume.move("ann", "spring", "spring")
+  expect volume.text("ann", "spring/birds/heron") == "grey"
+    and volume.names("ann", "") == ["spring"]
+  expect volume.move("ann", "spring", "spring/birds/spring") fails :into_itself
+  expect volume.move("ann", "spring/birds", "spring/week 1") fails :already_exists
+  expect volume.move("ann", "", "home") fails :bad_path
+}
