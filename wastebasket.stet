@@ -5,10 +5,13 @@
 
 pub module
 
+import ./baskets { Baskets, Tombstone }
 import ./blocks { BlockStore }
 import ./problem
 import ./tree { NodeId, Tree }
 
+pub type Cause = baskets.Cause
+pub type LossId = baskets.LossId
 pub type Problem = problem.Problem
 pub type Shortage = problem.Shortage
 
@@ -18,19 +21,32 @@ pub type Kind = file | folder
 // it.
 pub data Entry { name: Text, kind: Kind, size: Size, blocks: Size }
 
+// Something that a student discarded. A folder is one loss, with all that was in it.
+pub data Loss {
+  id: LossId,
+  student: Text,
+  path: Text,  // Where it was, allowing for any of its folders that have moved since.
+  kind: Kind,
+  size: Size,
+  blocks: Size,
+  cause: Cause,
+  when: Moment,
+}
+
 // A student's position in `homes` is their seat.
-pub type Volume { disk: BlockStore, tree: Tree, homes: Map<Text, NodeId> }
+pub type Volume { disk: BlockStore, tree: Tree, baskets: Baskets, homes: Map<Text, NodeId> }
 
 // Makes an empty volume. Its blocks are held in memory.
 pub fn Volume.new(block_count: Int, block_size: Int = 4096) -> Volume fails Problem {
   disk = BlockStore.new(block_count, block_size) else fail :bad_shape
-  Volume { disk, tree: Tree.new(), homes: Map() }
+  Volume { disk, tree: Tree.new(), baskets: Baskets.new(), homes: Map() }
 }
 
 // Gives a student an empty home folder.
 pub fn Volume.enroll(edit self, student: Str) fails Problem {
   if @homes.has(student) { fail :already_enrolled }
   @homes[student] = @tree.new_folder()
+  @baskets.add_seat()
 }
 
 fn Volume.seat_of(self, student: Str) -> Size fails Problem {
@@ -41,6 +57,11 @@ fn Volume.home(self, seat: Size) -> NodeId { @homes.value_at(seat) }
 
 // Returns the number of blocks that hold neither live nor discarded work.
 pub fn Volume.free_blocks(self) -> Size { @disk.free_count }
+
+// Returns the number of blocks that a student's discarded work occupies.
+pub fn Volume.discarded_blocks(self, student: Str) -> Size fails Problem {
+  @baskets.blocks_of(@seat_of(student))
+}
 
 // Makes a folder, and any that are missing above it. It's fine if they all exist.
 pub fn Volume.make_folders(edit self, student: Str, path: Str) fails Problem {
@@ -95,4 +116,37 @@ pub fn Volume.move(edit self, student: Str, path: Str, to: Str) fails Problem {
 
   @tree.detach(id)
   @tree.attach(id, target)
+}
+
+// Discards a file, or a folder with all that's in it, in a time that doesn't depend on its size.
+// `now` is only kept to be shown in the list of losses.
+pub fn Volume.delete(edit self, student: Str, path: Str, now: Moment) -> ignorable LossId
+    fails Problem {
+  seat = @seat_of(student)
+  id = @tree.at(@tree.locate(@home(seat), path)) else fail :missing
+  @discard(seat, id, :deleted, now)
+}
+
+fn Volume.discard(edit self, seat: Size, node: NodeId, cause: Cause, when: Moment) -> LossId {
+  @tree.detach(node)
+  @baskets.add(seat, Tombstone { node, blocks: @tree.nodes[node].blocks, cause, when })
+}
+
+// Returns all that a student can restore, oldest first.
+pub fn Volume.losses(self, student: Str) -> List<Loss> fails Problem {
+  seat = @seat_of(student)
+  @baskets.tombstones(seat).iter().map((id, tombstone) => @describe(seat, id, tombstone))
+}
+
+fn Volume.describe(self, seat: Size, id: LossId, tombstone: Tombstone) -> Loss {
+  Loss {
+    id,
+    student: @homes.key_at(seat),
+    path: @tree.path_of(tombstone.node),
+    kind: @kind_of(tombstone.node),
+    size: @tree.nodes[tombstone.node].size,
+    blocks: tombstone.blocks,
+    cause: tombstone.cause,
+    when: tombstone.when,
+  }
 }

@@ -60,3 +60,45 @@ test "a folder moves with its contents, but not into itself or over another" {
   expect volume.move("ann", "spring/birds", "spring/week 1") fails :already_exists
   expect volume.move("ann", "", "home") fails :bad_path
 }
+
+const monday = Moment.from_seconds(1_799_020_800)
+
+test "a deleted folder is one loss, which keeps its blocks" {
+  var volume = classroom(8)
+  volume.write("ann", "art/wren", "brown")
+  volume.write("ann", "art/heron", "grey")
+  id = volume.delete("ann", "art", monday)
+  expect volume.losses("ann") == [
+    Loss {
+      id,
+      student: "ann",
+      path: "art",
+      kind: :folder,
+      size: 9,
+      blocks: 3,
+      cause: :deleted,
+      when: monday,
+    },
+  ]
+
+  expect volume.read("ann", "art/wren") fails :missing
+  expect volume.free_blocks() == 5 and volume.discarded_blocks("ann") == 3
+  expect volume.losses("bo").is_empty() and volume.discarded_blocks("bo") == 0
+}
+
+test "losses are listed oldest first, under their folders' present names" {
+  var volume = classroom(8)
+  for name in ["wren", "heron"] {
+    volume.write("ann", "art/{name}", name)
+    volume.delete("ann", "art/{name}", monday)
+  }
+
+  volume.move("ann", "art", "birds")
+  expect volume.losses("ann").map(loss => loss.path) == ["birds/wren", "birds/heron"]
+}
+
+test "the home folder and missing files can't be deleted" {
+  var volume = classroom(8)
+  expect volume.delete("ann", "/", monday) fails :bad_path
+  expect volume.delete("ann", "art/wren", monday) fails :missing
+}
