@@ -10,6 +10,7 @@ pub type Problem =
   | not_a_file
   | already_exists
   | into_itself
+  | not_restorable
   | no_room(Shortage)
 
 // The blocks that a save needs, and the most that it could have had.
@@ -27,6 +28,7 @@ pub Problem is Shown {
       :not_a_file => "a folder is where a file has to be"
       :already_exists => "something already has that name"
       :into_itself => "a folder can't be moved into itself"
+      :not_restorable => "that isn't on this student's list of losses"
       :no_room(Shortage { needed, available }) => {
         "the file needs {needed.with_noun("block", "blocks")}, and there's room for {available}"
       }

@@ -156,3 +156,43 @@ pub fn Tree.path_of(self, id: NodeId) -> Text {
 
 // Whether `id` is `outer` itself, or is anywhere under it.
 pub fn Tree.is_within(self, id: NodeId, outer: NodeId) -> Bool { @lineage(id).has(outer) }
+
+// Attaches a detached node at its remembered path, or as near as it can without replacing anything.
+// If its own name is taken, the new name has `number` in it. Counting from a number that differs
+// for each loss keeps this quick when many versions of one file are restored.
+pub fn Tree.put_back(edit self, home: NodeId, id: NodeId, number: Int) {
+  steps = @lineage(id)
+  var folder = home
+  for step in steps[..steps.size - 1] { folder = @reopen_folder(folder, copy @nodes[step].name) }
+
+  original = copy @nodes[id].name
+  var name = copy original, next = number
+  while @at(Spot { folder, name }) is not none {
+    name = restored_name(original, next, is_file: not @is_folder(id))
+    next += 1
+  }
+
+  @attach(id, Spot { folder, name })
+}
+
+// Finds or makes the folder that stands for a remembered one. If a file has taken its name,
+// counting from 1 every time brings the files that shared that folder back together.
+fn Tree.reopen_folder(edit self, folder: NodeId, original: Str) -> NodeId {
+  if @open_folder(Spot { folder, name: original }) is some(id) { return id }
+  var number = 1
+  loop {
+    name = restored_name(original, number, is_file: false)
+    if @open_folder(Spot { folder, name }) is some(id) { return id }
+    number += 1
+  }
+}
+
+// A file keeps its extension, so that it still opens in the same program.
+fn restored_name(name: Str, number: Int, is_file: Bool = true) -> Text {
+  match name.cut_last('.') {
+    (stem, some(extension)) if is_file and not stem.is_empty() => {
+      "{stem} (restored {number}).{extension}"
+    }
+    else => "{name} (restored {number})"
+  }
+}

@@ -56,3 +56,10 @@ test "a detached node's path follows its folder" {
   expect tree.path_of(heron) == "spring/oil/heron"
   expect tree.find(home, "spring/oil/heron") fails :missing
 }
+
+test restored_name {
+  "heron.v2.png", 7, true => "heron.v2 (restored 7).png"
+  ".palette", 7, true     => ".palette (restored 7)"
+  "héron", 7, true        => "héron (restored 7)"
+  "week 1.5", 7, false    => "week 1.5 (restored 7)"
+}

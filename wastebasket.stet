@@ -150,3 +150,13 @@ fn Volume.describe(self, seat: Size, id: LossId, tombstone: Tombstone) -> Loss {
     when: tombstone.when,
   }
 }
+
+// Brings a loss back, and returns its new path. This needs no room, so it works for every loss that
+// `losses` lists. Folders that have vanished are made again, and if something has taken the name,
+// the loss comes back beside it, as in "heron (restored 7).png".
+pub fn Volume.restore(edit self, student: Str, id: LossId) -> Text fails Problem {
+  seat = @seat_of(student)
+  tombstone = @baskets.remove(seat, id) else fail :not_restorable
+  @tree.put_back(@home(seat), tombstone.node, id)
+  @tree.path_of(tombstone.node)
+}

@@ -102,3 +102,72 @@ test "the home folder and missing files can't be deleted" {
   expect volume.delete("ann", "/", monday) fails :bad_path
   expect volume.delete("ann", "art/wren", monday) fails :missing
 }
+
+// Saves a file whose contents are its path, and deletes it.
+fn Volume.lose(edit self, student: Str, path: Str) -> LossId {
+  @write(student, path, path)
+  @delete(student, path, monday)
+}
+
+test "a folder comes back whole, even on a full volume" {
+  var volume = classroom(3)
+  volume.make_folders("ann", "art/oil/empty")
+  volume.write("ann", "art/oil/wren", "brown")
+  id = volume.delete("ann", "art", monday)
+  volume.write("bo", "art/gull", "grey")
+  expect volume.free_blocks() == 0 and volume.restore("ann", id) == "art"
+  expect volume.text("ann", "art/oil/wren") == "brown"
+  expect volume.names("ann", "art/oil") == ["empty", "wren"]
+  expect volume.losses("ann").is_empty() and volume.discarded_blocks("ann") == 0
+}
+
+test "only its owner can restore a loss, and only once" {
+  var volume = classroom(8)
+  id = volume.lose("ann", "art/wren")
+  expect volume.restore("bo", id) fails :not_restorable
+  expect volume.restore("ann", id) == "art/wren"
+  expect volume.restore("ann", id) fails :not_restorable
+}
+
+test "a file follows its folder, and not a newcomer with the folder's old name" {
+  var volume = classroom(8)
+  id = volume.lose("ann", "art/wren")
+  volume.make_folders("ann", "spring")
+  volume.move("ann", "art", "spring/birds")
+  volume.make_folders("ann", "art")
+  expect volume.restore("ann", id) == "spring/birds/wren"
+}
+
+test "vanished folders are made again, and the rest of their contents stay restorable" {
+  var volume = classroom(8)
+  volume.make_folders("ann", "art/oil")
+  volume.write("ann", "art/oil/heron", "grey")
+  wren = volume.lose("ann", "art/oil/wren")
+  art = volume.delete("ann", "art", monday)
+  expect volume.restore("ann", wren) == "art/oil/wren"
+  expect volume.names("ann", "art/oil") == ["wren"]
+  expect volume.restore("ann", art) == "art (restored 2)"
+  expect volume.text("ann", "art (restored 2)/oil/heron") == "grey"
+}
+
+test "a restored file goes beside the live ones that have its names" {
+  var volume = classroom(8)
+  id = volume.lose("ann", "a.png")
+  volume.write("ann", "a.png", "new")
+  volume.write("ann", "a (restored 1).png", "mine")
+  expect volume.restore("ann", id) == "a (restored 2).png"
+  expect volume.names("ann", "") == ["a (restored 1).png", "a (restored 2).png", "a.png", "art"]
+  expect volume.text("ann", "a.png") == "new" and volume.text("ann", "a (restored 1).png") == "mine"
+  expect volume.text("ann", "a (restored 2).png") == "a.png"
+}
+
+test "files stay together when a file has taken their folder's name" {
+  var volume = classroom(8)
+  wren = volume.lose("ann", "art/wren")
+  gull = volume.lose("ann", "art/gull")
+  volume.delete("ann", "art", monday)
+  volume.write("ann", "art", "note")
+  expect volume.restore("ann", gull) == "art (restored 1)/gull"
+  expect volume.restore("ann", wren) == "art (restored 1)/wren"
+  expect volume.text("ann", "art") == "note"
+}
