@@ -2,6 +2,8 @@
 //
 // Each student has a home folder, and their paths start there, as in "art/heron.png". Extra slashes
 // are ignored, so "" and "/" both name the home folder. A call that fails changes nothing.
+//
+// A call that can discard something takes the time, which is only kept to be shown with the loss.
 
 pub module
 
@@ -68,16 +70,27 @@ pub fn Volume.make_folders(edit self, student: Str, path: Str) fails Problem {
   @tree.make_folders(@home(@seat_of(student)), path)
 }
 
-// Saves a whole file in a folder that exists.
-pub fn Volume.write(edit self, student: Str, path: Str, contents: [u8]) fails Problem {
-  spot = @tree.locate(@home(@seat_of(student)), path)
-  if @tree.at(spot) is not none { fail :already_exists }
+// Saves a whole file in a folder that exists. If it replaces a file, that one is discarded, and the
+// result is its loss.
+pub fn Volume.write(
+  edit self,
+  student: Str,
+  path: Str,
+  contents: [u8],
+  now: Moment,
+) -> ignorable LossId? fails Problem {
+  seat = @seat_of(student)
+  spot = @tree.locate(@home(seat), path)
+  previous = @tree.at(spot)
+  if previous is some(id) and @tree.is_folder(id) { fail :not_a_file }
   needed = @disk.blocks_for(contents.size)
   available = @disk.free_count
   if needed > available { fail :no_room(Shortage { needed, available }) }
 
+  replaced = if previous is some(id) { some(@discard(seat, id, :replaced, now)) } else { none }
   file = @tree.new_file(@disk.store(contents), needed)
   @tree.attach(file, spot)
+  replaced
 }
 
 pub fn Volume.read(self, student: Str, path: Str) -> List<u8> fails Problem {
@@ -103,23 +116,27 @@ fn Volume.kind_of(self, id: NodeId) -> Kind {
   if @tree.is_folder(id) { :folder } else { :file }
 }
 
-// Moves or renames a file or a folder. `to` is its whole new path.
-pub fn Volume.move(edit self, student: Str, path: Str, to: Str) fails Problem {
-  home = @home(@seat_of(student))
-  id = @tree.at(@tree.locate(home, path)) else fail :missing
-  target = @tree.locate(home, to)
+// Moves or renames a file or a folder. `to` is its whole new path. A file may replace another file,
+// as when an editor saves by renaming. That one is then discarded, and the result is its loss.
+pub fn Volume.move(edit self, student: Str, path: Str, to: Str, now: Moment) -> ignorable LossId?
+    fails Problem {
+  seat = @seat_of(student)
+  id = @tree.at(@tree.locate(@home(seat), path)) else fail :missing
+  target = @tree.locate(@home(seat), to)
   if @tree.is_within(target.folder, id) { fail :into_itself }
+  var replaced: LossId? = none
   if @tree.at(target) is some(occupant) {
-    if occupant == id { return }
-    fail :already_exists
+    if occupant == id { return none }
+    if @tree.is_folder(id) or @tree.is_folder(occupant) { fail :already_exists }
+    replaced = @discard(seat, occupant, :replaced, now)
   }
 
   @tree.detach(id)
   @tree.attach(id, target)
+  replaced
 }
 
 // Discards a file, or a folder with all that's in it, in a time that doesn't depend on its size.
-// `now` is only kept to be shown in the list of losses.
 pub fn Volume.delete(edit self, student: Str, path: Str, now: Moment) -> ignorable LossId
     fails Problem {
   seat = @seat_of(student)

@@ -1,3 +1,5 @@
+const monday = Moment.from_seconds(1_799_020_800)
+
 // Returns a volume with blocks of 4 bytes, where Ann and Bo each have a folder called art.
 fn classroom(block_count: Int) -> Volume {
   var volume = Volume.new(block_count, block_size: 4)
@@ -19,9 +21,9 @@ test "a volume of an impossible shape is refused" { expect Volume.new(-1) fails 
 
 test "files read back, and are listed by name with their totals" {
   var volume = classroom(8)
-  volume.write("ann", "art/wren", "brown")
-  volume.write("ann", "art/heron", "grey")
-  volume.write("ann", "a note", "")
+  volume.write("ann", "art/wren", "brown", monday)
+  volume.write("ann", "art/heron", "grey", monday)
+  volume.write("ann", "a note", "", monday)
   expect volume.text("ann", "art/wren") == "brown" and volume.free_blocks() == 5
   expect volume.names("ann", "art") == ["heron", "wren"]
   expect volume.list("ann") == [
@@ -35,7 +37,7 @@ test "files read back, and are listed by name with their totals" {
 
 test "each student has a home of their own" {
   var volume = classroom(8)
-  volume.write("ann", "art/heron", "grey")
+  volume.write("ann", "art/heron", "grey", monday)
   expect volume.read("bo", "art/heron") fails :missing
   expect volume.read("bo", "../ann/art/heron") fails :bad_path
   expect volume.read("cy", "art/heron") fails :unknown_student
@@ -44,29 +46,31 @@ test "each student has a home of their own" {
 
 test "a file that doesn't fit is refused" {
   var volume = classroom(1)
-  expect volume.write("ann", "wren", "brown") fails :no_room(Shortage { needed: 2, available: 1 })
+  expect volume.write("ann", "wren", "brown", monday) fails :no_room(Shortage {
+    needed: 2,
+    available: 1,
+  })
+
   expect volume.names("ann", "") == ["art"]
 }
 
 test "a folder moves with its contents, but not into itself or over another" {
   var volume = classroom(8)
   volume.make_folders("ann", "spring/week 1")
-  volume.write("ann", "art/heron", "grey")
-  volume.move("ann", "art", "spring/birds")
-  volume.move("ann", "spring", "spring")
+  volume.write("ann", "art/heron", "grey", monday)
+  volume.move("ann", "art", "spring/birds", monday)
+  volume.move("ann", "spring", "spring", monday)
   expect volume.text("ann", "spring/birds/heron") == "grey"
     and volume.names("ann", "") == ["spring"]
-  expect volume.move("ann", "spring", "spring/birds/spring") fails :into_itself
-  expect volume.move("ann", "spring/birds", "spring/week 1") fails :already_exists
-  expect volume.move("ann", "", "home") fails :bad_path
+  expect volume.move("ann", "spring", "spring/birds/spring", monday) fails :into_itself
+  expect volume.move("ann", "spring/birds", "spring/week 1", monday) fails :already_exists
+  expect volume.move("ann", "", "home", monday) fails :bad_path
 }
-
-const monday = Moment.from_seconds(1_799_020_800)
 
 test "a deleted folder is one loss, which keeps its blocks" {
   var volume = classroom(8)
-  volume.write("ann", "art/wren", "brown")
-  volume.write("ann", "art/heron", "grey")
+  volume.write("ann", "art/wren", "brown", monday)
+  volume.write("ann", "art/heron", "grey", monday)
   id = volume.delete("ann", "art", monday)
   expect volume.losses("ann") == [
     Loss {
@@ -89,11 +93,11 @@ test "a deleted folder is one loss, which keeps its blocks" {
 test "losses are listed oldest first, under their folders' present names" {
   var volume = classroom(8)
   for name in ["wren", "heron"] {
-    volume.write("ann", "art/{name}", name)
+    volume.write("ann", "art/{name}", name, monday)
     volume.delete("ann", "art/{name}", monday)
   }
 
-  volume.move("ann", "art", "birds")
+  volume.move("ann", "art", "birds", monday)
   expect volume.losses("ann").map(loss => loss.path) == ["birds/wren", "birds/heron"]
 }
 
@@ -105,16 +109,16 @@ test "the home folder and missing files can't be deleted" {
 
 // Saves a file whose contents are its path, and deletes it.
 fn Volume.lose(edit self, student: Str, path: Str) -> LossId {
-  @write(student, path, path)
+  @write(student, path, path, monday)
   @delete(student, path, monday)
 }
 
 test "a folder comes back whole, even on a full volume" {
   var volume = classroom(3)
   volume.make_folders("ann", "art/oil/empty")
-  volume.write("ann", "art/oil/wren", "brown")
+  volume.write("ann", "art/oil/wren", "brown", monday)
   id = volume.delete("ann", "art", monday)
-  volume.write("bo", "art/gull", "grey")
+  volume.write("bo", "art/gull", "grey", monday)
   expect volume.free_blocks() == 0 and volume.restore("ann", id) == "art"
   expect volume.text("ann", "art/oil/wren") == "brown"
   expect volume.names("ann", "art/oil") == ["empty", "wren"]
@@ -133,7 +137,7 @@ test "a file follows its folder, and not a newcomer with the folder's old name" 
   var volume = classroom(8)
   id = volume.lose("ann", "art/wren")
   volume.make_folders("ann", "spring")
-  volume.move("ann", "art", "spring/birds")
+  volume.move("ann", "art", "spring/birds", monday)
   volume.make_folders("ann", "art")
   expect volume.restore("ann", id) == "spring/birds/wren"
 }
@@ -141,7 +145,7 @@ test "a file follows its folder, and not a newcomer with the folder's old name" 
 test "vanished folders are made again, and the rest of their contents stay restorable" {
   var volume = classroom(8)
   volume.make_folders("ann", "art/oil")
-  volume.write("ann", "art/oil/heron", "grey")
+  volume.write("ann", "art/oil/heron", "grey", monday)
   wren = volume.lose("ann", "art/oil/wren")
   art = volume.delete("ann", "art", monday)
   expect volume.restore("ann", wren) == "art/oil/wren"
@@ -153,8 +157,8 @@ test "vanished folders are made again, and the rest of their contents stay resto
 test "a restored file goes beside the live ones that have its names" {
   var volume = classroom(8)
   id = volume.lose("ann", "a.png")
-  volume.write("ann", "a.png", "new")
-  volume.write("ann", "a (restored 1).png", "mine")
+  volume.write("ann", "a.png", "new", monday)
+  volume.write("ann", "a (restored 1).png", "mine", monday)
   expect volume.restore("ann", id) == "a (restored 2).png"
   expect volume.names("ann", "") == ["a (restored 1).png", "a (restored 2).png", "a.png", "art"]
   expect volume.text("ann", "a.png") == "new" and volume.text("ann", "a (restored 1).png") == "mine"
@@ -166,8 +170,42 @@ test "files stay together when a file has taken their folder's name" {
   wren = volume.lose("ann", "art/wren")
   gull = volume.lose("ann", "art/gull")
   volume.delete("ann", "art", monday)
-  volume.write("ann", "art", "note")
+  volume.write("ann", "art", "note", monday)
   expect volume.restore("ann", gull) == "art (restored 1)/gull"
   expect volume.restore("ann", wren) == "art (restored 1)/wren"
   expect volume.text("ann", "art") == "note"
+}
+
+test "each version that's saved over can be restored" {
+  var volume = classroom(8)
+  expect volume.write("ann", "a.png", "first", monday) is none
+  expect volume.write("ann", "a.png", "second", monday + 24h) == 1
+  expect volume.write("ann", "a.png", "third", monday + 48h) == 2
+  expect volume.losses("ann").map(loss => (loss.size, loss.cause, loss.when))
+    == [(5, Cause.replaced, monday + 24h), (6, Cause.replaced, monday + 48h)]
+
+  for (id, version) in [(2, "second"), (1, "first")] {
+    path = volume.restore("ann", id)
+    expect path == "a (restored {id}).png" and volume.text("ann", path) == version
+  }
+
+  expect volume.text("ann", "a.png") == "third"
+}
+
+test "a file that's renamed over can be restored" {
+  var volume = classroom(8)
+  volume.write("ann", "a.png", "old", monday)
+  volume.write("ann", "a.tmp", "new", monday)
+  expect volume.move("ann", "a.tmp", "a.png", monday) == 1
+  expect volume.move("ann", "a.png", "a.png", monday) is none
+  path = volume.restore("ann", 1)
+  expect volume.text("ann", path) == "old" and volume.text("ann", "a.png") == "new"
+}
+
+test "only a file can replace a file" {
+  var volume = classroom(8)
+  volume.write("ann", "note", "hi", monday)
+  expect volume.write("ann", "art", "hi", monday) fails :not_a_file
+  expect volume.move("ann", "note", "art", monday) fails :already_exists
+  expect volume.move("ann", "art", "note", monday) fails :already_exists
 }
