@@ -1,5 +1,6 @@
 // Each student's tombstones. A student is known here by their seat, which counts from 0.
 import sorted { SortedMap }
+import ./ranking { Ranking, Standing }
 import ./tree { NodeId }
 
 pub type Cause = deleted | replaced
@@ -13,12 +14,20 @@ pub type LossId = Int
 
 type Basket { tombstones: SortedMap<LossId, Tombstone>, blocks: Size }
 
-pub type Baskets { baskets: List<Basket>, last_id: LossId, pub readonly blocks: Size }
+pub type Baskets {
+  baskets: List<Basket>,
+  ranking: Ranking,
+  last_id: LossId,
+  pub readonly blocks: Size,
+}
 
-pub fn Baskets.new() -> Baskets { Baskets { baskets: [], last_id: 0, blocks: 0 } }
+pub fn Baskets.new() -> Baskets {
+  Baskets { baskets: [], ranking: Ranking.new(), last_id: 0, blocks: 0 }
+}
 
 pub fn Baskets.add_seat(edit self) {
   @baskets.push(Basket { tombstones: SortedMap.new(), blocks: 0 })
+  @ranking.add_seat()
 }
 
 pub fn Baskets.blocks_of(self, seat: Size) -> Size { @baskets[seat].blocks }
@@ -33,6 +42,7 @@ pub fn Baskets.add(edit self, seat: Size, tombstone: Tombstone) -> LossId {
   _ = basket.tombstones.put(@last_id, tombstone)
   basket.blocks += tombstone.blocks
   @blocks += tombstone.blocks
+  @ranking.update(standing_of(seat, @baskets[seat]))
   @last_id
 }
 
@@ -42,5 +52,21 @@ pub fn Baskets.remove(edit self, seat: Size, id: LossId) -> Tombstone? {
   tombstone = try basket.tombstones.remove(id)
   basket.blocks -= tombstone.blocks
   @blocks -= tombstone.blocks
+  @ranking.update(standing_of(seat, @baskets[seat]))
   tombstone
+}
+
+fn standing_of(seat: Size, basket: Basket) -> Standing {
+  Standing { seat, blocks: basket.blocks, oldest: basket.tombstones.first()?.key else 0 }
+}
+
+pub data Victim { seat: Size, id: LossId, tombstone: Tombstone }
+
+// Removes the oldest tombstone of the student whose tombstones hold the most blocks.
+pub fn Baskets.remove_victim(edit self) -> Victim {
+  require @blocks > 0
+
+  leader = @ranking.leader() else panic("the blocks are in somebody's basket")
+  tombstone = @remove(leader.seat, leader.oldest) else panic("the leader's basket isn't empty")
+  Victim { seat: leader.seat, id: leader.oldest, tombstone }
 }

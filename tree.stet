@@ -2,12 +2,12 @@
 //
 // A node is discarded by taking it out of its folder. Nothing under it is visited, and it keeps its
 // name and its link to that folder, so its path goes on following the folders above it.
-import ./blocks { Chain }
+import ./blocks { BlockStore, Chain }
 import ./problem { Problem }
 
 pub type NodeId = u32
 
-pub type Body = file(Chain) | folder(Map<Text, NodeId>)
+pub type Body = file(Chain) | folder(Map<Text, NodeId>) | erased
 
 // For a folder, `size` and `blocks` are the totals of the files that are under it. They're kept up
 // to date so that deleting it doesn't have to count them. Only a home folder has no parent.
@@ -22,7 +22,8 @@ pub data Node {
 // A name in a folder, which may or may not be taken.
 pub data Spot { folder: NodeId, name: Str }
 
-pub type Tree { pub readonly nodes: List<Node> = [] }
+// `vacant` lists the nodes that were erased, whose ids can be used again.
+pub type Tree { pub readonly nodes: List<Node> = [], vacant: List<NodeId> = [] }
 
 pub fn Tree.new() -> Tree { Tree {} }
 
@@ -34,8 +35,30 @@ pub fn Tree.new_file(edit self, chain: Chain, blocks: Size) -> NodeId {
 }
 
 fn Tree.insert(edit self, take node: Node) -> NodeId {
+  if @vacant.pop() is some(id) {
+    @nodes[id] = node
+    return id
+  }
+
   @nodes.push(node)
   u32(@nodes.size - 1)
+}
+
+// Destroys a detached node and all that's under it, and frees their blocks. No other detached node
+// may still have one of them as its parent.
+pub fn Tree.erase(edit self, root: NodeId, edit disk: BlockStore) {
+  // The end of the vacant list doubles as the queue of nodes to visit, so any depth is safe.
+  var visited = @vacant.size
+  @vacant.push(root)
+  while visited < @vacant.size {
+    match replace(edit @nodes[@vacant[visited]], Node { body: :erased }).body {
+      :file(chain) => disk.release(chain)
+      :folder(children) => for _, child in children { @vacant.push(child) }
+      :erased => panic("a node is only erased once")
+    }
+
+    visited += 1
+  }
 }
 
 pub fn Tree.is_folder(self, id: NodeId) -> Bool { @nodes[id].body is :folder(_) }

@@ -35,6 +35,10 @@ pub data Loss {
   when: Moment,
 }
 
+// What a save cost. `replaced` is the loss that the previous version became, and `purged` has the
+// losses, of any student, that were destroyed to make room, in the order that they went.
+pub data Saved { replaced: LossId? = none, purged: List<Loss> = [] }
+
 // A student's position in `homes` is their seat.
 pub type Volume { disk: BlockStore, tree: Tree, baskets: Baskets, homes: Map<Text, NodeId> }
 
@@ -70,27 +74,44 @@ pub fn Volume.make_folders(edit self, student: Str, path: Str) fails Problem {
   @tree.make_folders(@home(@seat_of(student)), path)
 }
 
-// Saves a whole file in a folder that exists. If it replaces a file, that one is discarded, and the
-// result is its loss.
+// Saves a whole file in a folder that exists. It's only refused for room if live work leaves too
+// little. A file that it replaces is discarded first, and then discarded work is purged until the
+// new file fits. On a nearly full volume, that can include the file that was just replaced.
 pub fn Volume.write(
   edit self,
   student: Str,
   path: Str,
   contents: [u8],
   now: Moment,
-) -> ignorable LossId? fails Problem {
+) -> ignorable Saved fails Problem {
   seat = @seat_of(student)
   spot = @tree.locate(@home(seat), path)
   previous = @tree.at(spot)
-  if previous is some(id) and @tree.is_folder(id) { fail :not_a_file }
+  var available = @disk.free_count + @baskets.blocks
+  if previous is some(id) {
+    if @tree.is_folder(id) { fail :not_a_file }
+    available += @tree.nodes[id].blocks
+  }
+
   needed = @disk.blocks_for(contents.size)
-  available = @disk.free_count
   if needed > available { fail :no_room(Shortage { needed, available }) }
 
-  replaced = if previous is some(id) { some(@discard(seat, id, :replaced, now)) } else { none }
+  var saved = Saved {}
+  if previous is some(id) { saved.replaced = @discard(seat, id, :replaced, now) }
+  while @disk.free_count < needed { saved.purged.push(@purge()) }
   file = @tree.new_file(@disk.store(contents), needed)
   @tree.attach(file, spot)
-  replaced
+  saved
+}
+
+// Destroys one loss for good. This never takes a folder that another loss still remembers: that
+// loss left the folder while it was live, so it's an older one of the same student's, and has gone
+// first.
+fn Volume.purge(edit self) -> Loss {
+  victim = @baskets.remove_victim()
+  loss = @describe(victim.seat, victim.id, victim.tombstone)
+  @tree.erase(victim.tombstone.node, edit @disk)
+  loss
 }
 
 pub fn Volume.read(self, student: Str, path: Str) -> List<u8> fails Problem {

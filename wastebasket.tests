@@ -178,9 +178,9 @@ test "files stay together when a file has taken their folder's name" {
 
 test "each version that's saved over can be restored" {
   var volume = classroom(8)
-  expect volume.write("ann", "a.png", "first", monday) is none
-  expect volume.write("ann", "a.png", "second", monday + 24h) == 1
-  expect volume.write("ann", "a.png", "third", monday + 48h) == 2
+  expect volume.write("ann", "a.png", "first", monday).replaced is none
+  expect volume.write("ann", "a.png", "second", monday + 24h).replaced == 1
+  expect volume.write("ann", "a.png", "third", monday + 48h).replaced == 2
   expect volume.losses("ann").map(loss => (loss.size, loss.cause, loss.when))
     == [(5, Cause.replaced, monday + 24h), (6, Cause.replaced, monday + 48h)]
 
@@ -208,4 +208,71 @@ test "only a file can replace a file" {
   expect volume.write("ann", "art", "hi", monday) fails :not_a_file
   expect volume.move("ann", "note", "art", monday) fails :already_exists
   expect volume.move("ann", "art", "note", monday) fails :already_exists
+}
+
+// Saves a file of that many blocks, and returns the paths of the losses that this purged.
+fn Volume.paint(edit self, student: Str, path: Str, blocks: Size) -> ignorable List<Text> {
+  @write(student, path, List.filled(4 * blocks, u8(7)), monday).purged.map(loss => loss.path)
+}
+
+fn Volume.scrap(edit self, student: Str, path: Str, blocks: Size) {
+  @paint(student, path, blocks)
+  @delete(student, path, monday)
+}
+
+test "purging takes the heaviest student's oldest item, and stops once there's room" {
+  var volume = classroom(10)
+  volume.scrap("bo", "b1", 4)
+  volume.scrap("ann", "a1", 2)
+  volume.scrap("ann", "a2", 3)
+  expect volume.paint("bo", "w", 1).is_empty()
+  expect volume.paint("bo", "x", 3) == ["a1", "b1"]
+  expect volume.paint("bo", "y", 3).is_empty()
+  expect volume.restore("ann", 2) fails :not_restorable
+  expect volume.restore("ann", 3) == "a2"
+}
+
+test "a tie goes against the oldest item, whatever the clock says" {
+  (first, second) = each(("ann", "bo"), ("bo", "ann"))
+  var volume = classroom(2)
+  volume.paint(first, "older", 1)
+  volume.paint(second, "newer", 1)
+  volume.delete(first, "older", monday + 1_000_000h)
+  volume.delete(second, "newer", monday)
+  expect volume.paint("ann", "x", 1) == ["older"]
+}
+
+test "one student's churn doesn't push out another's small loss" {
+  var volume = classroom(20)
+  id = volume.lose("bo", "art/wren")
+  for _ in 0..500 { volume.paint("ann", "mural", 5) }
+  expect volume.restore("bo", id) == "art/wren" and volume.text("bo", "art/wren") == "art/wren"
+  expect volume.tree.nodes.size <= 9
+}
+
+test "a save that can't fit purges nothing, and keeps the previous version live" {
+  var volume = classroom(6)
+  volume.scrap("bo", "old", 2)
+  volume.paint("bo", "live", 2)
+  volume.paint("ann", "mural", 1)
+  before = copy volume
+  expect volume.paint("ann", "mural", 5) fails :no_room(Shortage { needed: 5, available: 4 })
+  expect volume == before
+}
+
+test "a save on a full volume says that it purged the version it replaced" {
+  var volume = classroom(1)
+  volume.write("ann", "a", "old", monday)
+  saved = volume.write("ann", "a", "new", monday)
+  expect saved.replaced == 1 and saved.purged.map(loss => loss.id) == [1]
+  expect volume.text("ann", "a") == "new" and volume.losses("ann").is_empty()
+}
+
+test "a folder is purged whole, and after the losses that remember it" {
+  var volume = classroom(3)
+  volume.scrap("ann", "art/empty", 0)
+  volume.paint("ann", "art/wren", 1)
+  volume.paint("ann", "art/gull", 2)
+  volume.delete("ann", "art", monday)
+  expect volume.paint("bo", "x", 1) == ["art/empty", "art"] and volume.free_blocks() == 2
 }
