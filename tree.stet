@@ -86,6 +86,9 @@ pub fn Tree.detach(edit self, id: NodeId) {
 }
 
 fn Tree.add_to_totals(edit self, folder: NodeId, size: Int, blocks: Int) {
+  // Without this, making a path of n empty folders would take n^2 steps.
+  if size == 0 { return }
+
   var above: NodeId? = folder
   while above is some(id) {
     edit node = @nodes[id]

@@ -1,0 +1,130 @@
+// Runs far more than a classroom's work through the built package, and prints how long it takes.
+import wastebasket { Volume }
+
+const now = Moment.epoch()
+
+data Wrong { what: Text }
+
+fn check(holds: Bool, what: Str) {
+  if not holds { fail Wrong { what } }
+}
+
+fn timed<E>(label: Str, work: fn() fails E) -> ignorable Duration fails E {
+  start = Clock.monotonic()
+  work()
+  elapsed = Clock.monotonic() - start
+  Console.print("{label}: {elapsed}")
+  elapsed
+}
+
+fn volume_for_ann(block_count: Int, block_size: Int) -> Volume {
+  var volume = Volume.new(block_count, block_size)
+  volume.enroll("ann")
+  volume
+}
+
+fn wide_tree() {
+  var volume = volume_for_ann(1_000_000, 16)
+  timed("save 1,000,000 small files", () => {
+    for week in 0..1000 {
+      volume.make_folders("ann", "art/{week}")
+      for n in 0..1000 { volume.write("ann", "art/{week}/{n}", "{week} {n}", now) }
+    }
+  })
+
+  // Visiting the files each time would be 10^11 steps.
+  elapsed = timed("delete and restore their folder 100,000 times", () => {
+    for _ in 0..100_000 {
+      id = volume.delete("ann", "art", now)
+      _ = volume.restore("ann", id)
+    }
+  })
+
+  check(elapsed < 10s, "deleting is instant")
+  timed("read them all", () => {
+    for week in 0..1000 {
+      for n in 0..1000 {
+        check(volume.read("ann", "art/{week}/{n}") == "{week} {n}".bytes, "a file comes back")
+      }
+    }
+  })
+
+  volume.delete("ann", "art", now)
+  timed("purge their folder", () => { volume.write("ann", "note", "hi", now) })
+  check(volume.free_blocks() == 999_999, "purging frees every block")
+}
+
+fn deep_tree() {
+  var volume = volume_for_ann(1, 16)
+  folder = "a/".repeat(1_000_000)
+  timed("lose, restore and purge a file 1,000,000 folders deep", () => {
+    volume.make_folders("ann", folder)
+    volume.write("ann", "{folder}wren", "brown", now)
+    id = volume.delete("ann", "{folder}wren", now)
+    volume.delete("ann", "a", now)
+    path = volume.restore("ann", id)
+    check(path == "{folder}wren" and volume.read("ann", path) == "brown".bytes, "it comes back")
+    volume.delete("ann", "a", now)
+    check(volume.write("ann", "note", "hi", now).purged.size == 2, "both trees are purged")
+  })
+}
+
+fn many_versions() {
+  var volume = volume_for_ann(500_001, 16)
+  timed("save over one file 1,000,000 times, purging half", () => {
+    for n in 1..=1_000_001 { volume.write("ann", "heron.png", "{n}", now) }
+  })
+
+  timed("list, restore and read the other half", () => {
+    losses = volume.losses("ann")
+    check(losses.size == 500_000, "all the room is used")
+    for loss in losses {
+      path = volume.restore("ann", loss.id)
+      check(volume.read("ann", path) == "{loss.id}".bytes, "a version comes back")
+    }
+  })
+}
+
+fn many_students() {
+  var volume = Volume.new(100_000, 16)
+  for n in 0..100_000 {
+    volume.enroll("{n}")
+    volume.write("{n}", "sketch", "hi", now)
+    volume.delete("{n}", "sketch", now)
+  }
+
+  mural = List.filled(1_600_000, u8(1))
+  timed("purge from 100,000 students in one save", () => {
+    purged = volume.write("0", "mural", mural, now).purged
+    check(purged.map(loss => loss.id) == List.filled_by(100_000, n => n + 1), "the oldest go first")
+  })
+}
+
+fn large_paintings() {
+  var volume = Volume.new(1 << 18), painting = List.filled_by(8 << 20, at => u8(at % 251))
+  for n in 0..30 { volume.enroll("{n}") }
+  timed("30 students save 8 GiB of paintings on a 1 GiB volume", () => {
+    for n in 0..1024 {
+      painting.store_le32(0, u32(n))
+      volume.write("{n % 30}", "painting", painting, now)
+    }
+  })
+
+  for n in 0..30 {
+    losses = volume.losses("{n}")
+    check(3 <= losses.size <= 4, "the spare room is shared evenly")
+    for loss in losses {
+      path = volume.restore("{n}", loss.id)
+      painting.store_le32(0, u32(loss.id - 1))
+      check(volume.read("{n}", path) == painting, "a painting comes back")
+    }
+  }
+}
+
+fn main() {
+  wide_tree()
+  deep_tree()
+  many_versions()
+  many_students()
+  large_paintings()
+}
