@@ -88,8 +88,13 @@ fn succeeded<E>(call: fn() fails E) -> Bool {
   true
 }
 
-// Starts from something live, and uses so few names that they often collide.
+// Starts from something live or lost, and uses so few names that they often collide.
 fn random_path(model: Model, edit rng: Rng, student: Text) -> List<Text> {
+  lost = model.discarded.filter(loss => loss.student == student).map(loss => model.path_of(loss))
+  if rng.chance(0.3) and rng.choice(lost) is some(former) {
+    return former[..rng.between(2, former.size)]
+  }
+
   items = model.under([student])
   var path = copy items[rng.below(items.size)].path
   while path.size == 1 or rng.chance(0.4) { path.push(["a", "b", "a (restored 1)"][rng.below(3)]) }
