@@ -34,6 +34,8 @@ pub fn Baskets.new() -> Baskets {
 }
 
 pub fn Baskets.add_seat(edit self) {
+  claim @has_all_of(old self)
+
   @baskets.push(Basket { tombstones: SortedMap.new(), blocks: 0 })
   @ranking.add_seat()
 }
@@ -68,9 +70,11 @@ pub fn Baskets.add(edit self, seat: Size, tombstone: Tombstone) -> LossId {
 pub fn Baskets.remove(edit self, seat: Size, id: LossId) -> Tombstone? {
   claim result == (old self).find(seat, id) and not @has(seat, id)
   claim @differs_only_at(old self, seat, id)
+  claim if result is none { identical(self, old self) }
 
+  tombstone = try @baskets[seat].tombstones.get(id)
   edit basket = @baskets[seat]
-  tombstone = try basket.tombstones.remove(id)
+  _ = basket.tombstones.remove(id)
   basket.blocks -= tombstone.blocks
   @blocks -= tombstone.blocks
   @ranking.update(standing_of(seat, @baskets[seat]))
@@ -127,6 +131,14 @@ pub spec fn Baskets.differs_only_at(self, before: Baskets, seat: Int, id: Int) -
     every other_id: LossId {
       (other_seat == seat and other_id == id)
         or @find(other_seat, other_id) == before.find(other_seat, other_id)
+    }
+  }
+}
+
+pub spec fn Baskets.has_all_of(self, before: Baskets) -> Bool {
+  every seat: Size {
+    every id: LossId {
+      if before.has(seat, id) { @find(seat, id) == before.find(seat, id) }
     }
   }
 }

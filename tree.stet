@@ -24,6 +24,7 @@ pub data Spot { folder: NodeId, name: Str }
 
 // `vacant` lists the nodes that were erased, whose ids can be used again.
 pub type Tree { pub readonly nodes: List<Node> = [], vacant: List<NodeId> = [] }
+  claim are_vacant(@nodes, @vacant)
 
 pub fn Tree.new() -> Tree { Tree {} }
 
@@ -51,6 +52,8 @@ pub fn Tree.erase(edit self, root: NodeId, edit disk: BlockStore) {
   var visited = @vacant.size
   @vacant.push(root)
   while visited < @vacant.size {
+    invariant 0 <= visited <= @vacant.size and are_vacant(@nodes, @vacant[..visited])
+
     match replace(edit @nodes[@vacant[visited]], Node { body: :erased }).body {
       :file(chain) => disk.release(chain)
       :folder(children) => for _, child in children { @vacant.push(child) }
@@ -64,12 +67,18 @@ pub fn Tree.erase(edit self, root: NodeId, edit disk: BlockStore) {
 pub fn Tree.is_folder(self, id: NodeId) -> Bool { @nodes[id].body is :folder(_) }
 
 pub fn Tree.at(self, spot: Spot) -> NodeId? {
-  :folder(children) = @nodes[spot.folder].body else return none
+  :folder(children) = @nodes[spot.folder].body else panic("a spot is in a folder")
   children.get(spot.name)
 }
 
 // This is the only way into a folder, and it never replaces what's there.
 pub fn Tree.attach(edit self, id: NodeId, spot: Spot) {
+  claim @keeps_all_of(old self) and @at(spot) == id
+  claim @nodes.size == old @nodes.size
+  claim every other, node in old @nodes {
+    other == spot.folder or identical(@nodes[other].body, node.body)
+  }
+
   :folder(children) = edit @nodes[spot.folder].body else panic("a spot is in a folder")
   if children.get_or_insert(spot.name, id) != id { panic("the spot is vacant") }
   @nodes[id].parent = spot.folder
@@ -86,11 +95,15 @@ pub fn Tree.detach(edit self, id: NodeId) {
 }
 
 fn Tree.add_to_totals(edit self, folder: NodeId, size: Int, blocks: Int) {
+  claim has_same_bodies(@nodes, old @nodes)
+
   // Without this, making a path of n empty folders would take n^2 steps.
   if size == 0 { return }
 
   var above: NodeId? = folder
   while above is some(id) {
+    invariant has_same_bodies(@nodes, old @nodes) and @vacant == old @vacant
+
     edit node = @nodes[id]
     node.size += size
     node.blocks += blocks
@@ -139,9 +152,13 @@ fn check_names(path: Str) fails Problem {
 // Makes each folder of a path that doesn't exist yet. A file can only be in the way before the
 // first of those, so a failure changes nothing.
 pub fn Tree.make_folders(edit self, home: NodeId, path: Str) fails Problem {
+  claim if fails { identical(self, old self) }
+
   check_names(path)
   var folder = home
   for name in path.split('/') {
+    invariant identical(self, old self) or @is_empty_folder(folder)
+
     if name.is_empty() { continue }
     folder = @open_folder(Spot { folder, name }) else fail :not_a_folder
   }
@@ -149,6 +166,13 @@ pub fn Tree.make_folders(edit self, home: NodeId, path: Str) fails Problem {
 
 // Returns the folder at a spot, making one if the spot is vacant. Returns none if a file is there.
 fn Tree.open_folder(edit self, spot: Spot) -> NodeId? {
+  claim @keeps_all_of(old self)
+  claim if (old self).at(spot) is none {
+    result is some(id) and @is_empty_folder(id)
+  } else {
+    identical(self, old self)
+  }
+
   if @at(spot) is some(id) {
     return if @is_folder(id) { id } else { none }
   }
@@ -187,9 +211,15 @@ pub fn Tree.is_within(self, id: NodeId, outer: NodeId) -> Bool { @lineage(id).ha
 // If its own name is taken, the new name has `number` in it. Counting from a number that differs
 // for each loss keeps this quick when many versions of one file are restored.
 pub fn Tree.put_back(edit self, home: NodeId, id: NodeId, number: Int) {
+  claim @keeps_all_of(old self)
+
   steps = @lineage(id)
   var folder = home
-  for step in steps[..steps.size - 1] { folder = @reopen_folder(folder, copy @nodes[step].name) }
+  for step in steps[..steps.size - 1] {
+    invariant @keeps_all_of(old self)
+
+    folder = @reopen_folder(folder, copy @nodes[step].name)
+  }
 
   original = copy @nodes[id].name
   var name = copy original, next = number
@@ -204,9 +234,13 @@ pub fn Tree.put_back(edit self, home: NodeId, id: NodeId, number: Int) {
 // Finds or makes the folder that stands for a remembered one. If a file has taken its name,
 // counting from 1 every time brings the files that shared that folder back together.
 fn Tree.reopen_folder(edit self, folder: NodeId, original: Str) -> NodeId {
+  claim @keeps_all_of(old self)
+
   if @open_folder(Spot { folder, name: original }) is some(id) { return id }
   var number = 1
   loop {
+    invariant @keeps_all_of(old self)
+
     name = restored_name(original, number, is_file: false)
     if @open_folder(Spot { folder, name }) is some(id) { return id }
     number += 1
@@ -220,5 +254,35 @@ fn restored_name(name: Str, number: Int, is_file: Bool = true) -> Text {
       "{stem} (restored {number}).{extension}"
     }
     else => "{name} (restored {number})"
+  }
+}
+
+// The rest is only for the proofs.
+
+// Every file still has the same chain, and every name in every folder still leads to the same node.
+pub spec fn Tree.keeps_all_of(self, before: Tree) -> Bool {
+  @nodes.size >= before.nodes.size and every id, node in before.nodes {
+    match node.body {
+      :file(chain) => @nodes[id].body is :file(kept) and identical(kept, chain)
+      :folder(children) => @nodes[id].body is :folder(kept) and every name: Text {
+        if children.has(name) { kept.get(name) == children.get(name) }
+      }
+      :erased => true
+    }
+  }
+}
+
+spec fn has_same_bodies(nodes: [Node], before: [Node]) -> Bool {
+  nodes.size == before.size and every id, node in before { identical(nodes[id].body, node.body) }
+}
+
+spec fn Tree.is_empty_folder(self, id: NodeId) -> Bool {
+  id < @nodes.size and @nodes[id].body is :folder(children) and children.size == 0
+}
+
+// They're all erased, and none is there twice.
+spec fn are_vacant(nodes: [Node], ids: [NodeId]) -> Bool {
+  (every id in ids { id < nodes.size and nodes[id].body is :erased }) and every i in 0..ids.size {
+    every j in 0..i { ids[i] != ids[j] }
   }
 }

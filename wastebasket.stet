@@ -50,6 +50,9 @@ pub fn Volume.new(block_count: Int, block_size: Int = 4096) -> Volume fails Prob
 
 // Gives a student an empty home folder.
 pub fn Volume.enroll(edit self, student: Str) fails Problem {
+  claim if fails { identical(self, old self) }
+  claim @purged_nothing(old self)
+
   if @homes.has(student) { fail :already_enrolled }
   @homes[student] = @tree.new_folder()
   @baskets.add_seat()
@@ -71,6 +74,9 @@ pub fn Volume.discarded_blocks(self, student: Str) -> Size fails Problem {
 
 // Makes a folder, and any that are missing above it. It's fine if they all exist.
 pub fn Volume.make_folders(edit self, student: Str, path: Str) fails Problem {
+  claim if fails { identical(self, old self) }
+  claim @purged_nothing(old self)
+
   @tree.make_folders(@home(@seat_of(student)), path)
 }
 
@@ -84,6 +90,23 @@ pub fn Volume.write(
   contents: [u8],
   now: Moment,
 ) -> ignorable Saved fails Problem {
+  claim if fails { identical(self, old self) }
+
+  // Nothing is purged while there's room, and nothing is ever purged silently.
+  claim if contents.size <= old @disk.free_count * @disk.block_size {
+    @baskets.has_all_of(old @baskets)
+  }
+
+  claim if succeeds {
+    every seat: Size {
+      every id: LossId {
+        if (old @baskets).has(seat, id) and not @baskets.has(seat, id) {
+          result.purged.any(loss => loss.id == id)
+        }
+      }
+    }
+  }
+
   seat = @seat_of(student)
   spot = @tree.locate(@home(seat), path)
   previous = @tree.at(spot)
@@ -94,11 +117,19 @@ pub fn Volume.write(
   }
 
   needed = @disk.blocks_for(contents.size)
+  prove if contents.size <= @disk.free_count * @disk.block_size { needed <= @disk.free_count }
   if needed > available { fail :no_room(Shortage { needed, available }) }
 
   var saved = Saved {}
   if previous is some(id) { saved.replaced = @discard(seat, id, :replaced, now) }
-  while @disk.free_count < needed { saved.purged.push(@purge()) }
+  while @disk.free_count < needed {
+    invariant if needed <= old @disk.free_count {
+      needed <= @disk.free_count and @baskets.has_all_of(old @baskets)
+    }
+
+    saved.purged.push(@purge())
+  }
+
   file = @tree.new_file(@disk.store(contents), needed)
   @tree.attach(file, spot)
   saved
@@ -141,6 +172,9 @@ fn Volume.kind_of(self, id: NodeId) -> Kind {
 // as when an editor saves by renaming. That one is then discarded, and the result is its loss.
 pub fn Volume.move(edit self, student: Str, path: Str, to: Str, now: Moment) -> ignorable LossId?
     fails Problem {
+  claim if fails { identical(self, old self) }
+  claim @purged_nothing(old self)
+
   seat = @seat_of(student)
   id = @tree.at(@tree.locate(@home(seat), path)) else fail :missing
   target = @tree.locate(@home(seat), to)
@@ -160,6 +194,10 @@ pub fn Volume.move(edit self, student: Str, path: Str, to: Str, now: Moment) -> 
 // Discards a file, or a folder with all that's in it, in a time that doesn't depend on its size.
 pub fn Volume.delete(edit self, student: Str, path: Str, now: Moment) -> ignorable LossId
     fails Problem {
+  claim if fails { identical(self, old self) }
+  claim @purged_nothing(old self)
+  claim if succeeds { @is_listed(student, result) }
+
   seat = @seat_of(student)
   id = @tree.at(@tree.locate(@home(seat), path)) else fail :missing
   @discard(seat, id, :deleted, now)
@@ -193,8 +231,25 @@ fn Volume.describe(self, seat: Size, id: LossId, tombstone: Tombstone) -> Loss {
 // `losses` lists. Folders that have vanished are made again, and if something has taken the name,
 // the loss comes back beside it, as in "heron (restored 7).png".
 pub fn Volume.restore(edit self, student: Str, id: LossId) -> Text fails Problem {
+  claim if fails { identical(self, old self) }
+  claim succeeds == (old self).is_listed(student, id)
+  claim identical(@disk, old @disk) and @tree.keeps_all_of(old @tree)
+  claim if @homes.position(student) is some(seat) {
+    @baskets.differs_only_at(old @baskets, seat, id)
+  }
+
   seat = @seat_of(student)
   tombstone = @baskets.remove(seat, id) else fail :not_restorable
   @tree.put_back(@home(seat), tombstone.node, id)
   @tree.path_of(tombstone.node)
+}
+
+// The rest is only for the proofs.
+
+spec fn Volume.is_listed(self, student: Str, id: Int) -> Bool {
+  @homes.position(student) is some(seat) and @baskets.has(seat, id)
+}
+
+spec fn Volume.purged_nothing(self, before: Volume) -> Bool {
+  identical(@disk, before.disk) and @baskets.has_all_of(before.baskets)
 }
