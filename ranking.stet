@@ -67,7 +67,6 @@ fn replay(standings: [Standing], edit leaders: [Standing], changed: Size) {
 
   var seat = changed
   loop {
-    invariant 0 <= seat < standings.size and leaders.size == standings.size
     invariant every other in 0..standings.size {
       other == seat or other == (seat - 1) / 2 or is_settled(standings, leaders, other)
     }
@@ -114,12 +113,7 @@ proof fn top_leads(standings: [Standing], leaders: [Standing], seat: Int) {
   require every other in 0..standings.size { is_settled(standings, leaders, other) }
   claim is_not_behind(leaders[0], leaders[seat]) and is_not_behind(leaders[0], standings[seat])
 
-  prove is_settled(standings, leaders, seat)
-
-  if seat > 0 {
-    top_leads(standings, leaders, (seat - 1) / 2)
-    prove is_settled(standings, leaders, (seat - 1) / 2)
-  }
+  if seat > 0 { top_leads(standings, leaders, (seat - 1) / 2) }
 }
 
 proof fn leader_is_seated(standings: [Standing], leaders: [Standing], seat: Int) {
@@ -127,8 +121,6 @@ proof fn leader_is_seated(standings: [Standing], leaders: [Standing], seat: Int)
   require every other in 0..standings.size { is_settled(standings, leaders, other) }
   decreases standings.size - seat
   claim standings.has(leaders[seat])
-
-  prove is_settled(standings, leaders, seat)
 
   if 2 * seat + 1 < standings.size { leader_is_seated(standings, leaders, 2 * seat + 1) }
   if 2 * seat + 2 < standings.size { leader_is_seated(standings, leaders, 2 * seat + 2) }

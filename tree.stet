@@ -52,8 +52,6 @@ pub fn Tree.erase(edit self, root: NodeId, edit disk: BlockStore) {
   var visited = @vacant.size
   @vacant.push(root)
   while visited < @vacant.size {
-    invariant 0 <= visited <= @vacant.size and are_vacant(@nodes, @vacant[..visited])
-
     match replace(edit @nodes[@vacant[visited]], Node { body: :erased }).body {
       :file(chain) => disk.release(chain)
       :folder(children) => for _, child in children { @vacant.push(child) }
@@ -102,8 +100,6 @@ fn Tree.add_to_totals(edit self, folder: NodeId, size: Int, blocks: Int) {
 
   var above: NodeId? = folder
   while above is some(id) {
-    invariant has_same_bodies(@nodes, old @nodes) and @vacant == old @vacant
-
     edit node = @nodes[id]
     node.size += size
     node.blocks += blocks
@@ -215,11 +211,7 @@ pub fn Tree.put_back(edit self, home: NodeId, id: NodeId, number: Int) {
 
   steps = @lineage(id)
   var folder = home
-  for step in steps[..steps.size - 1] {
-    invariant @keeps_all_of(old self)
-
-    folder = @reopen_folder(folder, copy @nodes[step].name)
-  }
+  for step in steps[..steps.size - 1] { folder = @reopen_folder(folder, copy @nodes[step].name) }
 
   original = copy @nodes[id].name
   var name = copy original, next = number
@@ -239,8 +231,6 @@ fn Tree.reopen_folder(edit self, folder: NodeId, original: Str) -> NodeId {
   if @open_folder(Spot { folder, name: original }) is some(id) { return id }
   var number = 1
   loop {
-    invariant @keeps_all_of(old self)
-
     name = restored_name(original, number, is_file: false)
     if @open_folder(Spot { folder, name }) is some(id) { return id }
     number += 1

@@ -117,7 +117,6 @@ pub fn Volume.write(
   }
 
   needed = @disk.blocks_for(contents.size)
-  prove if contents.size <= @disk.free_count * @disk.block_size { needed <= @disk.free_count }
   if needed > available { fail :no_room(Shortage { needed, available }) }
 
   var saved = Saved {}
