@@ -19,8 +19,7 @@ pub type Shortage = problem.Shortage
 
 pub type Kind = file | folder
 
-// A live file or folder. A folder's size in bytes, and its blocks, are those of all that's under
-// it.
+// A live file or folder. The size is in bytes, and a folder counts all that's under it.
 pub data Entry { name: Text, kind: Kind, size: Size, blocks: Size }
 
 // Something that a student discarded. A folder is one loss, with all that was in it.
@@ -134,9 +133,9 @@ pub fn Volume.write(
   saved
 }
 
-// Destroys one loss for good. This never takes a folder that another loss still remembers: that
-// loss left the folder while it was live, so it's an older one of the same student's, and has gone
-// first.
+// Destroys one loss for good. No other loss can still remember a folder that goes with it, since
+// any that left such a folder is an older one of the same student's, and was purged first. Sharing
+// folders, or purging in another order, would break that.
 fn Volume.purge(edit self) -> Loss {
   victim = @baskets.remove_victim()
   loss = @describe(victim.seat, victim.id, victim.tombstone)
@@ -207,10 +206,12 @@ fn Volume.discard(edit self, seat: Size, node: NodeId, cause: Cause, when: Momen
   @baskets.add(seat, Tombstone { node, blocks: @tree.nodes[node].blocks, cause, when })
 }
 
-// Returns all that a student can restore, oldest first.
+// Returns all that a student can restore, newest first. Restoring in that order brings a folder
+// back before the earlier losses that belong in it.
 pub fn Volume.losses(self, student: Str) -> List<Loss> fails Problem {
   seat = @seat_of(student)
-  @baskets.tombstones(seat).iter().map((id, tombstone) => @describe(seat, id, tombstone))
+  newest_first = @baskets.tombstones(seat).iter().descending()
+  newest_first.map((id, tombstone) => @describe(seat, id, tombstone))
 }
 
 fn Volume.describe(self, seat: Size, id: LossId, tombstone: Tombstone) -> Loss {

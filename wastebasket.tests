@@ -90,7 +90,7 @@ test "a deleted folder is one loss, which keeps its blocks" {
   expect volume.losses("bo").is_empty() and volume.discarded_blocks("bo") == 0
 }
 
-test "losses are listed oldest first, under their folders' present names" {
+test "losses are listed newest first, under their folders' present names" {
   var volume = classroom(8)
   for name in ["wren", "heron"] {
     volume.write("ann", "art/{name}", name, monday)
@@ -98,7 +98,7 @@ test "losses are listed oldest first, under their folders' present names" {
   }
 
   volume.move("ann", "art", "birds", monday)
-  expect volume.losses("ann").map(loss => loss.path) == ["birds/wren", "birds/heron"]
+  expect volume.losses("ann").map(loss => loss.path) == ["birds/heron", "birds/wren"]
 }
 
 test "the home folder and missing files can't be deleted" {
@@ -154,6 +154,16 @@ test "vanished folders are made again, and the rest of their contents stay resto
   expect volume.text("ann", "art (restored 2)/oil/heron") == "grey"
 }
 
+test "restoring in the listed order puts everything back together" {
+  var volume = classroom(8)
+  volume.make_folders("ann", "art/oil")
+  _ = volume.lose("ann", "art/oil/wren")
+  volume.delete("ann", "art/oil", monday)
+  volume.delete("ann", "art", monday)
+  losses = volume.losses("ann")
+  expect losses.map(loss => volume.restore("ann", loss.id)) == ["art", "art/oil", "art/oil/wren"]
+}
+
 test "a restored file goes beside the live ones that have its names" {
   var volume = classroom(8)
   id = volume.lose("ann", "a.png")
@@ -182,7 +192,7 @@ test "each version that's saved over can be restored" {
   expect volume.write("ann", "a.png", "second", monday + 24h).replaced == 1
   expect volume.write("ann", "a.png", "third", monday + 48h).replaced == 2
   expect volume.losses("ann").map(loss => (loss.size, loss.cause, loss.when))
-    == [(5, Cause.replaced, monday + 24h), (6, Cause.replaced, monday + 48h)]
+    == [(6, Cause.replaced, monday + 48h), (5, Cause.replaced, monday + 24h)]
 
   for (id, version) in [(2, "second"), (1, "first")] {
     path = volume.restore("ann", id)

@@ -118,7 +118,7 @@ fn compare(volume: Volume, model: Model, student: Text) {
 
   expect volume.discarded_blocks(student) == model.discarded_blocks(student)
   expect volume.losses(student)
-    == model.discarded.filter(loss => loss.student == student).map(loss => Loss {
+    == model.discarded.reversed().filter(loss => loss.student == student).map(loss => Loss {
       id: loss.id,
       student,
       path: joined(model.path_of(loss)),
