@@ -14,3 +14,12 @@
 5. Discarded work never keeps me from saving, and a call that's refused changes nothing.
 6. Deleting a folder takes no longer when there's more in it.
 7. Nobody else can read, delete or restore my work.
+
+## Other rules
+- A loss returns to the folder that it left, wherever that is now, and not to a newer folder with that folder's old name.
+- If that folder is discarded too, the loss goes to the path where the folder was. Live folders on that path are used, and missing ones are made empty. If a file has a folder's name, the folder becomes `art (restored 1)`, or the next number that no file has.
+- A loss whose name is taken comes back as `heron (restored 7).png`, where 7 is its id, or the next number that's free.
+- A folder is restored or purged whole, and is never merged with another. So if a file's restore has made `art` again, the old `art` comes back beside it.
+- Age is the order of discarding, and not the time that the caller passes. A loss that's restored and discarded again is a new one, with a new id.
+- Names are compared byte for byte. Extra slashes are ignored, and `.` and `..` are refused.
+- A home folder can't be moved or deleted.
