@@ -23,3 +23,4 @@
 - Age is the order of discarding, and not the time that the caller passes. A loss that's restored and discarded again is a new one, with a new id.
 - Names are compared byte for byte. Extra slashes are ignored, and `.` and `..` are refused.
 - A home folder can't be moved or deleted.
+- A call with several faults is refused for the first: the student, then each path in turn, then what's at it, and room last.

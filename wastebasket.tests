@@ -186,6 +186,16 @@ test "files stay together when a file has taken their folder's name" {
   expect volume.text("ann", "art") == "note"
 }
 
+test "a dot in a folder's name doesn't start an extension" {
+  var volume = classroom(8)
+  volume.make_folders("ann", "v1.2")
+  wren = volume.lose("ann", "v1.2/wren")
+  folder = volume.delete("ann", "v1.2", monday)
+  volume.write("ann", "v1.2", "note", monday)
+  expect volume.restore("ann", wren) == "v1.2 (restored 1)/wren"
+  expect volume.restore("ann", folder) == "v1.2 (restored 2)"
+}
+
 test "each version that's saved over can be restored" {
   var volume = classroom(8)
   expect volume.write("ann", "a.png", "first", monday).replaced is none
@@ -206,7 +216,9 @@ test "a file that's renamed over can be restored" {
   var volume = classroom(8)
   volume.write("ann", "a.png", "old", monday)
   volume.write("ann", "a.tmp", "new", monday)
-  expect volume.move("ann", "a.tmp", "a.png", monday) == 1
+  expect volume.move("ann", "a.tmp", "a.png", monday + 24h) == 1
+  expect volume.losses("ann").map(loss => (loss.cause, loss.when))
+    == [(Cause.replaced, monday + 24h)]
   expect volume.move("ann", "a.png", "a.png", monday) is none
   path = volume.restore("ann", 1)
   expect volume.text("ann", path) == "old" and volume.text("ann", "a.png") == "new"

@@ -1,144 +1,136 @@
 // Takes random steps on a volume and on the plain model, and compares all that a student can see.
 import random { Rng }
-import wastebasket { Entry, Kind, Loss, Volume }
-import ./model { Item, Model, block_size, blocks_of, size_of }
+import wastebasket { Problem, Volume }
+import ./model { Model, joined }
 
 const students: List<Text> = ["ann", "bo", "cy", "di"]
-const now = Moment.epoch()
+
+// A run uses the names of one row. They're so few that they often collide, even with a name that a
+// restore would choose.
+const name_sets: List<List<Text>> = [
+  ["a", "b", "a (restored 1)"],
+  ["v1.2", "v1.2 (restored 1)", "v1 (restored 2).2"],
+  [".a", "a.", "é.b.c"],
+  ["...", "a", "A"],
+]
 
 test "a volume agrees with the plain model" (seed: u32, size: u8) {
   set_time_limit(120s)
-  var rng = random.new(seed), model = Model { block_count: size % 40 }
-  var volume = Volume.new(model.block_count, block_size)
+  var rng = random.new(seed)
+  var model = Model { block_count: size % 40, block_size: [1, 3, 4][rng.below(3)] }
+  var volume = Volume.new(model.block_count, model.block_size)
   class = students[..1 + rng.below(students.size)]
-  for student in class {
-    volume.enroll(student)
-    model.make_folders([student])
-  }
+  names = name_sets[rng.below(name_sets.size)]
 
-  for _ in 0..150 {
-    take_step(edit volume, edit model, edit rng, class[rng.below(class.size)])
+  // The rest of the class enrolls along the way.
+  volume.enroll(class[0])
+  model.enroll(class[0])
+  for _ in 0..200 {
+    take_step(edit volume, edit model, edit rng, class[rng.below(class.size)], names)
     expect volume.free_blocks() == model.free_blocks()
     for student in class { compare(volume, model, student) }
   }
 
   // Whatever is still listed has to come back, with the contents that the model kept.
   for student in class {
-    for loss in volume.losses(student) {
-      expect volume.restore(student, loss.id) == joined(model.restore(student, loss.id))
+    for loss in model.discarded.reversed().filter(loss => loss.student == student) {
+      expect volume.restore(student, loss.id) == model.restore(student, loss.id)
     }
 
     compare(volume, model, student)
   }
 }
 
-// A refused call has to be refused by both, and to leave the volume exactly as it was.
-fn take_step(edit volume: Volume, edit model: Model, edit rng: Rng, student: Text) {
+fn take_step(edit volume: Volume, edit model: Model, edit rng: Rng, student: Text, names: [Text]) {
   before = copy volume
-  path = random_path(model, edit rng, student)
-  agreed = match rng.below(10) {
-    0 | 1 => (
-      succeeded(() => volume.make_folders(student, joined(path))),
-      succeeded(() => model.make_folders(path)),
-    )
-    2..=5 => {
-      contents = rng.bytes(rng.below(5 * block_size))
-      var purged = List<Int>(), expected = List<Int>()
-      outcomes = (
-        succeeded(() => {
-          purged = volume.write(student, joined(path), contents, now).purged.map(loss => loss.id)
-        }),
-        succeeded(() => { expected = model.write(path, contents) }),
-      )
+  path = random_path(model, edit rng, student, names)
 
-      expect purged == expected
-      outcomes
-    }
-    6 => {
-      to = random_path(model, edit rng, student)
-      (
-        succeeded(() => { volume.move(student, joined(path), joined(to), now) }),
-        succeeded(() => model.move(path, to)),
-      )
-    }
-    7 | 8 => (
-      succeeded(() => { volume.delete(student, joined(path), now) }),
-      succeeded(() => { model.discard(path, false) }),
-    )
-    else => {
-      // This may be somebody else's loss.
-      id = rng.choice(model.discarded.map(loss => loss.id)) else 1
-      var restored = "", expected = ""
-      outcomes = (
-        succeeded(() => { restored = volume.restore(student, id) }),
-        succeeded(() => { expected = joined(model.restore(student, id)) }),
-      )
-
-      expect restored == expected
-      outcomes
-    }
+  // The clock jumps both ways, since age mustn't depend on it.
+  now = Moment.from_seconds(rng.between(-1_000_000_000, 100_000_000_000))
+  if model.under([student]).is_empty() and rng.chance(0.5) {
+    volume.enroll(student)
+    model.enroll(student)
+    return
   }
 
-  expect agreed.0 == agreed.1
-  expect agreed.0 or volume == before
+  succeeded = match rng.below(22) {
+    0..=3 =>
+      agree(() => volume.make_folders(student, path), () => model.make_folders(student, path))
+    4..=11 => {
+      contents = rng.bytes(rng.below(5 * model.block_size))
+      agree(
+        () => volume.write(student, path, contents, now),
+        () => model.write(student, path, contents, now),
+      )
+    }
+    12 | 13 => {
+      to = random_path(model, edit rng, student, names)
+      agree(() => volume.move(student, path, to, now), () => model.move(student, path, to, now))
+    }
+    14..=17 =>
+      agree(() => volume.delete(student, path, now), () => model.delete(student, path, now))
+    18..=20 => {
+      // This may be somebody else's loss, or one that's gone.
+      listed = rng.choice(model.discarded.map(loss => loss.id)) else 1
+      id = if rng.chance(0.9) { listed } else { rng.between(-1, model.loss_count + 1) }
+      agree(() => volume.restore(student, id), () => model.restore(student, id))
+    }
+    else => agree(() => volume.enroll(student), () => model.enroll(student))
+  }
+
+  expect succeeded or volume == before
+  agree(() => volume.read(student, path), () => model.read(student, path))
+  agree(() => volume.list(student, path), () => model.list(student, path))
 }
 
-fn succeeded<E>(call: fn() fails E) -> Bool {
-  call() catch _ { return false }
-  true
+type Outcome<T> = returned(T) | refused(Problem)
+
+fn outcome<T: Owned>(call: fn() -> T fails Problem) -> Outcome<T> {
+  :returned(call() catch problem { return :refused(problem) })
 }
 
-// Starts from something live or lost, and uses so few names that they often collide.
-fn random_path(model: Model, edit rng: Rng, student: Text) -> List<Text> {
+// Both calls have to return the same, or be refused for the same reason. Says if they returned.
+fn agree<T: Owned + Equal>(
+  real: fn() -> T fails Problem,
+  plain: fn() -> T fails Problem,
+) -> ignorable Bool {
+  expected = outcome(plain)
+  expect outcome(real) == expected
+  expected is :returned(_)
+}
+
+// Starts from something live or lost. Now and then it has extra slashes, or isn't allowed.
+fn random_path(model: Model, edit rng: Rng, student: Text, names: [Text]) -> Text {
+  var path = random_names(model, edit rng, student, names)
+  while rng.chance(0.1) {
+    path.insert(rng.between(1, path.size), ["", "", "", "", ".", ".."][rng.below(6)])
+  }
+
+  joined(path)
+}
+
+fn random_names(model: Model, edit rng: Rng, student: Text, names: [Text]) -> List<Text> {
+  if rng.chance(0.02) { return [student] }
   lost = model.discarded.filter(loss => loss.student == student).map(loss => model.path_of(loss))
   if rng.chance(0.3) and rng.choice(lost) is some(former) {
     return former[..rng.between(2, former.size)]
   }
 
-  items = model.under([student])
-  var path = copy items[rng.below(items.size)].path
-  while path.size == 1 or rng.chance(0.4) { path.push(["a", "b", "a (restored 1)"][rng.below(3)]) }
+  var path = rng.choice(model.under([student]))?.path else [student]
+  while path.size == 1 or rng.chance(0.4) { path.push(names[rng.below(names.size)]) }
   path
-}
-
-fn joined(path: [Text]) -> Text { path[1..].join("/") }
-
-fn kind_of(item: Item) -> Kind {
-  if item.contents is none { :folder } else { :file }
 }
 
 fn compare(volume: Volume, model: Model, student: Text) {
   for item in model.under([student]) {
+    path = joined(item.path)
     if item.contents is some(contents) {
-      expect volume.read(student, joined(item.path)) == contents
+      expect volume.read(student, path) == contents
     } else {
-      expect volume.list(student, joined(item.path)) == entries(model, item.path)
+      expect volume.list(student, path) == model.list(student, path)
     }
   }
 
-  expect volume.discarded_blocks(student) == model.discarded_blocks(student)
-  expect volume.losses(student)
-    == model.discarded.reversed().filter(loss => loss.student == student).map(loss => Loss {
-      id: loss.id,
-      student,
-      path: joined(model.path_of(loss)),
-      kind: kind_of(loss.items[0]),
-      size: size_of(loss.items),
-      blocks: blocks_of(loss.items),
-      cause: if loss.was_replaced { :replaced } else { :deleted },
-      when: now,
-    })
-}
-
-fn entries(model: Model, folder: [Text]) -> List<Entry> {
-  children = model.under(folder).filter(item => item.path.size == folder.size + 1)
-  children.sorted_by(item => item.path).map(item => {
-    all = model.under(item.path)
-    Entry {
-      name: item.path[folder.size],
-      kind: kind_of(item),
-      size: size_of(all),
-      blocks: blocks_of(all),
-    }
-  })
+  agree(() => volume.discarded_blocks(student), () => model.discarded_blocks(student))
+  agree(() => volume.losses(student), () => model.losses(student))
 }

@@ -1,29 +1,40 @@
 // A slow, plain volume, written from SPEC.md and NOTES.md. It has no blocks, links or running
 // totals: each item has its whole path and its contents, and everything is found by searching.
-
-pub const block_size = 4
+import wastebasket { Cause, Entry, Kind, Loss, Problem, Saved, Shortage }
 
 // A path starts with the student's name. A folder has no contents.
 pub data Item { identity: Int, path: List<Text>, contents: List<u8>? }
 
 // The items' paths start at the name of the one that was discarded, which comes first.
-pub data Discarded { id: Int, student: Text, parent: Int, items: List<Item>, was_replaced: Bool }
+pub data Discarded {
+  id: Int,
+  student: Text,
+  parent: Int,
+  items: List<Item>,
+  cause: Cause,
+  when: Moment,
+}
 
 pub data Model {
   block_count: Int,
+  block_size: Int,
   live: List<Item> = [],
   discarded: List<Discarded> = [],
   item_count: Int = 0,
   loss_count: Int = 0,
 }
 
-pub data Refused {}
+fn size_of(items: [Item]) -> Int { items.sum(item => item.contents?.size else 0) }
 
-pub fn size_of(items: [Item]) -> Int { items.sum(item => item.contents?.size else 0) }
-
-pub fn blocks_of(items: [Item]) -> Int {
-  items.sum(item => (item.contents?.size else 0).ceil_div(block_size))
+fn Model.blocks_of(self, items: [Item]) -> Int {
+  items.sum(item => (item.contents?.size else 0).ceil_div(@block_size))
 }
+
+fn kind_of(item: Item) -> Kind {
+  if item.contents is none { :folder } else { :file }
+}
+
+pub fn joined(path: [Text]) -> Text { path[1..].join("/") }
 
 fn parent_of(path: [Text]) -> [Text] { path[..path.size - 1] }
 
@@ -40,12 +51,80 @@ pub fn Model.under(self, path: [Text]) -> List<Item> {
   @live.filter(item => item.path.starts_with(path)).sorted_by(item => item.path.size)
 }
 
-pub fn Model.discarded_blocks(self, student: Str) -> Int {
-  @discarded.sum(loss => if loss.student == student { blocks_of(loss.items) } else { 0 })
+fn Model.parse(self, student: Str, text: Str) -> List<Text> fails Problem {
+  if @item([student]) is none { fail :unknown_student }
+  var path: List<Text> = [student]
+  for name in text.split('/') {
+    if name == "." or name == ".." { fail :bad_path }
+    if name != "" { path.push(name) }
+  }
+
+  path
+}
+
+// Parses a path that something could be put at, or taken from.
+fn Model.parse_spot(self, student: Str, text: Str) -> List<Text> fails Problem {
+  path = @parse(student, text)
+  if path.size == 1 { fail :bad_path }
+  if @existing(parent_of(path)).contents is not none { fail :not_a_folder }
+  path
+}
+
+fn Model.existing(self, path: [Text]) -> Item fails Problem {
+  for depth in 1..path.size {
+    if @is_file(path[..depth]) { fail :not_a_folder }
+  }
+
+  @item(path) else fail :missing
+}
+
+pub fn Model.read(self, student: Str, text: Str) -> List<u8> fails Problem {
+  @existing(@parse(student, text)).contents else fail :not_a_file
+}
+
+pub fn Model.list(self, student: Str, text: Str) -> List<Entry> fails Problem {
+  folder = @parse(student, text)
+  if @existing(folder).contents is not none { fail :not_a_folder }
+  children = @under(folder).filter(item => item.path.size == folder.size + 1)
+  children.sorted_by(item => item.path).map(item => {
+    all = @under(item.path)
+    Entry {
+      name: item.path[folder.size],
+      kind: kind_of(item),
+      size: size_of(all),
+      blocks: @blocks_of(all),
+    }
+  })
+}
+
+pub fn Model.losses(self, student: Str) -> List<Loss> fails Problem {
+  _ = @parse(student, "")
+  @discarded.reversed().filter(loss => loss.student == student).map(loss => @describe(loss))
+}
+
+fn Model.describe(self, loss: Discarded) -> Loss {
+  Loss {
+    id: loss.id,
+    student: loss.student,
+    path: joined(@path_of(loss)),
+    kind: kind_of(loss.items[0]),
+    size: size_of(loss.items),
+    blocks: @blocks_of(loss.items),
+    cause: loss.cause,
+    when: loss.when,
+  }
+}
+
+pub fn Model.discarded_blocks(self, student: Str) -> Int fails Problem {
+  @losses(student).sum(loss => loss.blocks)
+}
+
+fn Model.weight(self, student: Str) -> Int {
+  @discarded.sum(loss => if loss.student == student { @blocks_of(loss.items) } else { 0 })
 }
 
 pub fn Model.free_blocks(self) -> Int {
-  @block_count - blocks_of(@live) - @discarded.sum(loss => blocks_of(loss.items))
+  @block_count - @blocks_of(@live) - @discarded.sum(loss => @blocks_of(loss.items))
 }
 
 // Where a loss was, given where its parent is now, or was when that was discarded in turn.
@@ -67,9 +146,15 @@ fn Model.create(edit self, path: [Text], contents: List<u8>?) {
   @live.push(Item { identity: @item_count, path, contents })
 }
 
-pub fn Model.make_folders(edit self, path: [Text]) {
+pub fn Model.enroll(edit self, student: Str) fails Problem {
+  if @item([student]) is not none { fail :already_enrolled }
+  @create([student], none)
+}
+
+pub fn Model.make_folders(edit self, student: Str, text: Str) fails Problem {
+  path = @parse(student, text)
   for depth in 1..=path.size {
-    if @is_file(path[..depth]) { fail Refused {} }
+    if @is_file(path[..depth]) { fail :not_a_folder }
     if not @is_folder(path[..depth]) { @create(path[..depth], none) }
   }
 }
@@ -84,61 +169,87 @@ fn Model.place(edit self, items: [Item], path: [Text]) {
   for item in items { @live.push(Item { ..item, path: path + item.path[1..] }) }
 }
 
-pub fn Model.discard(edit self, path: [Text], was_replaced: Bool) -> ignorable Int {
-  if @item(path) is none { fail Refused {} }
+fn Model.discard(edit self, path: [Text], cause: Cause, when: Moment) -> Int {
   parent = @under(parent_of(path))[0].identity
   items = @lift(path)
   @loss_count += 1
-  @discarded.push(Discarded { id: @loss_count, student: path[0], parent, items, was_replaced })
+  @discarded.push(Discarded { id: @loss_count, student: path[0], parent, items, cause, when })
   @loss_count
 }
 
-// Returns the ids of the losses that were purged.
-pub fn Model.write(edit self, path: [Text], contents: [u8]) -> List<Int> {
-  if not @is_folder(parent_of(path)) or @is_folder(path) { fail Refused {} }
-  needed = contents.size.ceil_div(block_size)
-  if blocks_of(@live.filter(item => item.path != path)) + needed > @block_count { fail Refused {} }
-  if @is_file(path) { @discard(path, true) }
+pub fn Model.delete(edit self, student: Str, text: Str, now: Moment) -> Int fails Problem {
+  path = @parse_spot(student, text)
+  _ = @existing(path)
+  @discard(path, :deleted, now)
+}
 
-  var purged = List<Int>()
+pub fn Model.write(edit self, student: Str, text: Str, contents: [u8], now: Moment) -> Saved
+    fails Problem {
+  path = @parse_spot(student, text)
+  if @is_folder(path) { fail :not_a_file }
+  needed = contents.size.ceil_div(@block_size)
+  available = @block_count - @blocks_of(@live.filter(item => item.path != path))
+  if needed > available { fail :no_room(Shortage { needed, available }) }
+
+  var saved = Saved {}
+  if @is_file(path) { saved.replaced = @discard(path, :replaced, now) }
   while @free_blocks() < needed {
-    most = @discarded.map(loss => @discarded_blocks(loss.student)).max()
-    oldest = @discarded.find_where(loss => @discarded_blocks(loss.student) == most)
-    purged.push(@discarded.remove(oldest else panic("something is discarded")).id)
+    most = @discarded.map(loss => @weight(loss.student)).max()
+    oldest = @discarded.find_where(loss => @weight(loss.student) == most)
+      else panic("something is discarded")
+    saved.purged.push(@describe(@discarded[oldest]))
+    @discarded.remove(oldest)
   }
 
   @create(path, copy contents)
-  purged
+  saved
 }
 
-pub fn Model.move(edit self, path: [Text], to: [Text]) {
-  if @item(path) is none or not @is_folder(parent_of(to)) { fail Refused {} }
-  if to == path { return }
-  if to.starts_with(path) { fail Refused {} }
-  if @is_file(path) and @is_file(to) { @discard(to, true) }
-  if @item(to) is not none { fail Refused {} }
+pub fn Model.move(edit self, student: Str, text: Str, to_text: Str, now: Moment) -> Int?
+    fails Problem {
+  path = @parse_spot(student, text)
+  _ = @existing(path)
+  to = @parse_spot(student, to_text)
+  if to == path { return none }
+  if to.starts_with(path) { fail :into_itself }
+  var replaced: Int? = none
+  if @is_file(path) and @is_file(to) { replaced = @discard(to, :replaced, now) }
+  if @item(to) is not none { fail :already_exists }
   items = @lift(path)
   @place(items, to)
+  replaced
 }
 
-// The names that the tests use have no extensions.
-pub fn Model.restore(edit self, student: Str, id: Int) -> List<Text> {
-  at = @discarded.find_where(loss => loss.id == id and loss.student == student) else fail Refused {}
+pub fn Model.restore(edit self, student: Str, id: Int) -> Text fails Problem {
+  _ = @parse(student, "")
+  at = @discarded.find_where(loss => loss.id == id and loss.student == student)
+    else fail :not_restorable
   remembered = @path_of(@discarded[at])
   var path = List<Text>()
   for depth, name in remembered {
     is_last = depth == remembered.size - 1
+    is_file = is_last and kind_of(@discarded[at].items[0]) == :file
+    stem_size = if is_file { stem_size_of(name) } else { name.size }
     var number = if is_last { id } else { 1 }
     path.push(name)
     while @is_file(path) or (is_last and @is_folder(path)) {
-      path[depth] = "{name} (restored {number})"
+      path[depth] = "{name[..stem_size]} (restored {number}){name[stem_size..]}"
       number += 1
     }
 
-    if not is_last { @make_folders(path) }
+    if not is_last and not @is_folder(path) { @create(path, none) }
   }
 
   loss = @discarded.remove(at)
   @place(loss.items, path)
-  path
+  joined(path)
+}
+
+// A file's extension starts at its last dot, unless that's where its name starts.
+fn stem_size_of(name: Str) -> Size {
+  for at in reverse 1..name.size {
+    if name[at] == '.' { return at }
+  }
+
+  name.size
 }
