@@ -32,6 +32,11 @@ pub fn Tree.new() -> Tree { Tree {} }
 pub fn Tree.new_folder(edit self) -> NodeId { @insert(Node { body: :folder(Map()) }) }
 
 pub fn Tree.new_file(edit self, chain: Chain, blocks: Size) -> NodeId {
+  claim chain_of(@nodes, result) == chain and chain_of(old @nodes, result) is none
+  claim every id: NodeId {
+    id == result or chain_of(@nodes, id) == chain_of(old @nodes, id)
+  }
+
   @insert(Node { size: chain.size, blocks, body: :file(chain) })
 }
 
@@ -48,10 +53,15 @@ fn Tree.insert(edit self, take node: Node) -> NodeId {
 // Destroys a detached node and all that's under it, and frees their blocks. No other detached node
 // may still have one of them as its parent.
 pub fn Tree.erase(edit self, root: NodeId, edit disk: BlockStore) {
+  proved require are_stored_on(@nodes, disk)
+  claim are_stored_on(@nodes, disk)
+
   // The end of the vacant list doubles as the queue of nodes to visit, so any depth is safe.
   var visited = @vacant.size
   @vacant.push(root)
   while visited < @vacant.size {
+    invariant are_stored_on(@nodes, disk)
+
     match replace(edit @nodes[@vacant[visited]], Node { body: :erased }).body {
       :file(chain) => disk.release(chain)
       :folder(children) => for _, child in children { @vacant.push(child) }
@@ -72,7 +82,7 @@ pub fn Tree.at(self, spot: Spot) -> NodeId? {
 // This is the only way into a folder, and it never replaces what's there.
 pub fn Tree.attach(edit self, id: NodeId, spot: Spot) {
   claim @keeps_all_of(old self) and @at(spot) == id
-  claim @nodes.size == old @nodes.size
+  claim @nodes.size == old @nodes.size and has_same_files(@nodes, old @nodes)
   claim every other, node in old @nodes {
     other == spot.folder or identical(@nodes[other].body, node.body)
   }
@@ -85,6 +95,8 @@ pub fn Tree.attach(edit self, id: NodeId, spot: Spot) {
 }
 
 pub fn Tree.detach(edit self, id: NodeId) {
+  claim has_same_files(@nodes, old @nodes)
+
   folder = @nodes[id].parent else panic("a home folder is never detached")
   name = copy @nodes[id].name
   :folder(children) = edit @nodes[folder].body else panic("a parent is a folder")
@@ -162,7 +174,7 @@ pub fn Tree.make_folders(edit self, home: NodeId, path: Str) fails Problem {
 
 // Returns the folder at a spot, making one if the spot is vacant. Returns none if a file is there.
 fn Tree.open_folder(edit self, spot: Spot) -> NodeId? {
-  claim @keeps_all_of(old self)
+  claim @keeps_all_of(old self) and has_same_files(@nodes, old @nodes)
   claim if (old self).at(spot) is none {
     result is some(id) and @is_empty_folder(id)
   } else {
@@ -207,7 +219,7 @@ pub fn Tree.is_within(self, id: NodeId, outer: NodeId) -> Bool { @lineage(id).ha
 // If its own name is taken, the new name has `number` in it. Counting from a number that differs
 // for each loss keeps this quick when many versions of one file are restored.
 pub fn Tree.put_back(edit self, home: NodeId, id: NodeId, number: Int) {
-  claim @keeps_all_of(old self)
+  claim @keeps_all_of(old self) and has_same_files(@nodes, old @nodes)
 
   steps = @lineage(id)
   var folder = home
@@ -226,7 +238,7 @@ pub fn Tree.put_back(edit self, home: NodeId, id: NodeId, number: Int) {
 // Finds or makes the folder that stands for a remembered one. If a file has taken its name,
 // counting from 1 every time brings the files that shared that folder back together.
 fn Tree.reopen_folder(edit self, folder: NodeId, original: Str) -> NodeId {
-  claim @keeps_all_of(old self)
+  claim @keeps_all_of(old self) and has_same_files(@nodes, old @nodes)
 
   if @open_folder(Spot { folder, name: original }) is some(id) { return id }
   var number = 1
@@ -260,6 +272,27 @@ pub spec fn Tree.keeps_all_of(self, before: Tree) -> Bool {
       :erased => true
     }
   }
+}
+
+// Every file's chain is in use, and is in use for no other file.
+pub spec fn are_stored_on(nodes: [Node], disk: BlockStore) -> Bool {
+  every id: NodeId {
+    if chain_of(nodes, id) is some(chain) {
+      disk.contents_of(chain) is not none and every other: NodeId {
+        if chain_of(nodes, other) is some(other_chain) and other != id {
+          not chain.overlaps(other_chain)
+        }
+      }
+    }
+  }
+}
+
+pub spec fn chain_of(nodes: [Node], id: NodeId) -> Chain? {
+  if id < nodes.size and nodes[id].body is :file(chain) { chain } else { none }
+}
+
+pub spec fn has_same_files(nodes: [Node], before: [Node]) -> Bool {
+  every id: NodeId { chain_of(nodes, id) == chain_of(before, id) }
 }
 
 spec fn has_same_bodies(nodes: [Node], before: [Node]) -> Bool {

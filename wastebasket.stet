@@ -10,7 +10,7 @@ pub module
 import ./baskets { Baskets, Tombstone }
 import ./blocks { BlockStore }
 import ./problem
-import ./tree { NodeId, Tree }
+import ./tree { NodeId, Spot, Tree }
 
 pub type Cause = baskets.Cause
 pub type LossId = baskets.LossId
@@ -40,6 +40,7 @@ pub data Saved { replaced: LossId? = none, purged: List<Loss> = [] }
 
 // A student's position in `homes` is their seat.
 pub type Volume { disk: BlockStore, tree: Tree, baskets: Baskets, homes: Map<Text, NodeId> }
+  claim tree.are_stored_on(@tree.nodes, @disk)
 
 // Makes an empty volume. Its blocks are held in memory.
 pub fn Volume.new(block_count: Int, block_size: Int = 4096) -> Volume fails Problem {
@@ -128,9 +129,15 @@ pub fn Volume.write(
     saved.purged.push(@purge())
   }
 
-  file = @tree.new_file(@disk.store(contents), needed)
-  @tree.attach(file, spot)
+  @add_file(spot, contents)
   saved
+}
+
+fn Volume.add_file(edit self, spot: Spot, contents: [u8]) {
+  claim identical(@baskets, old @baskets)
+
+  file = @tree.new_file(@disk.store(contents), @disk.blocks_for(contents.size))
+  @tree.attach(file, spot)
 }
 
 // Destroys one loss for good. No other loss can still remember a folder that goes with it, since
