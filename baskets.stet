@@ -16,11 +16,13 @@ type Basket { tombstones: SortedMap<LossId, Tombstone>, blocks: Size }
   claim @tombstones.is_valid()
   claim @blocks == @tombstones.entries().sum(entry => entry.value.blocks)
 
+// `places` says where each node's tombstone is.
 pub type Baskets {
   baskets: List<Basket>,
   ranking: Ranking,
   last_id: LossId,
   pub readonly blocks: Size,
+  places: ProofOnly<SpecMap<NodeId, Place>>,
 }
   claim @blocks == @baskets.sum(basket => basket.blocks)
   claim @ranking.standings.size == @baskets.size
@@ -28,13 +30,40 @@ pub type Baskets {
   claim every basket in @baskets {
     every entry in basket.tombstones.entries() { entry.key <= @last_id }
   }
+  claim every node: NodeId {
+    if @place_of(node) is some(place) {
+      @find(place.seat, place.id) is some(tombstone) and tombstone.node == node
+    }
+  }
+  claim every seat: Size {
+    every id: LossId {
+      if @find(seat, id) is some(tombstone) { @place_of(tombstone.node) == Place { seat, id } }
+    }
+  }
+
+// Proof-only fields can't be compared as a program runs, so this leaves them out.
+pub Baskets is Equal {
+  fn equals(self, other: Self) -> Bool {
+    @baskets == other.baskets
+      and @ranking == other.ranking
+      and (@last_id, @blocks) == (other.last_id, other.blocks)
+  }
+}
 
 pub fn Baskets.new() -> Baskets {
-  Baskets { baskets: [], ranking: Ranking.new(), last_id: 0, blocks: 0 }
+  Baskets {
+    baskets: [],
+    ranking: Ranking.new(),
+    last_id: 0,
+    blocks: 0,
+    places: proof_only(SpecMap<NodeId, Place>()),
+  }
 }
 
 pub fn Baskets.add_seat(edit self) {
-  claim @has_all_of(old self)
+  claim @has_all_of(old self) and (old self).has_all_of(self)
+  claim every node: NodeId { @place_of(node) == (old self).place_of(node) }
+  claim @seat_count() == (old self).seat_count() + 1 and @blocks == old @blocks
 
   @baskets.push(Basket { tombstones: SortedMap.new(), blocks: 0 })
   @ranking.add_seat()
@@ -47,6 +76,9 @@ pub fn Baskets.tombstones(self, seat: Size) -> read SortedMap<LossId, Tombstone>
 }
 
 pub fn Baskets.add(edit self, seat: Size, tombstone: Tombstone) -> LossId {
+  proved require @place_of(tombstone.node) is none
+  claim @moves_only(old self, tombstone.node, Place { seat, id: result })
+  claim @seat_count() == (old self).seat_count() and @blocks == old @blocks + tombstone.blocks
   claim @find(seat, result) == tombstone
   claim @differs_only_at(old self, seat, result)
 
@@ -63,13 +95,17 @@ pub fn Baskets.add(edit self, seat: Size, tombstone: Tombstone) -> LossId {
   basket.blocks += tombstone.blocks
   @blocks += tombstone.blocks
   @ranking.update(standing_of(seat, @baskets[seat]))
+  @places = proof_only(@places.with_entry(tombstone.node, Place { seat, id: @last_id }))
   @last_id
 }
 
 // Returns none, and changes nothing, if this student has no such tombstone.
 pub fn Baskets.remove(edit self, seat: Size, id: LossId) -> Tombstone? {
+  claim @seat_count() == (old self).seat_count()
+    and @blocks == old @blocks - (result?.blocks else 0)
   claim result == (old self).find(seat, id) and not @has(seat, id)
   claim @differs_only_at(old self, seat, id)
+  claim if result is some(tombstone) { @moves_only(old self, tombstone.node, none) }
   claim if result is none { identical(self, old self) }
 
   tombstone = try @baskets[seat].tombstones.get(id)
@@ -78,6 +114,7 @@ pub fn Baskets.remove(edit self, seat: Size, id: LossId) -> Tombstone? {
   basket.blocks -= tombstone.blocks
   @blocks -= tombstone.blocks
   @ranking.update(standing_of(seat, @baskets[seat]))
+  @places = proof_only(@places.without(tombstone.node))
   tombstone
 }
 
@@ -90,6 +127,9 @@ pub data Victim { seat: Size, id: LossId, tombstone: Tombstone }
 // Removes the oldest tombstone of the student whose tombstones hold the most blocks.
 pub fn Baskets.remove_victim(edit self) -> Victim {
   require @blocks > 0
+  claim @seat_count() == (old self).seat_count()
+    and @blocks == old @blocks - result.tombstone.blocks
+  claim @moves_only(old self, result.tombstone.node, none)
   claim (old self).find(result.seat, result.id) == result.tombstone
   claim not @has(result.seat, result.id) and @differs_only_at(old self, result.seat, result.id)
   claim every id: LossId {
@@ -114,11 +154,23 @@ pub fn Baskets.remove_victim(edit self) -> Victim {
 
 // The rest is only for the proofs.
 
+pub spec fn Baskets.seat_count(self) -> Int { @baskets.size }
+
 pub spec fn Baskets.find(self, seat: Int, id: Int) -> Tombstone? {
   if 0 <= seat < @baskets.size { @baskets[seat].tombstones.value_of(id) } else { none }
 }
 
 pub spec fn Baskets.has(self, seat: Int, id: Int) -> Bool { @find(seat, id) is not none }
+
+pub data Place { seat: Size, id: LossId }
+
+pub spec fn Baskets.place_of(self, node: NodeId) -> Place? { @places.get(node) }
+
+pub spec fn Baskets.moves_only(self, before: Baskets, node: NodeId, to: Place?) -> Bool {
+  every other: NodeId {
+    @place_of(other) == if other == node { to } else { before.place_of(other) }
+  }
+}
 
 // The blocks that a student's tombstones hold, counted afresh.
 pub spec fn Baskets.weight(self, seat: Int) -> Int {

@@ -2,7 +2,10 @@
 //
 // A node is discarded by taking it out of its folder. Nothing under it is visited, and it keeps its
 // name and its link to that folder, so its path goes on following the folders above it.
+part tree_terms
+
 import ./blocks { BlockStore, Chain }
+import ./forest { Forest }
 import ./problem { Problem }
 
 pub type NodeId = u32
@@ -23,96 +26,229 @@ pub data Node {
 pub data Spot { folder: NodeId, name: Str }
 
 // `vacant` lists the nodes that were erased, whose ids can be used again.
-pub type Tree { pub readonly nodes: List<Node> = [], vacant: List<NodeId> = [] }
-  claim are_vacant(@nodes, @vacant)
+pub type Tree {
+  pub readonly nodes: List<Node> = [],
+  vacant: List<NodeId> = [],
+  pub readonly links: ProofOnly<Forest> = proof_only(Forest.new()),
+}
+  claim @nodes.size <= 1 << 32 and are_vacant(@nodes, @vacant)
+  claim are_linked(@nodes, @links)
+  claim have_parents(@nodes)
+
+// Proof-only fields can't be compared as a program runs, so this leaves them out.
+pub Tree is Equal {
+  fn equals(self, other: Self) -> Bool { @nodes == other.nodes and @vacant == other.vacant }
+}
 
 pub fn Tree.new() -> Tree { Tree {} }
 
 // A new node isn't in any folder until it's attached.
-pub fn Tree.new_folder(edit self) -> NodeId { @insert(Node { body: :folder(Map()) }) }
+pub fn Tree.new_folder(edit self) -> NodeId {
+  claim @has_one_more(old self, result) and @is_empty_folder(result)
+
+  @insert(Node { body: :folder(Map()) })
+}
 
 pub fn Tree.new_file(edit self, chain: Chain, blocks: Size) -> NodeId {
-  claim chain_of(@nodes, result) == chain and chain_of(old @nodes, result) is none
-  claim every id: NodeId {
-    id == result or chain_of(@nodes, id) == chain_of(old @nodes, id)
-  }
+  claim @has_one_more(old self, result) and chain_of(@nodes, result) == chain
 
   @insert(Node { size: chain.size, blocks, body: :file(chain) })
 }
 
 fn Tree.insert(edit self, take node: Node) -> NodeId {
+  proved require node.parent is none
+  proved require node.body is :file(_) or (node.body is :folder(children) and children.is_empty())
+  claim @has_one_more(old self, result) and identical(@nodes[result], node)
+
+  prove every id: NodeId { is_node(@nodes, @links.top(id)) or @links.top(id) == id } by {
+    forest.outer_has_child(@links, @links.top(id), id)
+  }
+
   if @vacant.pop() is some(id) {
     @nodes[id] = node
     return id
   }
 
+  id = u32(@nodes.size)
   @nodes.push(node)
-  u32(@nodes.size - 1)
+  id
 }
 
-// Destroys a detached node and all that's under it, and frees their blocks. No other detached node
-// may still have one of them as its parent.
+// Destroys a detached node and all that's under it, and frees their blocks.
 pub fn Tree.erase(edit self, root: NodeId, edit disk: BlockStore) {
-  proved require are_stored_on(@nodes, disk)
+  proved require are_stored_on(@nodes, disk) and @is_detached(root)
+
+  // No other detached node remembers a folder that goes with it.
+  proved require every id: NodeId {
+    if @is_detached(id) and id != root { @former_top(id) != root }
+  }
+
   claim are_stored_on(@nodes, disk)
+  claim @nodes.size == old @nodes.size and @links.is_erased(old @links, root)
+  claim every id: NodeId {
+    if (old @links).top(id) == root {
+      not is_node(@nodes, id)
+    } else {
+      is_untouched(@nodes, old @nodes, id) and @links.top(id) == (old @links).top(id)
+    }
+  }
 
   // The end of the vacant list doubles as the queue of nodes to visit, so any depth is safe.
   var visited = @vacant.size
   @vacant.push(root)
   while visited < @vacant.size {
     invariant are_stored_on(@nodes, disk)
+    invariant is_erasing(@nodes, old @nodes, @links, root)
+    invariant is_queue(@nodes, old @nodes, @links, root, @vacant, visited)
 
-    match replace(edit @nodes[@vacant[visited]], Node { body: :erased }).body {
+    id = @vacant[visited]
+    match replace(edit @nodes[id], Node { body: :erased }).body {
       :file(chain) => disk.release(chain)
-      :folder(children) => for _, child in children { @vacant.push(child) }
+      :folder(children) => push_children(edit @vacant, children)
       :erased => panic("a node is only erased once")
     }
 
     visited += 1
+  }
+
+  prove every id: NodeId {
+    if @links.top(id) == root { not is_node(@nodes, id) }
+  } by {
+    forest.spreads_down(@links, other => not is_node(@nodes, other), id)
+  }
+
+  @links = proof_only(@links.erased(root))
+  prove every id: NodeId {
+    (old @links).top(id) == root or @links.top(id) == (old @links).top(id)
+  } by {
+    forest.top_after_erasing(old @links, @links, root, id)
+  }
+}
+
+fn push_children(edit ids: List<NodeId>, children: Map<Text, NodeId>) {
+  claim ids == old ids + children.entry_list().map(entry => entry.value)
+
+  for at in 0..children.size {
+    invariant ids == old ids + children.entry_list()[..at].map(entry => entry.value)
+
+    ids.push(children.value_at(at))
   }
 }
 
 pub fn Tree.is_folder(self, id: NodeId) -> Bool { @nodes[id].body is :folder(_) }
 
 pub fn Tree.at(self, spot: Spot) -> NodeId? {
+  proved require is_folder_in(@nodes, spot.folder)
+  claim result == child_of(@nodes, spot.folder, spot.name)
+  claim if result is some(id) {
+    is_node(@nodes, id)
+      and @links.parent(id) == spot.folder
+      and @nodes[id].name == spot.name
+      and @links.top(id) == @links.top(spot.folder)
+  }
+
   :folder(children) = @nodes[spot.folder].body else panic("a spot is in a folder")
   children.get(spot.name)
 }
 
-// This is the only way into a folder, and it never replaces what's there.
+// This is the only way into a folder. Its callers have to prove that nothing has the name.
 pub fn Tree.attach(edit self, id: NodeId, spot: Spot) {
-  claim @keeps_all_of(old self) and @at(spot) == id
-  claim @nodes.size == old @nodes.size and has_same_files(@nodes, old @nodes)
-  claim every other, node in old @nodes {
-    other == spot.folder or identical(@nodes[other].body, node.body)
+  proved require is_node(@nodes, id) and @links.parent(id) is none
+  proved require @is_live_folder(spot.folder) and @links.top(spot.folder) != id
+  proved require child_of(@nodes, spot.folder, spot.name) is none
+  claim @keeps_all_of(old self) and has_same_files(@nodes, old @nodes)
+  claim @nodes[id].parent == spot.folder and @nodes[id].name == spot.name
+  claim @has_same_but_for(old self, id, spot.folder, spot.name, id)
+  claim @links.is_relinked(old @links, id, spot.folder)
+  claim every other: NodeId {
+    @links.top(other)
+      == (old @links).top(if (old @links).top(other) == id { spot.folder } else { other })
   }
 
   :folder(children) = edit @nodes[spot.folder].body else panic("a spot is in a folder")
   if children.get_or_insert(spot.name, id) != id { panic("the spot is vacant") }
   @nodes[id].parent = spot.folder
   @nodes[id].name = spot.name
-  @add_to_totals(spot.folder, @nodes[id].size, @nodes[id].blocks)
+  (size, blocks) = (@nodes[id].size, @nodes[id].blocks)
+  add_to_totals(edit @nodes, spot.folder, size, blocks, @links)
+  @links = proof_only(@links.attached(id, spot.folder))
+  prove every other: NodeId {
+    @links.top(other)
+      == (old @links).top(if (old @links).top(other) == id { spot.folder } else { other })
+  } by {
+    forest.top_after_attaching(old @links, @links, id, spot.folder, other)
+  }
 }
 
 pub fn Tree.detach(edit self, id: NodeId) {
-  claim has_same_files(@nodes, old @nodes)
+  proved require @links.parent(id) is not none and @is_live(id)
+  claim @is_after_detaching(old self, id)
 
   folder = @nodes[id].parent else panic("a home folder is never detached")
   name = copy @nodes[id].name
   :folder(children) = edit @nodes[folder].body else panic("a parent is a folder")
   children.swap_remove(name)
-  @add_to_totals(folder, -@nodes[id].size, -@nodes[id].blocks)
+  (size, blocks) = (@nodes[id].size, @nodes[id].blocks)
+  add_to_totals(edit @nodes, folder, -size, -blocks, @links)
+  @links = proof_only(@links.detached(id))
+  prove every other: NodeId {
+    @links.top(other) == if (old @links).contains(id, other) { id } else { (old @links).top(other) }
+  } by {
+    forest.top_after_detaching(old @links, @links, id, other)
+  }
 }
 
-fn Tree.add_to_totals(edit self, folder: NodeId, size: Int, blocks: Int) {
-  claim has_same_bodies(@nodes, old @nodes)
+// Takes a node out of its folder, and puts it at a vacant spot in the same home.
+pub fn Tree.move(edit self, id: NodeId, spot: Spot) {
+  proved require @links.parent(id) is not none and @links.top(id) == @links.top(spot.folder)
+  proved require @is_live_folder(spot.folder) and not @links.contains(id, spot.folder)
+  proved require child_of(@nodes, spot.folder, spot.name) is none
+  claim @changes_only(old self, (old @links).top(id))
+
+  @detach(id)
+  @attach(id, spot)
+}
+
+fn add_to_totals(
+  edit nodes: List<Node>,
+  folder: NodeId,
+  size: Int,
+  blocks: Int,
+  links: ProofOnly<Forest>,
+) {
+  proved require leads_home(nodes, links, folder)
+  claim nodes.size == old nodes.size
+  claim every id, node in old nodes {
+    identical(
+      nodes[id],
+      if links.contains(u32.wrap(id), folder) {
+        Node { ..node, size: nodes[id].size, blocks: nodes[id].blocks }
+      } else {
+        node
+      },
+    )
+  }
 
   // Without this, making a path of n empty folders would take n^2 steps.
   if size == 0 { return }
 
   var above: NodeId? = folder
   while above is some(id) {
-    edit node = @nodes[id]
+    invariant nodes.size == old nodes.size
+    invariant if above is some(next) { links.contains(next, folder) }
+    invariant every at, node in old nodes {
+      identical(
+        nodes[at],
+        if links.contains(u32.wrap(at), folder) {
+          Node { ..node, size: nodes[at].size, blocks: nodes[at].blocks }
+        } else {
+          node
+        },
+      )
+    }
+
+    proof forest.contains_parent(links, id, folder)
+    edit node = nodes[id]
     node.size += size
     node.blocks += blocks
     above = node.parent
@@ -121,6 +257,9 @@ fn Tree.add_to_totals(edit self, folder: NodeId, size: Int, blocks: Int) {
 
 // Returns the node that a path names. The empty path names the home folder.
 pub fn Tree.find(self, home: NodeId, path: Str) -> NodeId fails Problem {
+  proved require @is_home(home)
+  claim if succeeds { is_node(@nodes, result) and @links.top(result) == home }
+
   check_names(path)
   @walk(home, path)
 }
@@ -128,6 +267,10 @@ pub fn Tree.find(self, home: NodeId, path: Str) -> NodeId fails Problem {
 // Returns the spot that a path names. Its folder has to exist.
 pub fn Tree.locate(self, home: NodeId, path: Str) -> Spot fails Problem {
   from path
+  proved require @is_home(home)
+  claim if succeeds {
+    is_folder_in(@nodes, result.folder) and @links.top(result.folder) == home
+  }
 
   check_names(path)
   (folder_path, name) = match path.trim_chars("/").cut_last('/') {
@@ -142,8 +285,13 @@ pub fn Tree.locate(self, home: NodeId, path: Str) -> Spot fails Problem {
 }
 
 fn Tree.walk(self, home: NodeId, path: Str) -> NodeId fails Problem {
+  proved require @is_home(home)
+  claim if succeeds { is_node(@nodes, result) and @links.top(result) == home }
+
   var id = home
   for name in path.split('/') {
+    invariant is_node(@nodes, id) and @links.top(id) == home
+
     if name.is_empty() { continue }
     :folder(children) = @nodes[id].body else fail :not_a_folder
     id = children.get(name) else fail :missing
@@ -160,12 +308,16 @@ fn check_names(path: Str) fails Problem {
 // Makes each folder of a path that doesn't exist yet. A file can only be in the way before the
 // first of those, so a failure changes nothing.
 pub fn Tree.make_folders(edit self, home: NodeId, path: Str) fails Problem {
+  proved require @is_home(home)
   claim if fails { identical(self, old self) }
+  claim @only_adds_folders(old self, home)
 
   check_names(path)
   var folder = home
   for name in path.split('/') {
     invariant identical(self, old self) or @is_empty_folder(folder)
+    invariant @only_adds_folders(old self, home)
+    invariant is_folder_in(@nodes, folder) and @links.top(folder) == home
 
     if name.is_empty() { continue }
     folder = @open_folder(Spot { folder, name }) else fail :not_a_folder
@@ -174,8 +326,13 @@ pub fn Tree.make_folders(edit self, home: NodeId, path: Str) fails Problem {
 
 // Returns the folder at a spot, making one if the spot is vacant. Returns none if a file is there.
 fn Tree.open_folder(edit self, spot: Spot) -> NodeId? {
-  claim @keeps_all_of(old self) and has_same_files(@nodes, old @nodes)
-  claim if (old self).at(spot) is none {
+  proved require @is_live_folder(spot.folder)
+  claim @only_adds_folders(old self, (old @links).top(spot.folder))
+  claim if result is some(id) {
+    is_folder_in(@nodes, id) and @links.top(id) == (old @links).top(spot.folder)
+  }
+
+  claim if child_of(old @nodes, spot.folder, spot.name) is none {
     result is some(id) and @is_empty_folder(id)
   } else {
     identical(self, old self)
@@ -192,8 +349,25 @@ fn Tree.open_folder(edit self, spot: Spot) -> NodeId? {
 
 // Returns the nodes from just below a home folder down to this one.
 fn Tree.lineage(self, id: NodeId) -> List<NodeId> {
+  proved require is_node(@nodes, id)
+  claim result.is_empty() == (@nodes[id].parent is none)
+  claim every step in result { is_node(@nodes, step) and @nodes[step].parent is not none }
+  claim if @is_live(id) {
+    every outer: NodeId {
+      @links.contains(outer, id) == (result.has(outer) or outer == @links.top(id))
+    }
+  }
+
   var ids = List<NodeId>(), at = id
   while @nodes[at].parent is some(parent) {
+    invariant is_node(@nodes, at) and if ids.is_empty() { at == id } else { ids[0] == id }
+    invariant every step in ids { is_node(@nodes, step) and @nodes[step].parent is not none }
+    invariant if @is_live(id) {
+      @links.top(at) == @links.top(id) and every outer: NodeId {
+        @links.contains(outer, id) == (ids.has(outer) or @links.contains(outer, at))
+      }
+    }
+
     ids.push(at)
     at = parent
   }
@@ -203,6 +377,8 @@ fn Tree.lineage(self, id: NodeId) -> List<NodeId> {
 }
 
 pub fn Tree.path_of(self, id: NodeId) -> Text {
+  proved require is_node(@nodes, id)
+
   var path = ""
   for depth, step in @lineage(id) {
     if depth > 0 { path.push('/') }
@@ -213,36 +389,84 @@ pub fn Tree.path_of(self, id: NodeId) -> Text {
 }
 
 // Whether `id` is `outer` itself, or is anywhere under it.
-pub fn Tree.is_within(self, id: NodeId, outer: NodeId) -> Bool { @lineage(id).has(outer) }
+pub fn Tree.is_within(self, id: NodeId, outer: NodeId) -> Bool {
+  proved require is_node(@nodes, id) and @is_live(id) and @links.parent(outer) is not none
+  claim result == @links.contains(outer, id)
+
+  @lineage(id).has(outer)
+}
 
 // Attaches a detached node at its remembered path, or as near as it can without replacing anything.
 // If its own name is taken, the new name has `number` in it. Counting from a number that differs
 // for each loss keeps this quick when many versions of one file are restored.
 pub fn Tree.put_back(edit self, home: NodeId, id: NodeId, number: Int) {
+  proved require @is_home(home) and @is_detached(id)
   claim @keeps_all_of(old self) and has_same_files(@nodes, old @nodes)
+  claim every other: NodeId {
+    @is_detached(other) == ((old self).is_detached(other) and other != id)
+      and @is_home(other) == (old self).is_home(other)
+  }
+
+  claim every other: NodeId {
+    if is_node(old @nodes, other) {
+      @links.top(other)
+          == (if (old @links).top(other) == id { home } else { (old @links).top(other) })
+        and (other == id or @has_same_place(old self, other))
+        and ((old @links).top(other) == home
+          or other == id
+          or is_untouched(@nodes, old @nodes, other))
+    }
+  }
+
+  folder = @reopen_folders(home, id)
+  name = @vacant_name(folder, id, number)
+  @attach(id, Spot { folder, name })
+}
+
+// Returns the live folder that stands for a detached node's parent.
+fn Tree.reopen_folders(edit self, home: NodeId, id: NodeId) -> NodeId {
+  proved require @is_home(home) and @is_detached(id)
+  claim @only_adds_folders(old self, home)
+  claim is_folder_in(@nodes, result) and @links.top(result) == home
 
   steps = @lineage(id)
   var folder = home
-  for step in steps[..steps.size - 1] { folder = @reopen_folder(folder, copy @nodes[step].name) }
+  for step in steps[..steps.size - 1] {
+    invariant @only_adds_folders(old self, home)
+    invariant is_folder_in(@nodes, folder) and @links.top(folder) == home
 
-  original = copy @nodes[id].name
+    folder = @reopen_folder(folder, copy @nodes[step].name)
+  }
+
+  folder
+}
+
+fn Tree.vacant_name(self, folder: NodeId, id: NodeId, number: Int) -> Text {
+  proved require is_folder_in(@nodes, folder) and @is_detached(id)
+  claim child_of(@nodes, folder, result) is none
+
+  original = @nodes[id].name
   var name = copy original, next = number
   while @at(Spot { folder, name }) is not none {
     name = restored_name(original, next, is_file: not @is_folder(id))
     next += 1
   }
 
-  @attach(id, Spot { folder, name })
+  name
 }
 
 // Finds or makes the folder that stands for a remembered one. If a file has taken its name,
 // counting from 1 every time brings the files that shared that folder back together.
 fn Tree.reopen_folder(edit self, folder: NodeId, original: Str) -> NodeId {
-  claim @keeps_all_of(old self) and has_same_files(@nodes, old @nodes)
+  proved require @is_live_folder(folder)
+  claim @only_adds_folders(old self, (old @links).top(folder))
+  claim is_folder_in(@nodes, result) and @links.top(result) == (old @links).top(folder)
 
   if @open_folder(Spot { folder, name: original }) is some(id) { return id }
   var number = 1
   loop {
+    invariant identical(self, old self)
+
     name = restored_name(original, number, is_file: false)
     if @open_folder(Spot { folder, name }) is some(id) { return id }
     number += 1
@@ -256,56 +480,5 @@ fn restored_name(name: Str, number: Int, is_file: Bool = true) -> Text {
       "{stem} (restored {number}).{extension}"
     }
     else => "{name} (restored {number})"
-  }
-}
-
-// The rest is only for the proofs.
-
-// Every file still has the same chain, and every name in every folder still leads to the same node.
-pub spec fn Tree.keeps_all_of(self, before: Tree) -> Bool {
-  @nodes.size >= before.nodes.size and every id, node in before.nodes {
-    match node.body {
-      :file(chain) => @nodes[id].body is :file(kept) and identical(kept, chain)
-      :folder(children) => @nodes[id].body is :folder(kept) and every name: Text {
-        if children.has(name) { kept.get(name) == children.get(name) }
-      }
-      :erased => true
-    }
-  }
-}
-
-// Every file's chain is in use, and is in use for no other file.
-pub spec fn are_stored_on(nodes: [Node], disk: BlockStore) -> Bool {
-  every id: NodeId {
-    if chain_of(nodes, id) is some(chain) {
-      disk.contents_of(chain) is not none and every other: NodeId {
-        if chain_of(nodes, other) is some(other_chain) and other != id {
-          not chain.overlaps(other_chain)
-        }
-      }
-    }
-  }
-}
-
-pub spec fn chain_of(nodes: [Node], id: NodeId) -> Chain? {
-  if id < nodes.size and nodes[id].body is :file(chain) { chain } else { none }
-}
-
-pub spec fn has_same_files(nodes: [Node], before: [Node]) -> Bool {
-  every id: NodeId { chain_of(nodes, id) == chain_of(before, id) }
-}
-
-spec fn has_same_bodies(nodes: [Node], before: [Node]) -> Bool {
-  nodes.size == before.size and every id, node in before { identical(nodes[id].body, node.body) }
-}
-
-spec fn Tree.is_empty_folder(self, id: NodeId) -> Bool {
-  id < @nodes.size and @nodes[id].body is :folder(children) and children.size == 0
-}
-
-// They're all erased, and none is there twice.
-spec fn are_vacant(nodes: [Node], ids: [NodeId]) -> Bool {
-  (every id in ids { id < nodes.size and nodes[id].body is :erased }) and every i in 0..ids.size {
-    every j in 0..i { ids[i] != ids[j] }
   }
 }

@@ -41,6 +41,12 @@ pub data Saved { replaced: LossId? = none, purged: List<Loss> = [] }
 // A student's position in `homes` is their seat.
 pub type Volume { disk: BlockStore, tree: Tree, baskets: Baskets, homes: Map<Text, NodeId> }
   claim tree.are_stored_on(@tree.nodes, @disk)
+  claim @homes.size == @baskets.seat_count() and are_homes(@tree, @homes)
+  // Each detached node has a tombstone, and no other node has one.
+  claim every node: NodeId {
+    @tree.is_detached(node) == (@baskets.place_of(node) is not none)
+  }
+  claim remember_newer_folders(@baskets, @tree, @homes)
 
 // Makes an empty volume. Its blocks are held in memory.
 pub fn Volume.new(block_count: Int, block_size: Int = 4096) -> Volume fails Problem {
@@ -126,6 +132,9 @@ pub fn Volume.write(
       needed <= @disk.free_count and @baskets.has_all_of(old @baskets)
     }
 
+    invariant @tree.is_live_folder(spot.folder)
+      and tree.child_of(@tree.nodes, spot.folder, spot.name) is none
+
     saved.purged.push(@purge())
   }
 
@@ -134,18 +143,25 @@ pub fn Volume.write(
 }
 
 fn Volume.add_file(edit self, spot: Spot, contents: [u8]) {
+  proved require @tree.is_live_folder(spot.folder)
+    and tree.child_of(@tree.nodes, spot.folder, spot.name) is none
   claim identical(@baskets, old @baskets)
 
   file = @tree.new_file(@disk.store(contents), @disk.blocks_for(contents.size))
   @tree.attach(file, spot)
 }
 
-// Destroys one loss for good. No other loss can still remember a folder that goes with it, since
-// any that left such a folder is an older one of the same student's, and was purged first. Sharing
-// folders, or purging in another order, would break that.
+// Destroys one loss for good. Any other loss that remembered a folder in it was an older one of the
+// same student's, and was purged first, which is how this proves what `erase` requires.
 fn Volume.purge(edit self) -> Loss {
+  claim every id: NodeId {
+    if (old @tree).is_live(id) {
+      @tree.is_live(id) and tree.is_untouched(@tree.nodes, old @tree.nodes, id)
+    }
+  }
+
   victim = @baskets.remove_victim()
-  loss = @describe(victim.seat, victim.id, victim.tombstone)
+  loss = describe(@tree, @homes.key_at(victim.seat), victim.id, victim.tombstone)
   @tree.erase(victim.tombstone.node, edit @disk)
   loss
 }
@@ -162,15 +178,15 @@ pub fn Volume.list(self, student: Str, path: Str = "") -> List<Entry> fails Prob
   :folder(children) = @tree.nodes[id].body else fail :not_a_folder
   var entries = children.map((name, child) => {
     node = @tree.nodes[child]
-    Entry { name, kind: @kind_of(child), size: node.size, blocks: node.blocks }
+    Entry { name, kind: kind_of(@tree, child), size: node.size, blocks: node.blocks }
   })
 
   entries.sort_by(entry => entry.name[..])
   entries
 }
 
-fn Volume.kind_of(self, id: NodeId) -> Kind {
-  if @tree.is_folder(id) { :folder } else { :file }
+fn kind_of(files: Tree, id: NodeId) -> Kind {
+  if files.is_folder(id) { :folder } else { :file }
 }
 
 // Moves or renames a file or a folder. `to` is its whole new path. A file may replace another file,
@@ -188,11 +204,12 @@ pub fn Volume.move(edit self, student: Str, path: Str, to: Str, now: Moment) -> 
   if @tree.at(target) is some(occupant) {
     if occupant == id { return none }
     if @tree.is_folder(id) or @tree.is_folder(occupant) { fail :already_exists }
+    proof tree.file_is_alone(@tree, occupant)
     replaced = @discard(seat, occupant, :replaced, now)
+    proof tree.file_is_alone(@tree, id)
   }
 
-  @tree.detach(id)
-  @tree.attach(id, target)
+  @tree.move(id, target)
   replaced
 }
 
@@ -209,6 +226,12 @@ pub fn Volume.delete(edit self, student: Str, path: Str, now: Moment) -> ignorab
 }
 
 fn Volume.discard(edit self, seat: Size, node: NodeId, cause: Cause, when: Moment) -> LossId {
+  proved require seat < @homes.size
+    and @tree.links.parent(node) is not none
+    and @tree.links.top(node) == @home(seat)
+  claim @tree.is_after_detaching(old @tree, node) and identical(@homes, old @homes)
+  claim @purged_nothing(old self)
+
   @tree.detach(node)
   @baskets.add(seat, Tombstone { node, blocks: @tree.nodes[node].blocks, cause, when })
 }
@@ -218,16 +241,18 @@ fn Volume.discard(edit self, seat: Size, node: NodeId, cause: Cause, when: Momen
 pub fn Volume.losses(self, student: Str) -> List<Loss> fails Problem {
   seat = @seat_of(student)
   newest_first = @baskets.tombstones(seat).iter().descending()
-  newest_first.map((id, tombstone) => @describe(seat, id, tombstone))
+  newest_first.map((id, tombstone) => describe(@tree, student, id, tombstone))
 }
 
-fn Volume.describe(self, seat: Size, id: LossId, tombstone: Tombstone) -> Loss {
+fn describe(files: Tree, student: Str, id: LossId, tombstone: Tombstone) -> Loss {
+  proved require files.is_detached(tombstone.node)
+
   Loss {
     id,
-    student: @homes.key_at(seat),
-    path: @tree.path_of(tombstone.node),
-    kind: @kind_of(tombstone.node),
-    size: @tree.nodes[tombstone.node].size,
+    student,
+    path: files.path_of(tombstone.node),
+    kind: kind_of(files, tombstone.node),
+    size: files.nodes[tombstone.node].size,
     blocks: tombstone.blocks,
     cause: tombstone.cause,
     when: tombstone.when,
@@ -246,8 +271,9 @@ pub fn Volume.restore(edit self, student: Str, id: LossId) -> Text fails Problem
   }
 
   seat = @seat_of(student)
+  home = @home(seat)
   tombstone = @baskets.remove(seat, id) else fail :not_restorable
-  @tree.put_back(@home(seat), tombstone.node, id)
+  @tree.put_back(home, tombstone.node, id)
   @tree.path_of(tombstone.node)
 }
 
@@ -259,4 +285,24 @@ spec fn Volume.is_listed(self, student: Str, id: Int) -> Bool {
 
 spec fn Volume.purged_nothing(self, before: Volume) -> Bool {
   identical(@disk, before.disk) and @baskets.has_all_of(before.baskets)
+}
+
+// Each student has a home folder of their own.
+spec fn are_homes(files: Tree, homes: Map<Text, NodeId>) -> Bool {
+  every seat, entry in homes.entry_list() {
+    files.is_home(entry.value)
+      and every other in 0..seat { homes.entry_list()[other].value != entry.value }
+  }
+}
+
+// The folder that a loss remembers is in its student's home, or in a newer loss of theirs.
+spec fn remember_newer_folders(lists: Baskets, files: Tree, homes: Map<Text, NodeId>) -> Bool {
+  every node: NodeId {
+    if lists.place_of(node) is some(place) {
+      files.former_top(node) is some(top) and match lists.place_of(top) {
+        some(outer) => outer.seat == place.seat and outer.id > place.id
+        none => place.seat < homes.size and top == homes.entry_list()[place.seat].value
+      }
+    }
+  }
 }

@@ -1,0 +1,254 @@
+// The terms that the tree's claims are written in. None of this is ever run.
+part of tree
+
+// Every file still has the same chain, and every name in every folder still leads to the same node.
+pub spec fn Tree.keeps_all_of(self, before: Tree) -> Bool {
+  @nodes.size >= before.nodes.size and every id, node in before.nodes {
+    match node.body {
+      :file(chain) => @nodes[id].body is :file(kept) and identical(kept, chain)
+      :folder(children) => @nodes[id].body is :folder(kept) and every name: Text {
+        if children.has(name) { kept.get(name) == children.get(name) }
+      }
+      :erased => true
+    }
+  }
+}
+
+// Every file's chain is in use, and is in use for no other file.
+pub spec fn are_stored_on(nodes: [Node], disk: BlockStore) -> Bool {
+  every id: NodeId {
+    if chain_of(nodes, id) is some(chain) {
+      disk.contents_of(chain) is not none and every other: NodeId {
+        if chain_of(nodes, other) is some(other_chain) and other != id {
+          not chain.overlaps(other_chain)
+        }
+      }
+    }
+  }
+}
+
+pub spec fn chain_of(nodes: [Node], id: NodeId) -> Chain? {
+  if id < nodes.size and nodes[id].body is :file(chain) { chain } else { none }
+}
+
+pub spec fn has_same_files(nodes: [Node], before: [Node]) -> Bool {
+  every id: NodeId { chain_of(nodes, id) == chain_of(before, id) }
+}
+
+pub spec fn is_node(nodes: [Node], id: NodeId) -> Bool {
+  id < nodes.size and nodes[id].body is not :erased
+}
+
+pub spec fn is_folder_in(nodes: [Node], id: NodeId) -> Bool {
+  id < nodes.size and nodes[id].body is :folder(_)
+}
+
+pub spec fn child_of(nodes: [Node], folder: NodeId, name: [u8]) -> NodeId? {
+  if folder < nodes.size and nodes[folder].body is :folder(children) {
+    children.get(name)
+  } else {
+    none
+  }
+}
+
+pub spec fn Tree.is_home(self, id: NodeId) -> Bool {
+  is_folder_in(@nodes, id) and @nodes[id].parent is none
+}
+
+pub spec fn Tree.is_detached(self, id: NodeId) -> Bool {
+  is_node(@nodes, id) and @nodes[id].parent is not none and @links.parent(id) is none
+}
+
+pub spec fn Tree.is_live(self, id: NodeId) -> Bool { @is_home(@links.top(id)) }
+
+pub spec fn Tree.is_live_folder(self, id: NodeId) -> Bool {
+  is_folder_in(@nodes, id) and @is_live(id)
+}
+
+// The home or the detached node that now holds the folder which this node remembers.
+pub spec fn Tree.former_top(self, id: NodeId) -> NodeId? {
+  if id < @nodes.size and @nodes[id].parent is some(parent) { @links.top(parent) } else { none }
+}
+
+// A node is attached just where a folder has it, under its own name.
+spec fn are_linked(nodes: [Node], links: Forest) -> Bool {
+  (every id: NodeId {
+    if links.parent(id) is some(folder) {
+      is_node(nodes, id)
+        and nodes[id].parent == folder
+        and child_of(nodes, folder, nodes[id].name) == id
+    }
+  })
+    and every folder: NodeId {
+      every name: Text {
+        if child_of(nodes, folder, name) is some(id) {
+          links.parent(id) == folder and id < nodes.size and nodes[id].name == name
+        }
+      }
+    }
+}
+
+// A folder outlives the nodes that remember it.
+spec fn have_parents(nodes: [Node]) -> Bool {
+  every node in nodes {
+    if node.parent is some(parent) { node.body is not :erased and is_folder_in(nodes, parent) }
+  }
+}
+
+// From this folder up, each node is attached to its parent, until one has none.
+spec fn leads_home(nodes: [Node], links: Forest, folder: NodeId) -> Bool {
+  every id: NodeId {
+    if links.contains(id, folder) { id < nodes.size and nodes[id].parent == links.parent(id) }
+  }
+}
+
+pub spec fn is_untouched(nodes: [Node], before: [Node], id: NodeId) -> Bool {
+  if id < before.size {
+    id < nodes.size and identical(nodes[id], before[id])
+  } else {
+    not is_node(nodes, id)
+  }
+}
+
+pub spec fn Tree.has_same_place(self, before: Tree, id: NodeId) -> Bool {
+  id < @nodes.size
+    and id < before.nodes.size
+    and @nodes[id].parent == before.nodes[id].parent
+    and @nodes[id].name == before.nodes[id].name
+    and @links.parent(id) == before.links.parent(id)
+}
+
+// The only change is a new node, which has no parent.
+pub spec fn Tree.has_one_more(self, before: Tree, id: NodeId) -> Bool {
+  not is_node(before.nodes, id)
+    and is_node(@nodes, id)
+    and @nodes[id].parent is none
+    and identical(@links, before.links)
+    and (every other: NodeId { other == id or is_untouched(@nodes, before.nodes, other) })
+    and every other: NodeId { (@links.top(other) == id) == (other == id) }
+}
+
+// Only `id` has moved, one name in its folder now leads to `child`, and the totals above it differ.
+pub spec fn Tree.has_same_but_for(
+  self,
+  before: Tree,
+  id: NodeId,
+  folder: NodeId,
+  name: [u8],
+  child: NodeId?,
+) -> Bool {
+  @nodes.size == before.nodes.size
+    and is_folder_in(@nodes, folder)
+    and id < @nodes.size
+    and @nodes[id].size == before.nodes[id].size
+    and @nodes[id].blocks == before.nodes[id].blocks
+    and (every other: Text {
+      child_of(@nodes, folder, other)
+        == if other == name { child } else { child_of(before.nodes, folder, other) }
+    })
+    and every other: NodeId {
+      if other < @nodes.size {
+        (other == folder or identical(@nodes[other].body, before.nodes[other].body))
+          and (other == id or @has_same_place(before, other))
+          and (other == id
+            or before.links.contains(other, folder)
+            or is_untouched(@nodes, before.nodes, other))
+      }
+    }
+}
+
+pub spec fn Tree.is_after_detaching(self, before: Tree, id: NodeId) -> Bool {
+  has_same_files(@nodes, before.nodes)
+    and is_untouched(@nodes, before.nodes, id)
+    and before.links.parent(id) is some(folder)
+    and id < before.nodes.size
+    and @has_same_but_for(before, id, folder, before.nodes[id].name, none)
+    and @links.is_relinked(before.links, id, none)
+    and every other: NodeId {
+      @links.top(other)
+        == if before.links.contains(id, other) { id } else { before.links.top(other) }
+    }
+}
+
+// No file has been made or erased, no node has entered or left this home other than new folders,
+// and all that's outside it is just as it was.
+pub spec fn Tree.changes_only(self, before: Tree, home: NodeId) -> Bool {
+  has_same_files(@nodes, before.nodes) and every id: NodeId {
+    @is_detached(id) == before.is_detached(id)
+      and @is_home(id) == before.is_home(id)
+      and if is_node(before.nodes, id) {
+        @links.top(id) == before.links.top(id)
+          and (@links.top(id) == home or is_untouched(@nodes, before.nodes, id))
+      }
+  }
+}
+
+pub spec fn Tree.only_adds_folders(self, before: Tree, home: NodeId) -> Bool {
+  @changes_only(before, home) and @keeps_all_of(before) and every id: NodeId {
+    if is_node(before.nodes, id) { @has_same_place(before, id) }
+  }
+}
+
+// Only nodes of this tree have been erased so far.
+spec fn is_erasing(nodes: [Node], before: [Node], links: Forest, root: NodeId) -> Bool {
+  nodes.size == before.size and every id: NodeId {
+    is_untouched(nodes, before, id)
+      or (links.top(id) == root
+        and id < nodes.size
+        and nodes[id].body is :erased
+        and nodes[id].parent is none)
+  }
+}
+
+// The ids from `visited` on are the nodes that are next to go: the root, and then each one whose
+// folder has gone.
+spec fn is_queue(
+  nodes: [Node],
+  before: [Node],
+  links: Forest,
+  root: NodeId,
+  ids: [NodeId],
+  visited: Int,
+) -> Bool {
+  0 <= visited <= ids.size
+    and has_no_repeats(ids)
+    and (every i, id in ids { id < nodes.size and is_node(nodes, id) == (i >= visited) })
+    and (every id in ids {
+      if is_node(before, id) { is_due(nodes, links, root, id) }
+    })
+    and (every id: NodeId {
+      if is_node(before, id) and (is_due(nodes, links, root, id) or not is_node(nodes, id)) {
+        ids.has(id)
+      }
+    })
+}
+
+spec fn is_due(nodes: [Node], links: Forest, root: NodeId, id: NodeId) -> Bool {
+  id == root
+    or (links.top(id) == root and links.parent(id) is some(folder) and not is_node(nodes, folder))
+}
+
+spec fn has_no_repeats(ids: [NodeId]) -> Bool {
+  every i in 0..ids.size {
+    every j in 0..i { ids[i] != ids[j] }
+  }
+}
+
+spec fn Tree.is_empty_folder(self, id: NodeId) -> Bool {
+  id < @nodes.size and @nodes[id].body is :folder(children) and children.size == 0
+}
+
+// They're all erased, and none is there twice.
+spec fn are_vacant(nodes: [Node], ids: [NodeId]) -> Bool {
+  (every id in ids { id < nodes.size and nodes[id].body is :erased }) and has_no_repeats(ids)
+}
+
+// Only a folder has anything under it.
+pub proof fn file_is_alone(files: Tree, file: NodeId) {
+  require not is_folder_in(files.nodes, file)
+  claim every id: NodeId { files.links.contains(file, id) == (id == file) }
+
+  prove every id: NodeId { files.links.contains(file, id) == (id == file) } by {
+    forest.outer_has_child(files.links, file, id)
+  }
+}
