@@ -122,6 +122,34 @@ pub proof fn top_after_erasing(before: Forest, after: Forest, top: u32, id: u32)
   if before.parent(id) is some(parent) { top_after_erasing(before, after, top, parent) }
 }
 
+pub proof fn contains_after_attaching(
+  before: Forest,
+  after: Forest,
+  id: u32,
+  folder: u32,
+  outer: u32,
+  other: u32,
+) {
+  require before.parent(id) is none, before.top(folder) != id, after.is_relinked(before, id, folder)
+  decreases after.rank(other)
+  claim after.contains(outer, other)
+    == (before.contains(outer, other)
+      or (before.top(other) == id and before.contains(outer, folder)))
+
+  if after.parent(other) is some(parent) {
+    contains_after_attaching(before, after, id, folder, outer, parent)
+  }
+}
+
+pub proof fn contains_after_erasing(before: Forest, after: Forest, top: u32, outer: u32, id: u32) {
+  require after.is_erased(before, top)
+  decreases before.rank(id)
+  claim after.contains(outer, id)
+    == if before.top(id) == top { outer == id } else { before.contains(outer, id) }
+
+  if before.parent(id) is some(parent) { contains_after_erasing(before, after, top, outer, parent) }
+}
+
 pub proof fn contains_after_detaching(
   before: Forest,
   after: Forest,

@@ -2,7 +2,7 @@
 //
 // A node is discarded by taking it out of its folder. Nothing under it is visited, and it keeps its
 // name and its link to that folder, so its path goes on following the folders above it.
-part tree_terms
+part tree_terms, proofs/tree_erasing, proofs/tree_totals
 
 import ./blocks { BlockStore, Chain }
 import ./forest { Forest }
@@ -34,6 +34,8 @@ pub type Tree {
   claim @nodes.size <= 1 << 32 and are_vacant(@nodes, @vacant)
   claim are_linked(@nodes, @links)
   claim have_parents(@nodes)
+  claim have_true_totals(@nodes, @links)
+  claim every node in @nodes { is_measured(node) }
 
 // Proof-only fields can't be compared as a program runs, so this leaves them out.
 pub Tree is Equal {
@@ -45,18 +47,22 @@ pub fn Tree.new() -> Tree { Tree {} }
 // A new node isn't in any folder until it's attached.
 pub fn Tree.new_folder(edit self) -> NodeId {
   claim @has_one_more(old self, result) and @is_empty_folder(result)
+  claim @nodes[result].size == 0 and @nodes[result].blocks == 0
 
   @insert(Node { body: :folder(Map()) })
 }
 
 pub fn Tree.new_file(edit self, chain: Chain, blocks: Size) -> NodeId {
+  proved require blocks <= chain.size
   claim @has_one_more(old self, result) and chain_of(@nodes, result) == chain
+  claim @nodes[result].blocks == blocks
 
   @insert(Node { size: chain.size, blocks, body: :file(chain) })
 }
 
 fn Tree.insert(edit self, take node: Node) -> NodeId {
-  proved require node.parent is none
+  proved require node.parent is none and is_measured(node)
+  proved require node.body is :file(_) or (node.size == 0 and node.blocks == 0)
   proved require node.body is :file(_) or (node.body is :folder(children) and children.is_empty())
   claim @has_one_more(old self, result) and identical(@nodes[result], node)
 
@@ -64,13 +70,9 @@ fn Tree.insert(edit self, take node: Node) -> NodeId {
     forest.outer_has_child(@links, @links.top(id), id)
   }
 
-  if @vacant.pop() is some(id) {
-    @nodes[id] = node
-    return id
-  }
-
-  id = u32(@nodes.size)
-  @nodes.push(node)
+  id = @vacant.pop() else u32(@nodes.size)
+  if id < @nodes.size { @nodes[id] = node } else { @nodes.push(node) }
+  proof totals_after_inserting(@nodes, old @nodes, @links, id)
   id
 }
 
@@ -84,6 +86,10 @@ pub fn Tree.erase(edit self, root: NodeId, edit disk: BlockStore) {
   }
 
   claim are_stored_on(@nodes, disk)
+  claim disk.block_size == old disk.block_size and disk.block_count == old disk.block_count
+  claim disk.free_count == old disk.free_count + (old @nodes)[root].blocks
+  claim file_total(@nodes, :blocks) == file_total(old @nodes, :blocks) - (old @nodes)[root].blocks
+  claim live_blocks(@nodes) == live_blocks(old @nodes)
   claim @nodes.size == old @nodes.size and @links.is_erased(old @links, root)
   claim every id: NodeId {
     if (old @links).top(id) == root {
@@ -94,6 +100,7 @@ pub fn Tree.erase(edit self, root: NodeId, edit disk: BlockStore) {
   }
 
   // The end of the vacant list doubles as the queue of nodes to visit, so any depth is safe.
+  proof queue_starts(self, root)
   var visited = @vacant.size
   @vacant.push(root)
   while visited < @vacant.size {
@@ -101,23 +108,34 @@ pub fn Tree.erase(edit self, root: NodeId, edit disk: BlockStore) {
     invariant is_erasing(@nodes, old @nodes, @links, root)
     invariant is_queue(@nodes, old @nodes, @links, root, @vacant, visited)
 
+    invariant disk.block_size == old disk.block_size and disk.block_count == old disk.block_count
+    invariant disk.free_count + total_in(@nodes, @links, :blocks, root, @nodes.size)
+      == old disk.free_count + (old @nodes)[root].blocks
+    invariant disk.free_count + file_total(@nodes, :blocks)
+      == old disk.free_count + file_total(old @nodes, :blocks)
+    invariant live_blocks(@nodes) == live_blocks(old @nodes)
+
+    spec (before, queue) = (@nodes, @vacant)
+    proof queue_has_next(@nodes, old @nodes, @links, root, @vacant, visited)
     id = @vacant[visited]
+    prove @nodes[id].parent is not none
     match replace(edit @nodes[id], Node { body: :erased }).body {
       :file(chain) => disk.release(chain)
       :folder(children) => push_children(edit @vacant, children)
       :erased => panic("a node is only erased once")
     }
 
+    proof total_differs_at(@nodes, @links, before, @links, id, :blocks, root, @nodes.size)
+    prove identical(@vacant, queue + children_of(before[id]))
+    proof queue_advances(@nodes, before, old @nodes, @links, root, queue, visited)
     visited += 1
   }
 
-  prove every id: NodeId {
-    if @links.top(id) == root { not is_node(@nodes, id) }
-  } by {
-    forest.spreads_down(@links, other => not is_node(@nodes, other), id)
-  }
-
+  proof queue_ends(@nodes, old @nodes, @links, root, @vacant)
+  proof total_of_nothing(@nodes, @links, :blocks, root, @nodes.size)
   @links = proof_only(@links.erased(root))
+  proof linked_after_erasing(@nodes, @links, old @nodes, old @links, root)
+  proof totals_after_erasing(@nodes, @links, old @nodes, old @links, root)
   prove every id: NodeId {
     (old @links).top(id) == root or @links.top(id) == (old @links).top(id)
   } by {
@@ -160,11 +178,15 @@ pub fn Tree.attach(edit self, id: NodeId, spot: Spot) {
   claim @nodes[id].parent == spot.folder and @nodes[id].name == spot.name
   claim @has_same_but_for(old self, id, spot.folder, spot.name, id)
   claim @links.is_relinked(old @links, id, spot.folder)
+  claim live_blocks(@nodes)
+    == live_blocks(old @nodes) + if (old self).is_detached(id) { @nodes[id].blocks } else { 0 }
   claim every other: NodeId {
     @links.top(other)
       == (old @links).top(if (old @links).top(other) == id { spot.folder } else { other })
   }
 
+  proof folder_leads_home(self, spot.folder)
+  proof no_more_blocks_than_bytes(@nodes, @links, id, @nodes.size)
   :folder(children) = edit @nodes[spot.folder].body else panic("a spot is in a folder")
   if children.get_or_insert(spot.name, id) != id { panic("the spot is vacant") }
   @nodes[id].parent = spot.folder
@@ -172,6 +194,7 @@ pub fn Tree.attach(edit self, id: NodeId, spot: Spot) {
   (size, blocks) = (@nodes[id].size, @nodes[id].blocks)
   add_to_totals(edit @nodes, spot.folder, size, blocks, @links)
   @links = proof_only(@links.attached(id, spot.folder))
+  proof totals_after_attaching(@nodes, @links, old @nodes, old @links, id, spot.folder)
   prove every other: NodeId {
     @links.top(other)
       == (old @links).top(if (old @links).top(other) == id { spot.folder } else { other })
@@ -185,12 +208,15 @@ pub fn Tree.detach(edit self, id: NodeId) {
   claim @is_after_detaching(old self, id)
 
   folder = @nodes[id].parent else panic("a home folder is never detached")
+  proof folder_leads_home(self, folder)
+  proof no_more_blocks_than_bytes(@nodes, @links, id, @nodes.size)
   name = copy @nodes[id].name
   :folder(children) = edit @nodes[folder].body else panic("a parent is a folder")
   children.swap_remove(name)
   (size, blocks) = (@nodes[id].size, @nodes[id].blocks)
   add_to_totals(edit @nodes, folder, -size, -blocks, @links)
   @links = proof_only(@links.detached(id))
+  proof totals_after_detaching(@nodes, @links, old @nodes, old @links, id, folder)
   prove every other: NodeId {
     @links.top(other) == if (old @links).contains(id, other) { id } else { (old @links).top(other) }
   } by {
@@ -216,36 +242,19 @@ fn add_to_totals(
   blocks: Int,
   links: ProofOnly<Forest>,
 ) {
-  proved require leads_home(nodes, links, folder)
-  claim nodes.size == old nodes.size
-  claim every id, node in old nodes {
-    identical(
-      nodes[id],
-      if links.contains(u32.wrap(id), folder) {
-        Node { ..node, size: nodes[id].size, blocks: nodes[id].blocks }
-      } else {
-        node
-      },
-    )
-  }
+  proved require leads_home(nodes, links, folder) and if size == 0 { blocks == 0 }
+  claim have_grown(nodes, old nodes, links, folder, none, size, blocks)
+  claim has_same_files(nodes, old nodes) and live_blocks(nodes) == live_blocks(old nodes) + blocks
 
   // Without this, making a path of n empty folders would take n^2 steps.
   if size == 0 { return }
 
   var above: NodeId? = folder
   while above is some(id) {
-    invariant nodes.size == old nodes.size
     invariant if above is some(next) { links.contains(next, folder) }
-    invariant every at, node in old nodes {
-      identical(
-        nodes[at],
-        if links.contains(u32.wrap(at), folder) {
-          Node { ..node, size: nodes[at].size, blocks: nodes[at].blocks }
-        } else {
-          node
-        },
-      )
-    }
+    invariant have_grown(nodes, old nodes, links, folder, above, size, blocks)
+    invariant has_same_files(nodes, old nodes)
+    invariant live_blocks(nodes) == live_blocks(old nodes) + if above is none { blocks } else { 0 }
 
     proof forest.contains_parent(links, id, folder)
     edit node = nodes[id]
@@ -402,6 +411,7 @@ pub fn Tree.is_within(self, id: NodeId, outer: NodeId) -> Bool {
 pub fn Tree.put_back(edit self, home: NodeId, id: NodeId, number: Int) {
   proved require @is_home(home) and @is_detached(id)
   claim @keeps_all_of(old self) and has_same_files(@nodes, old @nodes)
+  claim live_blocks(@nodes) == live_blocks(old @nodes) + (old @nodes)[id].blocks
   claim every other: NodeId {
     @is_detached(other) == ((old self).is_detached(other) and other != id)
       and @is_home(other) == (old self).is_home(other)

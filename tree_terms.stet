@@ -18,11 +18,13 @@ pub spec fn Tree.keeps_all_of(self, before: Tree) -> Bool {
 pub spec fn are_stored_on(nodes: [Node], disk: BlockStore) -> Bool {
   every id: NodeId {
     if chain_of(nodes, id) is some(chain) {
-      disk.contents_of(chain) is not none and every other: NodeId {
-        if chain_of(nodes, other) is some(other_chain) and other != id {
-          not chain.overlaps(other_chain)
+      disk.contents_of(chain) is not none
+        and nodes[id].blocks == disk.blocks_for(chain.size)
+        and every other: NodeId {
+          if chain_of(nodes, other) is some(other_chain) and other != id {
+            not chain.overlaps(other_chain)
+          }
         }
-      }
     }
   }
 }
@@ -32,7 +34,12 @@ pub spec fn chain_of(nodes: [Node], id: NodeId) -> Chain? {
 }
 
 pub spec fn has_same_files(nodes: [Node], before: [Node]) -> Bool {
-  every id: NodeId { chain_of(nodes, id) == chain_of(before, id) }
+  file_total(nodes, :blocks) == file_total(before, :blocks)
+    and file_total(nodes, :bytes) == file_total(before, :bytes)
+    and every id: NodeId {
+      chain_of(nodes, id) == chain_of(before, id)
+        and if chain_of(before, id) is not none { nodes[id].blocks == before[id].blocks }
+    }
 }
 
 pub spec fn is_node(nodes: [Node], id: NodeId) -> Bool {
@@ -95,10 +102,12 @@ spec fn have_parents(nodes: [Node]) -> Bool {
   }
 }
 
-// From this folder up, each node is attached to its parent, until one has none.
+// From this folder up, each node is a folder that's attached to its parent, until one has none.
 spec fn leads_home(nodes: [Node], links: Forest, folder: NodeId) -> Bool {
   every id: NodeId {
-    if links.contains(id, folder) { id < nodes.size and nodes[id].parent == links.parent(id) }
+    if links.contains(id, folder) {
+      is_folder_in(nodes, id) and nodes[id].parent == links.parent(id)
+    }
   }
 }
 
@@ -124,6 +133,9 @@ pub spec fn Tree.has_one_more(self, before: Tree, id: NodeId) -> Bool {
     and is_node(@nodes, id)
     and @nodes[id].parent is none
     and identical(@links, before.links)
+    and live_blocks(@nodes) == live_blocks(before.nodes) + @nodes[id].blocks
+    and file_total(@nodes, :blocks) == file_total(before.nodes, :blocks) + @nodes[id].blocks
+    and file_total(@nodes, :bytes) == file_total(before.nodes, :bytes) + @nodes[id].size
     and (every other: NodeId { other == id or is_untouched(@nodes, before.nodes, other) })
     and every other: NodeId { (@links.top(other) == id) == (other == id) }
 }
@@ -164,6 +176,7 @@ pub spec fn Tree.is_after_detaching(self, before: Tree, id: NodeId) -> Bool {
     and id < before.nodes.size
     and @has_same_but_for(before, id, folder, before.nodes[id].name, none)
     and @links.is_relinked(before.links, id, none)
+    and live_blocks(@nodes) == live_blocks(before.nodes) - before.nodes[id].blocks
     and every other: NodeId {
       @links.top(other)
         == if before.links.contains(id, other) { id } else { before.links.top(other) }
@@ -173,14 +186,16 @@ pub spec fn Tree.is_after_detaching(self, before: Tree, id: NodeId) -> Bool {
 // No file has been made or erased, no node has entered or left this home other than new folders,
 // and all that's outside it is just as it was.
 pub spec fn Tree.changes_only(self, before: Tree, home: NodeId) -> Bool {
-  has_same_files(@nodes, before.nodes) and every id: NodeId {
-    @is_detached(id) == before.is_detached(id)
-      and @is_home(id) == before.is_home(id)
-      and if is_node(before.nodes, id) {
-        @links.top(id) == before.links.top(id)
-          and (@links.top(id) == home or is_untouched(@nodes, before.nodes, id))
-      }
-  }
+  has_same_files(@nodes, before.nodes)
+    and live_blocks(@nodes) == live_blocks(before.nodes)
+    and every id: NodeId {
+      @is_detached(id) == before.is_detached(id)
+        and @is_home(id) == before.is_home(id)
+        and if is_node(before.nodes, id) {
+          @links.top(id) == before.links.top(id)
+            and (@links.top(id) == home or is_untouched(@nodes, before.nodes, id))
+        }
+    }
 }
 
 pub spec fn Tree.only_adds_folders(self, before: Tree, home: NodeId) -> Bool {
@@ -189,43 +204,8 @@ pub spec fn Tree.only_adds_folders(self, before: Tree, home: NodeId) -> Bool {
   }
 }
 
-// Only nodes of this tree have been erased so far.
-spec fn is_erasing(nodes: [Node], before: [Node], links: Forest, root: NodeId) -> Bool {
-  nodes.size == before.size and every id: NodeId {
-    is_untouched(nodes, before, id)
-      or (links.top(id) == root
-        and id < nodes.size
-        and nodes[id].body is :erased
-        and nodes[id].parent is none)
-  }
-}
-
-// The ids from `visited` on are the nodes that are next to go: the root, and then each one whose
-// folder has gone.
-spec fn is_queue(
-  nodes: [Node],
-  before: [Node],
-  links: Forest,
-  root: NodeId,
-  ids: [NodeId],
-  visited: Int,
-) -> Bool {
-  0 <= visited <= ids.size
-    and has_no_repeats(ids)
-    and (every i, id in ids { id < nodes.size and is_node(nodes, id) == (i >= visited) })
-    and (every id in ids {
-      if is_node(before, id) { is_due(nodes, links, root, id) }
-    })
-    and (every id: NodeId {
-      if is_node(before, id) and (is_due(nodes, links, root, id) or not is_node(nodes, id)) {
-        ids.has(id)
-      }
-    })
-}
-
-spec fn is_due(nodes: [Node], links: Forest, root: NodeId, id: NodeId) -> Bool {
-  id == root
-    or (links.top(id) == root and links.parent(id) is some(folder) and not is_node(nodes, folder))
+spec fn is_blank(node: Node) -> Bool {
+  node.body is :erased and node.parent is none and node.size == 0 and node.blocks == 0
 }
 
 spec fn has_no_repeats(ids: [NodeId]) -> Bool {
@@ -240,7 +220,7 @@ spec fn Tree.is_empty_folder(self, id: NodeId) -> Bool {
 
 // They're all erased, and none is there twice.
 spec fn are_vacant(nodes: [Node], ids: [NodeId]) -> Bool {
-  (every id in ids { id < nodes.size and nodes[id].body is :erased }) and has_no_repeats(ids)
+  (every id in ids { id < nodes.size and is_blank(nodes[id]) }) and has_no_repeats(ids)
 }
 
 // Only a folder has anything under it.
@@ -250,5 +230,105 @@ pub proof fn file_is_alone(files: Tree, file: NodeId) {
 
   prove every id: NodeId { files.links.contains(file, id) == (id == file) } by {
     forest.outer_has_child(files.links, file, id)
+  }
+}
+
+proof fn folder_leads_home(files: Tree, folder: NodeId) {
+  require files.is_live_folder(folder)
+  claim leads_home(files.nodes, files.links, folder)
+
+  prove every id: NodeId {
+    if files.links.contains(id, folder) { is_folder_in(files.nodes, id) }
+  } by {
+    forest.outer_has_child(files.links, id, folder)
+  }
+}
+
+pub type Unit = bytes | blocks
+
+pub spec fn Node.amount(self, unit: Unit) -> Int {
+  match unit {
+    :bytes => @size
+    :blocks => @blocks
+  }
+}
+
+spec fn Node.own(self, unit: Unit) -> Int {
+  if @body is :file(_) { @amount(unit) } else { 0 }
+}
+
+// What all the files take, whether they're live or discarded.
+pub spec fn file_total(nodes: [Node], unit: Unit) -> Int { nodes.sum(node => node.own(unit)) }
+
+// The blocks of the home folders, which are the nodes that have no parent.
+pub spec fn live_blocks(nodes: [Node]) -> Int {
+  nodes.sum(node => if node.parent is none { node.blocks } else { 0 })
+}
+
+// What the files in a node take, counted afresh, among the first `count` nodes.
+pub spec fn total_in(nodes: [Node], links: Forest, unit: Unit, outer: NodeId, count: Int) -> Int {
+  decreases count
+  claim result >= 0
+
+  if count <= 0 { return 0 }
+  total_in(nodes, links, unit, outer, count - 1)
+    + share(nodes, links, unit, outer, u32.wrap(count - 1))
+}
+
+spec fn share(nodes: [Node], links: Forest, unit: Unit, outer: NodeId, id: NodeId) -> Int {
+  if links.contains(outer, id) { own_of(nodes, unit, id) } else { 0 }
+}
+
+spec fn own_of(nodes: [Node], unit: Unit, id: NodeId) -> Int {
+  if id < nodes.size { nodes[id].own(unit) } else { 0 }
+}
+
+spec fn have_true_totals(nodes: [Node], links: Forest) -> Bool {
+  every id: NodeId {
+    every unit: Unit {
+      if id < nodes.size {
+        nodes[id].amount(unit) == total_in(nodes, links, unit, id, nodes.size)
+      }
+    }
+  }
+}
+
+spec fn is_measured(node: Node) -> Bool {
+  match node.body {
+    :file(chain) => node.size == chain.size and node.blocks <= node.size
+    :folder(_) => true
+    :erased => is_blank(node)
+  }
+}
+
+spec fn have_same_amounts(nodes: [Node], before: [Node]) -> Bool {
+  nodes.size == before.size and every id: NodeId {
+    every unit: Unit { own_of(nodes, unit, id) == own_of(before, unit, id) }
+  }
+}
+
+// Each node from `folder` up to, but not including, `above` has had these added to it.
+spec fn have_grown(
+  nodes: [Node],
+  before: [Node],
+  links: Forest,
+  folder: NodeId,
+  above: NodeId?,
+  size: Int,
+  blocks: Int,
+) -> Bool {
+  nodes.size == before.size and every id: NodeId {
+    if id < nodes.size {
+      (node, was) = (nodes[id], before[id])
+      if links.contains(id, folder) and not (above is some(next) and links.contains(id, next)) {
+        node.size == was.size + size
+          and node.blocks == was.blocks + blocks
+          and node.parent == was.parent
+          and node.name == was.name
+          and identical(node.body, was.body)
+      } else {
+        identical(node, was)
+      }
+    }
   }
 }

@@ -47,6 +47,10 @@ pub type Volume { disk: BlockStore, tree: Tree, baskets: Baskets, homes: Map<Tex
     @tree.is_detached(node) == (@baskets.place_of(node) is not none)
   }
   claim remember_newer_folders(@baskets, @tree, @homes)
+  claim have_true_blocks(@baskets, @tree)
+  // Each block is free, live or discarded.
+  claim @disk.free_count + tree.file_total(@tree.nodes, :blocks) == @disk.block_count
+  claim @disk.free_count + tree.live_blocks(@tree.nodes) + @baskets.blocks == @disk.block_count
 
 // Makes an empty volume. Its blocks are held in memory.
 pub fn Volume.new(block_count: Int, block_size: Int = 4096) -> Volume fails Problem {
@@ -303,6 +307,16 @@ spec fn remember_newer_folders(lists: Baskets, files: Tree, homes: Map<Text, Nod
         some(outer) => outer.seat == place.seat and outer.id > place.id
         none => place.seat < homes.size and top == homes.entry_list()[place.seat].value
       }
+    }
+  }
+}
+
+// A tombstone has its node's count of blocks, which the tree proves true.
+spec fn have_true_blocks(lists: Baskets, files: Tree) -> Bool {
+  every node: NodeId {
+    if lists.place_of(node) is some(place) {
+      node < files.nodes.size
+        and lists.find(place.seat, place.id)?.blocks == files.nodes[node].blocks
     }
   }
 }
