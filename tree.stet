@@ -2,7 +2,7 @@
 //
 // A node is discarded by taking it out of its folder. Nothing under it is visited, and it keeps its
 // name and its link to that folder, so its path goes on following the folders above it.
-part tree_terms, proofs/tree_erasing, proofs/tree_totals
+part tree_terms, proofs/tree_erasing, proofs/tree_paths, proofs/tree_totals
 
 import ./blocks { BlockStore, Chain }
 import ./forest { Forest }
@@ -173,7 +173,7 @@ pub fn Tree.at(self, spot: Spot) -> NodeId? {
 pub fn Tree.attach(edit self, id: NodeId, spot: Spot) {
   proved require is_node(@nodes, id) and @links.parent(id) is none
   proved require @is_live_folder(spot.folder) and @links.top(spot.folder) != id
-  proved require child_of(@nodes, spot.folder, spot.name) is none
+  proved require child_of(@nodes, spot.folder, spot.name) is none and is_name(spot.name)
   claim @keeps_all_of(old self) and has_same_files(@nodes, old @nodes)
   claim @nodes[id].parent == spot.folder and @nodes[id].name == spot.name
   claim @has_same_but_for(old self, id, spot.folder, spot.name, id)
@@ -228,7 +228,7 @@ pub fn Tree.detach(edit self, id: NodeId) {
 pub fn Tree.move(edit self, id: NodeId, spot: Spot) {
   proved require @links.parent(id) is not none and @links.top(id) == @links.top(spot.folder)
   proved require @is_live_folder(spot.folder) and not @links.contains(id, spot.folder)
-  proved require child_of(@nodes, spot.folder, spot.name) is none
+  proved require child_of(@nodes, spot.folder, spot.name) is none and is_name(spot.name)
   claim @changes_only(old self, (old @links).top(id))
 
   @detach(id)
@@ -268,7 +268,9 @@ fn add_to_totals(
 pub fn Tree.find(self, home: NodeId, path: Str) -> NodeId fails Problem {
   proved require @is_home(home)
   claim if succeeds { is_node(@nodes, result) and @links.top(result) == home }
+  claim node_at(@nodes, home, path) == if succeeds { result } else { none }
 
+  proof dots_lead_nowhere(self, home, path.bytes.parts('/'))
   check_names(path)
   @walk(home, path)
 }
@@ -281,6 +283,16 @@ pub fn Tree.locate(self, home: NodeId, path: Str) -> Spot fails Problem {
     is_folder_in(@nodes, result.folder) and @links.top(result.folder) == home
   }
 
+  claim if succeeds {
+    is_name(result.name)
+      and result.name == last_name(path)
+      and node_at(@nodes, home, folder_path_of(path)) == result.folder
+  }
+
+  claim if succeeds {
+    node_at(@nodes, home, path) == child_of(@nodes, result.folder, result.name)
+  }
+
   check_names(path)
   (folder_path, name) = match path.trim_chars("/").cut_last('/') {
     (before, some(after)) => (before, after)
@@ -288,6 +300,9 @@ pub fn Tree.locate(self, home: NodeId, path: Str) -> Spot fails Problem {
   }
 
   if name.is_empty() { fail :bad_path }
+  prove name == last_name(path) and folder_path == folder_path_of(path)
+  proof path_ends_in_name(@nodes, home, path)
+  proof last_name_is_a_name(path)
   folder = @walk(home, folder_path)
   if not @is_folder(folder) { fail :not_a_folder }
   Spot { folder, name }
@@ -296,9 +311,11 @@ pub fn Tree.locate(self, home: NodeId, path: Str) -> Spot fails Problem {
 fn Tree.walk(self, home: NodeId, path: Str) -> NodeId fails Problem {
   proved require @is_home(home)
   claim if succeeds { is_node(@nodes, result) and @links.top(result) == home }
+  claim node_at(@nodes, home, path) == if succeeds { result } else { none }
 
   var id = home
   for name in path.split('/') {
+    invariant follow(@nodes, id, _rest.remaining()) == node_at(@nodes, home, path)
     invariant is_node(@nodes, id) and @links.top(id) == home
 
     if name.is_empty() { continue }
@@ -311,6 +328,8 @@ fn Tree.walk(self, home: NodeId, path: Str) -> NodeId fails Problem {
 
 // As names, . and .. would mean something else to any program that a file is handed on to.
 fn check_names(path: Str) fails Problem {
+  claim fails == path.bytes.parts('/').any(name => is_dots(name))
+
   if path.split('/').any(name => name == "." or name == "..") { fail :bad_path }
 }
 
@@ -328,14 +347,22 @@ pub fn Tree.make_folders(edit self, home: NodeId, path: Str) fails Problem {
     invariant @only_adds_folders(old self, home)
     invariant is_folder_in(@nodes, folder) and @links.top(folder) == home
 
+    invariant every part in _rest.remaining() { not is_dots(part) and not part.has('/') }
+
     if name.is_empty() { continue }
+    prove is_name(name) by { unfold is_name(name) }
     folder = @open_folder(Spot { folder, name }) else fail :not_a_folder
   }
 }
 
 // Returns the folder at a spot, making one if the spot is vacant. Returns none if a file is there.
 fn Tree.open_folder(edit self, spot: Spot) -> NodeId? {
-  proved require @is_live_folder(spot.folder)
+  proved require @is_live_folder(spot.folder) and is_name(spot.name)
+  claim if child_of(old @nodes, spot.folder, spot.name) is some(id)
+      and is_folder_in(old @nodes, id) {
+    result == id
+  }
+
   claim @only_adds_folders(old self, (old @links).top(spot.folder))
   claim if result is some(id) {
     is_folder_in(@nodes, id) and @links.top(id) == (old @links).top(spot.folder)
@@ -359,7 +386,7 @@ fn Tree.open_folder(edit self, spot: Spot) -> NodeId? {
 // Returns the nodes from just below a home folder down to this one.
 fn Tree.lineage(self, id: NodeId) -> List<NodeId> {
   proved require is_node(@nodes, id)
-  claim result.is_empty() == (@nodes[id].parent is none)
+  claim if @is_live(id) { leads_down(@links, @links.top(id), result, id) }
   claim every step in result { is_node(@nodes, step) and @nodes[step].parent is not none }
   claim if @is_live(id) {
     every outer: NodeId {
@@ -377,6 +404,12 @@ fn Tree.lineage(self, id: NodeId) -> List<NodeId> {
       }
     }
 
+    invariant if @is_live(id) {
+      every i, step in ids {
+        @links.parent(step) == if i + 1 < ids.size { ids[i + 1] } else { at }
+      }
+    }
+
     ids.push(at)
     at = parent
   }
@@ -387,9 +420,20 @@ fn Tree.lineage(self, id: NodeId) -> List<NodeId> {
 
 pub fn Tree.path_of(self, id: NodeId) -> Text {
   proved require is_node(@nodes, id)
+  claim if @is_live(id) { node_at(@nodes, @links.top(id), result) == id }
 
+  steps = @lineage(id)
   var path = ""
-  for depth, step in @lineage(id) {
+  proof path_of_one_name(@nodes, @links.top(id), path)
+  for depth, step in steps {
+    invariant if @is_live(id) {
+      node_at(@nodes, @links.top(id), path)
+        == if depth == 0 { @links.top(id) } else { steps[depth - 1] }
+    }
+
+    invariant depth > 0 or path.is_empty()
+
+    proof path_goes_on(self, @links.top(id), path, step)
     if depth > 0 { path.push('/') }
     path.add(@nodes[step].name)
   }
@@ -412,6 +456,15 @@ pub fn Tree.put_back(edit self, home: NodeId, id: NodeId, number: Int) {
   proved require @is_home(home) and @is_detached(id)
   claim @keeps_all_of(old self) and has_same_files(@nodes, old @nodes)
   claim live_blocks(@nodes) == live_blocks(old @nodes) + (old @nodes)[id].blocks
+
+  // If its folder is still live, it goes there, and under its own name unless that's taken.
+  claim if (old self).former_top(id) == home and (old @nodes)[id].parent is some(folder) {
+    @links.parent(id) == folder
+      and if child_of(old @nodes, folder, (old @nodes)[id].name) is none {
+        @nodes[id].name == (old @nodes)[id].name
+      }
+  }
+
   claim every other: NodeId {
     @is_detached(other) == ((old self).is_detached(other) and other != id)
       and @is_home(other) == (old self).is_home(other)
@@ -438,12 +491,19 @@ fn Tree.reopen_folders(edit self, home: NodeId, id: NodeId) -> NodeId {
   proved require @is_home(home) and @is_detached(id)
   claim @only_adds_folders(old self, home)
   claim is_folder_in(@nodes, result) and @links.top(result) == home
+  claim if (old self).former_top(id) == home {
+    identical(self, old self) and @nodes[id].parent == result
+  }
 
-  steps = @lineage(id)
+  parent = @nodes[id].parent else panic("a home folder is never detached")
+  steps = @lineage(parent)
   var folder = home
-  for step in steps[..steps.size - 1] {
+  for depth, step in steps {
     invariant @only_adds_folders(old self, home)
     invariant is_folder_in(@nodes, folder) and @links.top(folder) == home
+    invariant if (old @links).top(parent) == home {
+      identical(self, old self) and folder == if depth == 0 { home } else { steps[depth - 1] }
+    }
 
     folder = @reopen_folder(folder, copy @nodes[step].name)
   }
@@ -453,11 +513,14 @@ fn Tree.reopen_folders(edit self, home: NodeId, id: NodeId) -> NodeId {
 
 fn Tree.vacant_name(self, folder: NodeId, id: NodeId, number: Int) -> Text {
   proved require is_folder_in(@nodes, folder) and @is_detached(id)
-  claim child_of(@nodes, folder, result) is none
+  claim child_of(@nodes, folder, result) is none and is_name(result)
+  claim if child_of(@nodes, folder, @nodes[id].name) is none { result == @nodes[id].name }
 
   original = @nodes[id].name
   var name = copy original, next = number
   while @at(Spot { folder, name }) is not none {
+    invariant is_name(name) and (name == original or child_of(@nodes, folder, original) is not none)
+
     name = restored_name(original, next, is_file: not @is_folder(id))
     next += 1
   }
@@ -468,7 +531,11 @@ fn Tree.vacant_name(self, folder: NodeId, id: NodeId, number: Int) -> Text {
 // Finds or makes the folder that stands for a remembered one. If a file has taken its name,
 // counting from 1 every time brings the files that shared that folder back together.
 fn Tree.reopen_folder(edit self, folder: NodeId, original: Str) -> NodeId {
-  proved require @is_live_folder(folder)
+  proved require @is_live_folder(folder) and is_name(original)
+  claim if child_of(old @nodes, folder, original) is some(id) and is_folder_in(old @nodes, id) {
+    result == id and identical(self, old self)
+  }
+
   claim @only_adds_folders(old self, (old @links).top(folder))
   claim is_folder_in(@nodes, result) and @links.top(result) == (old @links).top(folder)
 
@@ -485,6 +552,11 @@ fn Tree.reopen_folder(edit self, folder: NodeId, original: Str) -> NodeId {
 
 // A file keeps its extension, so that it still opens in the same program.
 fn restored_name(name: Str, number: Int, is_file: Bool = true) -> Text {
+  claim if is_name(name) { is_name(result) } by {
+    unfold is_name(name)
+    unfold is_name(result)
+  }
+
   match name.cut_last('.') {
     (stem, some(extension)) if is_file and not stem.is_empty() => {
       "{stem} (restored {number}).{extension}"

@@ -51,11 +51,46 @@ pub spec fn is_folder_in(nodes: [Node], id: NodeId) -> Bool {
 }
 
 pub spec fn child_of(nodes: [Node], folder: NodeId, name: [u8]) -> NodeId? {
+  if name.size > 1 << 48 or not is_utf8(name) { return none }
   if folder < nodes.size and nodes[folder].body is :folder(children) {
     children.get(name)
   } else {
     none
   }
+}
+
+// The node that a path leads to, starting from another.
+pub spec fn node_at(nodes: [Node], start: NodeId, path: [u8]) -> NodeId? {
+  follow(nodes, start, path.parts('/'))
+}
+
+spec fn follow(nodes: [Node], start: NodeId, names: [[u8]]) -> NodeId? {
+  decreases names.size
+
+  name = names.first() else return start
+  next = if name.is_empty() { start } else { try child_of(nodes, start, name) }
+  follow(nodes, next, names[1..])
+}
+
+pub spec fn is_name(name: [u8]) -> Bool {
+  opaque
+
+  claim if result { not name.is_empty() }
+
+  not name.is_empty() and not name.has('/') and not is_dots(name)
+}
+
+spec fn is_dots(name: [u8]) -> Bool { name == "." or name == ".." }
+
+// A path's last name, and the path of the folder that it's in.
+pub spec fn last_name(path: [u8]) -> [u8] {
+  trimmed = path.trim_chars("/")
+  if trimmed.find_last('/') is some(at) { trimmed[at + 1..] } else { trimmed }
+}
+
+pub spec fn folder_path_of(path: [u8]) -> [u8] {
+  trimmed = path.trim_chars("/")
+  if trimmed.find_last('/') is some(at) { trimmed[..at] } else { [] }
 }
 
 pub spec fn Tree.is_home(self, id: NodeId) -> Bool {
@@ -98,7 +133,9 @@ spec fn are_linked(nodes: [Node], links: Forest) -> Bool {
 // A folder outlives the nodes that remember it.
 spec fn have_parents(nodes: [Node]) -> Bool {
   every node in nodes {
-    if node.parent is some(parent) { node.body is not :erased and is_folder_in(nodes, parent) }
+    if node.parent is some(parent) {
+      node.body is not :erased and is_folder_in(nodes, parent) and is_name(node.name)
+    }
   }
 }
 
@@ -111,12 +148,23 @@ spec fn leads_home(nodes: [Node], links: Forest, folder: NodeId) -> Bool {
   }
 }
 
+// Each step is attached to the one before it.
+spec fn leads_down(links: Forest, top: NodeId, steps: [NodeId], id: NodeId) -> Bool {
+  (if steps.is_empty() { top } else { steps[steps.size - 1] }) == id and every i, step in steps {
+    links.parent(step) == if i == 0 { top } else { steps[i - 1] }
+  }
+}
+
 pub spec fn is_untouched(nodes: [Node], before: [Node], id: NodeId) -> Bool {
   if id < before.size {
     id < nodes.size and identical(nodes[id], before[id])
   } else {
     not is_node(nodes, id)
   }
+}
+
+pub spec fn has_same_body(nodes: [Node], before: [Node], id: NodeId) -> Bool {
+  id < nodes.size and id < before.size and identical(nodes[id].body, before[id].body)
 }
 
 pub spec fn Tree.has_same_place(self, before: Tree, id: NodeId) -> Bool {

@@ -149,6 +149,7 @@ pub fn Volume.write(
 fn Volume.add_file(edit self, spot: Spot, contents: [u8]) {
   proved require @tree.is_live_folder(spot.folder)
     and tree.child_of(@tree.nodes, spot.folder, spot.name) is none
+    and tree.is_name(spot.name)
   claim identical(@baskets, old @baskets)
 
   file = @tree.new_file(@disk.store(contents), @disk.blocks_for(contents.size))
@@ -171,6 +172,8 @@ fn Volume.purge(edit self) -> Loss {
 }
 
 pub fn Volume.read(self, student: Str, path: Str) -> List<u8> fails Problem {
+  claim @contents_at(student, path) == if succeeds { result } else { none }
+
   id = @tree.find(@home(@seat_of(student)), path)
   :file(chain) = @tree.nodes[id].body else fail :not_a_file
   @disk.load(chain)
@@ -274,6 +277,11 @@ pub fn Volume.restore(edit self, student: Str, id: LossId) -> Text fails Problem
     @baskets.differs_only_at(old @baskets, seat, id)
   }
 
+  // The loss is at the path that's returned.
+  claim if succeeds {
+    @node_at(student, result) == (old self).lost_node(student, id)
+  }
+
   seat = @seat_of(student)
   home = @home(seat)
   tombstone = @baskets.remove(seat, id) else fail :not_restorable
@@ -285,6 +293,23 @@ pub fn Volume.restore(edit self, student: Str, id: LossId) -> Text fails Problem
 
 spec fn Volume.is_listed(self, student: Str, id: Int) -> Bool {
   @homes.position(student) is some(seat) and @baskets.has(seat, id)
+}
+
+spec fn Volume.lost_node(self, student: Str, id: Int) -> NodeId? {
+  @baskets.find(try @homes.position(student), id)?.node
+}
+
+spec fn Volume.node_at(self, student: Str, path: [u8]) -> NodeId? {
+  tree.node_at(@tree.nodes, try @homes.get(student), path)
+}
+
+// The bytes that were saved in a file, or none if the node isn't one.
+spec fn Volume.contents_of(self, node: NodeId) -> [u8]? {
+  @disk.contents_of(try tree.chain_of(@tree.nodes, node))
+}
+
+spec fn Volume.contents_at(self, student: Str, path: [u8]) -> [u8]? {
+  @contents_of(try @node_at(student, path))
 }
 
 spec fn Volume.purged_nothing(self, before: Volume) -> Bool {
