@@ -20,7 +20,7 @@ type Basket { tombstones: SortedMap<LossId, Tombstone>, blocks: Size }
 pub type Baskets {
   baskets: List<Basket>,
   ranking: Ranking,
-  last_id: LossId,
+  pub readonly last_id: LossId,
   pub readonly blocks: Size,
   places: ProofOnly<SpecMap<NodeId, Place>>,
 }
@@ -63,7 +63,9 @@ pub fn Baskets.new() -> Baskets {
 pub fn Baskets.add_seat(edit self) {
   claim @has_all_of(old self) and (old self).has_all_of(self)
   claim every node: NodeId { @place_of(node) == (old self).place_of(node) }
-  claim @seat_count() == (old self).seat_count() + 1 and @blocks == old @blocks
+  claim @seat_count() == (old self).seat_count() + 1
+    and @blocks == old @blocks
+    and @last_id == old @last_id
 
   @baskets.push(Basket { tombstones: SortedMap.new(), blocks: 0 })
   @ranking.add_seat()
@@ -79,7 +81,7 @@ pub fn Baskets.add(edit self, seat: Size, tombstone: Tombstone) -> LossId {
   proved require @place_of(tombstone.node) is none
   claim @moves_only(old self, tombstone.node, Place { seat, id: result })
   claim @seat_count() == (old self).seat_count() and @blocks == old @blocks + tombstone.blocks
-  claim @find(seat, result) == tombstone
+  claim @find(seat, result) == tombstone and result == @last_id == old @last_id + 1
   claim @differs_only_at(old self, seat, result)
 
   // It's newer than every other, so it takes the place of none.
@@ -106,6 +108,7 @@ pub fn Baskets.remove(edit self, seat: Size, id: LossId) -> Tombstone? {
   claim result == (old self).find(seat, id) and not @has(seat, id)
   claim @differs_only_at(old self, seat, id)
   claim if result is some(tombstone) { @moves_only(old self, tombstone.node, none) }
+  claim @last_id == old @last_id
   claim if result is none { identical(self, old self) }
 
   tombstone = try @baskets[seat].tombstones.get(id)
@@ -129,7 +132,7 @@ pub fn Baskets.remove_victim(edit self) -> Victim {
   require @blocks > 0
   claim @seat_count() == (old self).seat_count()
     and @blocks == old @blocks - result.tombstone.blocks
-  claim @moves_only(old self, result.tombstone.node, none)
+  claim @moves_only(old self, result.tombstone.node, none) and @last_id == old @last_id
   claim (old self).find(result.seat, result.id) == result.tombstone
   claim not @has(result.seat, result.id) and @differs_only_at(old self, result.seat, result.id)
   claim every id: LossId {

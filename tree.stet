@@ -85,7 +85,7 @@ pub fn Tree.erase(edit self, root: NodeId, edit disk: BlockStore) {
     if @is_detached(id) and id != root { @former_top(id) != root }
   }
 
-  claim are_stored_on(@nodes, disk)
+  claim are_stored_on(@nodes, disk) and keeps_contents(@nodes, disk, old disk)
   claim disk.block_size == old disk.block_size and disk.block_count == old disk.block_count
   claim disk.free_count == old disk.free_count + (old @nodes)[root].blocks
   claim file_total(@nodes, :blocks) == file_total(old @nodes, :blocks) - (old @nodes)[root].blocks
@@ -104,7 +104,7 @@ pub fn Tree.erase(edit self, root: NodeId, edit disk: BlockStore) {
   var visited = @vacant.size
   @vacant.push(root)
   while visited < @vacant.size {
-    invariant are_stored_on(@nodes, disk)
+    invariant are_stored_on(@nodes, disk) and keeps_contents(@nodes, disk, old disk)
     invariant is_erasing(@nodes, old @nodes, @links, root)
     invariant is_queue(@nodes, old @nodes, @links, root, @vacant, visited)
 
@@ -230,6 +230,10 @@ pub fn Tree.move(edit self, id: NodeId, spot: Spot) {
   proved require @is_live_folder(spot.folder) and not @links.contains(id, spot.folder)
   proved require child_of(@nodes, spot.folder, spot.name) is none and is_name(spot.name)
   claim @changes_only(old self, (old @links).top(id))
+  claim child_of(@nodes, spot.folder, spot.name) == id
+  claim every other: NodeId {
+    if is_node(old @nodes, other) and other != id { @has_same_place(old self, other) }
+  }
 
   @detach(id)
   @attach(id, spot)
@@ -457,6 +461,8 @@ pub fn Tree.put_back(edit self, home: NodeId, id: NodeId, number: Int) {
   claim @keeps_all_of(old self) and has_same_files(@nodes, old @nodes)
   claim live_blocks(@nodes) == live_blocks(old @nodes) + (old @nodes)[id].blocks
 
+  claim @has_same_under(old self, id)
+
   // If its folder is still live, it goes there, and under its own name unless that's taken.
   claim if (old self).former_top(id) == home and (old @nodes)[id].parent is some(folder) {
     @links.parent(id) == folder
@@ -483,7 +489,13 @@ pub fn Tree.put_back(edit self, home: NodeId, id: NodeId, number: Int) {
 
   folder = @reopen_folders(home, id)
   name = @vacant_name(folder, id, number)
+  spec before = @links
   @attach(id, Spot { folder, name })
+  prove every other: NodeId {
+    if before.top(other) == id { @links.contains(id, other) }
+  } by {
+    forest.contains_after_attaching(before, @links, id, folder, id, other)
+  }
 }
 
 // Returns the live folder that stands for a detached node's parent.

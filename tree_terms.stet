@@ -29,6 +29,22 @@ pub spec fn are_stored_on(nodes: [Node], disk: BlockStore) -> Bool {
   }
 }
 
+// The files that there are now have the bytes that their chains had before.
+pub spec fn keeps_contents(nodes: [Node], disk: BlockStore, before: BlockStore) -> Bool {
+  every id: NodeId {
+    if chain_of(nodes, id) is some(chain) { disk.contents_of(chain) == before.contents_of(chain) }
+  }
+}
+
+// All that was under this node still is, each file with its chain and each folder with its names.
+pub spec fn Tree.has_same_under(self, before: Tree, root: NodeId) -> Bool {
+  every id: NodeId {
+    if before.links.contains(root, id) {
+      @links.contains(root, id) and has_same_body(@nodes, before.nodes, id)
+    }
+  }
+}
+
 pub spec fn chain_of(nodes: [Node], id: NodeId) -> Chain? {
   if id < nodes.size and nodes[id].body is :file(chain) { chain } else { none }
 }

@@ -7,6 +7,8 @@
 
 pub module
 
+part volume_terms, proofs/volume
+
 import ./baskets { Baskets, Tombstone }
 import ./blocks { BlockStore }
 import ./problem
@@ -51,6 +53,8 @@ pub type Volume { disk: BlockStore, tree: Tree, baskets: Baskets, homes: Map<Tex
   // Each block is free, live or discarded.
   claim @disk.free_count + tree.file_total(@tree.nodes, :blocks) == @disk.block_count
   claim @disk.free_count + tree.live_blocks(@tree.nodes) + @baskets.blocks == @disk.block_count
+  // Whatever stays on a list stays as it was, byte for byte.
+  claim every method { @keeps_listed_work(old self) }
 
 // Makes an empty volume. Its blocks are held in memory.
 pub fn Volume.new(block_count: Int, block_size: Int = 4096) -> Volume fails Problem {
@@ -61,7 +65,7 @@ pub fn Volume.new(block_count: Int, block_size: Int = 4096) -> Volume fails Prob
 // Gives a student an empty home folder.
 pub fn Volume.enroll(edit self, student: Str) fails Problem {
   claim if fails { identical(self, old self) }
-  claim @purged_nothing(old self)
+  claim @purged_nothing(old self) and @keeps_live_work(old self, [])
 
   if @homes.has(student) { fail :already_enrolled }
   @homes[student] = @tree.new_folder()
@@ -85,7 +89,7 @@ pub fn Volume.discarded_blocks(self, student: Str) -> Size fails Problem {
 // Makes a folder, and any that are missing above it. It's fine if they all exist.
 pub fn Volume.make_folders(edit self, student: Str, path: Str) fails Problem {
   claim if fails { identical(self, old self) }
-  claim @purged_nothing(old self)
+  claim @purged_nothing(old self) and @keeps_live_work(old self, [])
 
   @tree.make_folders(@home(@seat_of(student)), path)
 }
@@ -101,6 +105,16 @@ pub fn Volume.write(
   now: Moment,
 ) -> ignorable Saved fails Problem {
   claim if fails { identical(self, old self) }
+
+  // The file reads back, and the only live file that goes is the one that it replaces.
+  spec previous_node = (old self).node_at(student, path)
+  claim if succeeds { @contents_at(student, path) == contents }
+  claim @keeps_live_work(old self, [previous_node])
+  claim if succeeds { (result.replaced is none) == (previous_node is none) }
+  claim if succeeds and result.replaced is some(id) {
+    @lists(old self, @homes.position(student), id, previous_node, :replaced, now)
+      or result.purged.any(loss => loss.id == id)
+  }
 
   // Nothing is purged while there's room, and nothing is ever purged silently.
   claim if contents.size <= old @disk.free_count * @disk.block_size {
@@ -129,28 +143,68 @@ pub fn Volume.write(
   needed = @disk.blocks_for(contents.size)
   if needed > available { fail :no_room(Shortage { needed, available }) }
 
-  var saved = Saved {}
-  if previous is some(id) { saved.replaced = @discard(seat, id, :replaced, now) }
-  while @disk.free_count < needed {
-    invariant if needed <= old @disk.free_count {
-      needed <= @disk.free_count and @baskets.has_all_of(old @baskets)
-    }
+  replaced = @vacate(seat, spot, now)
+  spec vacated = self
+  purged = @make_room(needed)
+  spec roomy = self
+  @add_file(spot, contents)
+  proof saving_keeps_work(old self, vacated, roomy, self, previous)
+  proof tree.path_is_kept(@tree, old @tree, @home(seat), tree.folder_path_of(path), spot.folder)
+  proof tree.path_ends_in_name(@tree.nodes, @home(seat), path)
+  Saved { replaced, purged }
+}
 
-    invariant @tree.is_live_folder(spot.folder)
-      and tree.child_of(@tree.nodes, spot.folder, spot.name) is none
-
-    saved.purged.push(@purge())
+// Discards the file at a spot as replaced, if there is one.
+fn Volume.vacate(edit self, seat: Size, spot: Spot, now: Moment) -> LossId? {
+  spec occupant = tree.child_of(old @tree.nodes, spot.folder, spot.name)
+  proved require seat < @homes.size
+    and tree.is_folder_in(@tree.nodes, spot.folder)
+    and @tree.links.top(spot.folder) == @home(seat)
+  proved require if occupant is some(id) { not tree.is_folder_in(@tree.nodes, id) }
+  claim @purged_nothing(old self) and identical(@homes, old @homes)
+  claim tree.child_of(@tree.nodes, spot.folder, spot.name) is none
+    and @tree.is_live_folder(spot.folder)
+  claim @keeps_live_work(old self, [occupant])
+  claim every node: NodeId {
+    node == occupant or @tree.links.top(node) == (old @tree).links.top(node)
   }
 
-  @add_file(spot, contents)
-  saved
+  claim every node: NodeId { @tree.is_home(node) == (old @tree).is_home(node) }
+  claim (result is none) == (occupant is none) and if result is none { identical(self, old self) }
+  claim tree.has_same_files(@tree.nodes, old @tree.nodes)
+  claim if result is some(id) { @lists(old self, seat, id, occupant, :replaced, now) }
+
+  id = try @tree.at(spot)
+  proof tree.file_is_alone(@tree, id)
+  @discard(seat, id, :replaced, now)
+}
+
+// Purges losses until this many blocks are free, and returns them in the order that they went.
+fn Volume.make_room(edit self, needed: Size) -> List<Loss> {
+  claim @disk.free_count >= needed and @only_purged(old self)
+  claim if needed <= old @disk.free_count { identical(self, old self) }
+  claim lacks_only(@baskets, old @baskets, result)
+
+  var purged = List<Loss>()
+  while @disk.free_count < needed {
+    invariant if needed <= old @disk.free_count { identical(self, old self) }
+    invariant @only_purged(old self) and @keeps_listed_work(old self)
+    invariant lacks_only(@baskets, old @baskets, purged)
+
+    purged.push(@purge())
+  }
+
+  purged
 }
 
 fn Volume.add_file(edit self, spot: Spot, contents: [u8]) {
   proved require @tree.is_live_folder(spot.folder)
     and tree.child_of(@tree.nodes, spot.folder, spot.name) is none
     and tree.is_name(spot.name)
-  claim identical(@baskets, old @baskets)
+  claim identical(@baskets, old @baskets) and identical(@homes, old @homes)
+  claim tree.child_of(@tree.nodes, spot.folder, spot.name) is some(file)
+    and @contents_of(file) == contents
+  claim @keeps_live_work(old self, [])
 
   file = @tree.new_file(@disk.store(contents), @disk.blocks_for(contents.size))
   @tree.attach(file, spot)
@@ -159,11 +213,7 @@ fn Volume.add_file(edit self, spot: Spot, contents: [u8]) {
 // Destroys one loss for good. Any other loss that remembered a folder in it was an older one of the
 // same student's, and was purged first, which is how this proves what `erase` requires.
 fn Volume.purge(edit self) -> Loss {
-  claim every id: NodeId {
-    if (old @tree).is_live(id) {
-      @tree.is_live(id) and tree.is_untouched(@tree.nodes, old @tree.nodes, id)
-    }
-  }
+  claim @only_purged(old self) and lacks_only(@baskets, old @baskets, [result])
 
   victim = @baskets.remove_victim()
   loss = describe(@tree, @homes.key_at(victim.seat), victim.id, victim.tombstone)
@@ -203,20 +253,37 @@ pub fn Volume.move(edit self, student: Str, path: Str, to: Str, now: Moment) -> 
   claim if fails { identical(self, old self) }
   claim @purged_nothing(old self)
 
+  // It's at its new path, and whatever it replaced is on the list.
+  spec moved = (old self).node_at(student, path)
+  spec in_the_way = (old self).node_at(student, to)
+  claim if succeeds { moved is not none and @node_at(student, to) == moved }
+  claim if moved is some(node) { @contents_of(node) == (old self).contents_of(node) }
+  claim @keeps_live_work(old self, [moved, in_the_way])
+  claim if succeeds {
+    (result is none) == (in_the_way is none or in_the_way == moved)
+  }
+
+  claim if succeeds and result is some(loss) {
+    @lists(old self, @homes.position(student), loss, in_the_way, :replaced, now)
+  }
+
   seat = @seat_of(student)
   id = @tree.at(@tree.locate(@home(seat), path)) else fail :missing
   target = @tree.locate(@home(seat), to)
   if @tree.is_within(target.folder, id) { fail :into_itself }
-  var replaced: LossId? = none
   if @tree.at(target) is some(occupant) {
     if occupant == id { return none }
     if @tree.is_folder(id) or @tree.is_folder(occupant) { fail :already_exists }
-    proof tree.file_is_alone(@tree, occupant)
-    replaced = @discard(seat, occupant, :replaced, now)
-    proof tree.file_is_alone(@tree, id)
   }
 
+  replaced = @vacate(seat, target, now)
+  spec vacated = self
+  proof if replaced is not none { tree.file_is_alone(@tree, id) }
   @tree.move(id, target)
+  proof moving_keeps_work(vacated, self, seat)
+  proof listed_work_is_kept(old self, vacated, self)
+  proof tree.path_is_kept(@tree, old @tree, @home(seat), tree.folder_path_of(to), target.folder)
+  proof tree.path_ends_in_name(@tree.nodes, @home(seat), to)
   replaced
 }
 
@@ -226,6 +293,18 @@ pub fn Volume.delete(edit self, student: Str, path: Str, now: Moment) -> ignorab
   claim if fails { identical(self, old self) }
   claim @purged_nothing(old self)
   claim if succeeds { @is_listed(student, result) }
+  claim if succeeds {
+    @lists(
+      old self,
+      @homes.position(student),
+      result,
+      (old self).node_at(student, path),
+      :deleted,
+      now,
+    )
+  }
+
+  claim @keeps_live_work(old self, [(old self).node_at(student, path)])
 
   seat = @seat_of(student)
   id = @tree.at(@tree.locate(@home(seat), path)) else fail :missing
@@ -237,7 +316,8 @@ fn Volume.discard(edit self, seat: Size, node: NodeId, cause: Cause, when: Momen
     and @tree.links.parent(node) is not none
     and @tree.links.top(node) == @home(seat)
   claim @tree.is_after_detaching(old @tree, node) and identical(@homes, old @homes)
-  claim @purged_nothing(old self)
+  claim @purged_nothing(old self) and @keeps_live_work(old self, [node])
+  claim @lists(old self, seat, result, node, cause, when)
 
   @tree.detach(node)
   @baskets.add(seat, Tombstone { node, blocks: @tree.nodes[node].blocks, cause, when })
@@ -282,66 +362,12 @@ pub fn Volume.restore(edit self, student: Str, id: LossId) -> Text fails Problem
     @node_at(student, result) == (old self).lost_node(student, id)
   }
 
+  claim if (old self).lost_node(student, id) is some(node) { @has_same_work(old self, node) }
+  claim @keeps_live_work(old self, [])
+
   seat = @seat_of(student)
   home = @home(seat)
   tombstone = @baskets.remove(seat, id) else fail :not_restorable
   @tree.put_back(home, tombstone.node, id)
   @tree.path_of(tombstone.node)
-}
-
-// The rest is only for the proofs.
-
-spec fn Volume.is_listed(self, student: Str, id: Int) -> Bool {
-  @homes.position(student) is some(seat) and @baskets.has(seat, id)
-}
-
-spec fn Volume.lost_node(self, student: Str, id: Int) -> NodeId? {
-  @baskets.find(try @homes.position(student), id)?.node
-}
-
-spec fn Volume.node_at(self, student: Str, path: [u8]) -> NodeId? {
-  tree.node_at(@tree.nodes, try @homes.get(student), path)
-}
-
-// The bytes that were saved in a file, or none if the node isn't one.
-spec fn Volume.contents_of(self, node: NodeId) -> [u8]? {
-  @disk.contents_of(try tree.chain_of(@tree.nodes, node))
-}
-
-spec fn Volume.contents_at(self, student: Str, path: [u8]) -> [u8]? {
-  @contents_of(try @node_at(student, path))
-}
-
-spec fn Volume.purged_nothing(self, before: Volume) -> Bool {
-  identical(@disk, before.disk) and @baskets.has_all_of(before.baskets)
-}
-
-// Each student has a home folder of their own.
-spec fn are_homes(files: Tree, homes: Map<Text, NodeId>) -> Bool {
-  every seat, entry in homes.entry_list() {
-    files.is_home(entry.value)
-      and every other in 0..seat { homes.entry_list()[other].value != entry.value }
-  }
-}
-
-// The folder that a loss remembers is in its student's home, or in a newer loss of theirs.
-spec fn remember_newer_folders(lists: Baskets, files: Tree, homes: Map<Text, NodeId>) -> Bool {
-  every node: NodeId {
-    if lists.place_of(node) is some(place) {
-      files.former_top(node) is some(top) and match lists.place_of(top) {
-        some(outer) => outer.seat == place.seat and outer.id > place.id
-        none => place.seat < homes.size and top == homes.entry_list()[place.seat].value
-      }
-    }
-  }
-}
-
-// A tombstone has its node's count of blocks, which the tree proves true.
-spec fn have_true_blocks(lists: Baskets, files: Tree) -> Bool {
-  every node: NodeId {
-    if lists.place_of(node) is some(place) {
-      node < files.nodes.size
-        and lists.find(place.seat, place.id)?.blocks == files.nodes[node].blocks
-    }
-  }
 }

@@ -1,0 +1,38 @@
+// How the steps of a call add up to what the call claims.
+part of wastebasket
+
+proof fn listed_work_is_kept(first: Volume, second: Volume, third: Volume) {
+  require second.keeps_listed_work(first), third.keeps_listed_work(second)
+  claim third.keeps_listed_work(first)
+}
+
+proof fn moving_keeps_work(before: Volume, after: Volume, seat: Size) {
+  require seat < before.homes.size, after.tree.changes_only(before.tree, before.home(seat))
+  require identical(after.disk, before.disk), identical(after.baskets, before.baskets)
+  claim after.keeps_listed_work(before)
+}
+
+proof fn saving_keeps_work(
+  before: Volume,
+  vacated: Volume,
+  roomy: Volume,
+  after: Volume,
+  previous: NodeId?,
+) {
+  require vacated.keeps_live_work(before, [previous]),
+    roomy.only_purged(vacated),
+    after.keeps_live_work(roomy, [])
+  require every node: NodeId {
+    node == previous or vacated.tree.links.top(node) == before.tree.links.top(node)
+  }
+
+  require every node: NodeId { vacated.tree.is_home(node) == before.tree.is_home(node) }
+  require vacated.keeps_listed_work(before),
+    roomy.keeps_listed_work(vacated),
+    after.keeps_listed_work(roomy)
+  claim after.keeps_live_work(before, [previous])
+  claim after.keeps_listed_work(vacated) and after.keeps_listed_work(before)
+
+  listed_work_is_kept(vacated, roomy, after)
+  listed_work_is_kept(before, vacated, after)
+}

@@ -1,0 +1,124 @@
+// The terms that the volume's claims are written in. None of this is ever run.
+part of wastebasket
+
+spec fn Volume.is_listed(self, student: Str, id: Int) -> Bool {
+  @homes.position(student) is some(seat) and @baskets.has(seat, id)
+}
+
+spec fn Volume.lost_node(self, student: Str, id: Int) -> NodeId? {
+  @baskets.find(try @homes.position(student), id)?.node
+}
+
+spec fn Volume.node_at(self, student: Str, path: [u8]) -> NodeId? {
+  tree.node_at(@tree.nodes, try @homes.get(student), path)
+}
+
+// The bytes that were saved in a file, or none if the node isn't one.
+spec fn Volume.contents_of(self, node: NodeId) -> [u8]? {
+  @disk.contents_of(try tree.chain_of(@tree.nodes, node))
+}
+
+spec fn Volume.contents_at(self, student: Str, path: [u8]) -> [u8]? {
+  @contents_of(try @node_at(student, path))
+}
+
+// This file has the bytes that it had, or this folder all the files and folders that it had.
+spec fn Volume.has_same_work(self, before: Volume, root: NodeId) -> Bool {
+  @tree.has_same_under(before.tree, root) and every node: NodeId {
+    if before.tree.links.contains(root, node) { @contents_of(node) == before.contents_of(node) }
+  }
+}
+
+// A loss may have left a list, but none that remains has changed, and no id has been used again.
+spec fn Volume.keeps_listed_work(self, before: Volume) -> Bool {
+  @baskets.last_id >= before.baskets.last_id and every seat: Size {
+    every id: LossId {
+      if id <= before.baskets.last_id and @baskets.find(seat, id) is some(tombstone) {
+        before.baskets.find(seat, id) == tombstone and @has_same_work(before, tombstone.node)
+      }
+    }
+  }
+}
+
+// Every live file and folder, of any student, still has its name, its folder and its bytes, apart
+// from those that were `moved`.
+spec fn Volume.keeps_live_work(self, before: Volume, moved: [NodeId?]) -> Bool {
+  every node: NodeId {
+    if before.tree.is_live(node) and not moved.has(node) {
+      @tree.has_same_place(before.tree, node) and @contents_of(node) == before.contents_of(node)
+    }
+  }
+}
+
+// This node was live, and is now this loss of this student's, with all that it had in it.
+spec fn Volume.lists(
+  self,
+  before: Volume,
+  seat: Int?,
+  id: Int,
+  node: NodeId?,
+  cause: Cause,
+  when: Moment,
+) -> Bool {
+  seat is some(owner)
+    and before.baskets.last_id < id
+    and @baskets.find(owner, id) is some(tombstone)
+    and tombstone.node == node
+    and tombstone.cause == cause
+    and tombstone.when == when
+    and @has_same_work(before, tombstone.node)
+}
+
+// Nothing that's live has been touched.
+spec fn Volume.only_purged(self, before: Volume) -> Bool {
+  identical(@homes, before.homes) and every node: NodeId {
+    if before.tree.is_live(node) {
+      @tree.links.top(node) == before.tree.links.top(node)
+        and @tree.links.parent(node) == before.tree.links.parent(node)
+        and tree.is_untouched(@tree.nodes, before.tree.nodes, node)
+        and @contents_of(node) == before.contents_of(node)
+    }
+  }
+}
+
+spec fn lacks_only(lists: Baskets, before: Baskets, purged: [Loss]) -> Bool {
+  every seat: Size {
+    every id: LossId {
+      if before.has(seat, id) and not lists.has(seat, id) { purged.any(loss => loss.id == id) }
+    }
+  }
+}
+
+spec fn Volume.purged_nothing(self, before: Volume) -> Bool {
+  identical(@disk, before.disk) and @baskets.has_all_of(before.baskets)
+}
+
+// Each student has a home folder of their own.
+spec fn are_homes(files: Tree, homes: Map<Text, NodeId>) -> Bool {
+  every seat, entry in homes.entry_list() {
+    files.is_home(entry.value)
+      and every other in 0..seat { homes.entry_list()[other].value != entry.value }
+  }
+}
+
+// The folder that a loss remembers is in its student's home, or in a newer loss of theirs.
+spec fn remember_newer_folders(lists: Baskets, files: Tree, homes: Map<Text, NodeId>) -> Bool {
+  every node: NodeId {
+    if lists.place_of(node) is some(place) {
+      files.former_top(node) is some(top) and match lists.place_of(top) {
+        some(outer) => outer.seat == place.seat and outer.id > place.id
+        none => place.seat < homes.size and top == homes.entry_list()[place.seat].value
+      }
+    }
+  }
+}
+
+// A tombstone has its node's count of blocks, which the tree proves true.
+spec fn have_true_blocks(lists: Baskets, files: Tree) -> Bool {
+  every node: NodeId {
+    if lists.place_of(node) is some(place) {
+      node < files.nodes.size
+        and lists.find(place.seat, place.id)?.blocks == files.nodes[node].blocks
+    }
+  }
+}
