@@ -135,20 +135,7 @@ pub fn Baskets.remove_victim(edit self) -> Victim {
   claim @moves_only(old self, result.tombstone.node, none) and @last_id == old @last_id
   claim (old self).find(result.seat, result.id) == result.tombstone
   claim not @has(result.seat, result.id) and @differs_only_at(old self, result.seat, result.id)
-  claim every id: LossId {
-    if (old self).has(result.seat, id) { result.id <= id }
-  }
-
-  claim every seat: Size { (old self).weight(seat) <= (old self).weight(result.seat) }
-
-  // On a tie, nobody who is as heavy has anything older.
-  claim every seat: Size {
-    if (old self).weight(seat) == (old self).weight(result.seat) {
-      every id: LossId {
-        if (old self).has(seat, id) { result.id <= id }
-      }
-    }
-  }
+  claim (old self).is_next_to_go(result.seat, result.id)
 
   leader = @ranking.leader() else panic("the blocks are in somebody's basket")
   tombstone = @remove(leader.seat, leader.oldest) else panic("the leader's basket isn't empty")
@@ -179,6 +166,19 @@ pub spec fn Baskets.moves_only(self, before: Baskets, node: NodeId, to: Place?) 
 pub spec fn Baskets.weight(self, seat: Int) -> Int {
   if not 0 <= seat < @baskets.size { return 0 }
   @baskets[seat].tombstones.entries().sum(entry => entry.value.blocks)
+}
+
+// It's this student's oldest item, and nobody's tombstones hold more blocks. On a tie, nobody who
+// is as heavy has anything older.
+pub spec fn Baskets.is_next_to_go(self, seat: Int, id: Int) -> Bool {
+  @has(seat, id) and every other: Size {
+    @weight(other) <= @weight(seat)
+      and if @weight(other) == @weight(seat) {
+        every other_id: LossId {
+          if @has(other, other_id) { id <= other_id }
+        }
+      }
+  }
 }
 
 pub spec fn Baskets.differs_only_at(self, before: Baskets, seat: Int, id: Int) -> Bool {

@@ -283,6 +283,7 @@ pub fn Tree.find(self, home: NodeId, path: Str) -> NodeId fails Problem {
 pub fn Tree.locate(self, home: NodeId, path: Str) -> Spot fails Problem {
   from path
   proved require @is_home(home)
+  claim succeeds == is_spot(@nodes, home, path)
   claim if succeeds {
     is_folder_in(@nodes, result.folder) and @links.top(result.folder) == home
   }

@@ -98,6 +98,14 @@ pub spec fn is_name(name: [u8]) -> Bool {
 
 spec fn is_dots(name: [u8]) -> Bool { name == "." or name == ".." }
 
+// Whether something could be put at this path, since its folder exists.
+pub spec fn is_spot(nodes: [Node], home: NodeId, path: [u8]) -> Bool {
+  not path.parts('/').any(name => is_dots(name))
+    and not last_name(path).is_empty()
+    and node_at(nodes, home, folder_path_of(path)) is some(folder)
+    and is_folder_in(nodes, folder)
+}
+
 // A path's last name, and the path of the folder that it's in.
 pub spec fn last_name(path: [u8]) -> [u8] {
   trimmed = path.trim_chars("/")

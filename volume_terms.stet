@@ -71,14 +71,86 @@ spec fn Volume.lists(
 
 // Nothing that's live has been touched.
 spec fn Volume.only_purged(self, before: Volume) -> Bool {
-  identical(@homes, before.homes) and every node: NodeId {
-    if before.tree.is_live(node) {
-      @tree.links.top(node) == before.tree.links.top(node)
-        and @tree.links.parent(node) == before.tree.links.parent(node)
-        and tree.is_untouched(@tree.nodes, before.tree.nodes, node)
-        and @contents_of(node) == before.contents_of(node)
+  identical(@homes, before.homes)
+    and @disk.block_size == before.disk.block_size
+    and every node: NodeId {
+      if before.tree.is_live(node) {
+        @tree.links.top(node) == before.tree.links.top(node)
+          and @tree.links.parent(node) == before.tree.links.parent(node)
+          and tree.is_untouched(@tree.nodes, before.tree.nodes, node)
+          and @contents_of(node) == before.contents_of(node)
+      }
     }
+}
+
+spec fn Volume.can_hold_file(self, student: Str, path: [u8]) -> Bool {
+  @homes.get(student) is some(home)
+    and tree.is_spot(@tree.nodes, home, path)
+    and not (@node_at(student, path) is some(node) and tree.is_folder_in(@tree.nodes, node))
+}
+
+// The blocks that live work leaves, not counting a file that's to be replaced.
+spec fn Volume.room_for(self, previous: NodeId?) -> Int {
+  replaced = if previous is some(node) and node < @tree.nodes.size {
+    @tree.nodes[node].blocks
+  } else {
+    0
   }
+
+  @disk.block_count - (tree.live_blocks(@tree.nodes) - replaced)
+}
+
+// The lists are as they were, except that they now have this loss, if there is one.
+spec fn adds_only(lists: Baskets, before: Baskets, seat: Int?, id: Int?) -> Bool {
+  if id is some(added) and seat is some(owner) {
+    lists.has(owner, added)
+      and not before.has(owner, added)
+      and lists.differs_only_at(before, owner, added)
+  } else {
+    identical(lists, before)
+  }
+}
+
+// The lists before a save's first purge, and after each one.
+spec data History { states: List<Baskets> }
+
+// Taking these losses in order turns `before` into `after`, and each was the next to go in its
+// turn.
+spec fn purges_fairly(
+  before: Baskets,
+  purged: [Loss],
+  after: Baskets,
+  homes: Map<Text, NodeId>,
+) -> Bool {
+  opaque
+  any history: History { history.shows(before, purged, after, homes) }
+}
+
+spec fn History.shows(
+  self,
+  before: Baskets,
+  purged: [Loss],
+  after: Baskets,
+  homes: Map<Text, NodeId>,
+) -> Bool {
+  @states.size == purged.size + 1
+    and identical(@states[0], before)
+    and identical(@states[purged.size], after)
+    and every i, loss in purged { is_fair_purge(@states[i], loss, @states[i + 1], homes) }
+}
+
+spec fn is_fair_purge(
+  before: Baskets,
+  loss: Loss,
+  after: Baskets,
+  homes: Map<Text, NodeId>,
+) -> Bool {
+  opaque
+  homes.position(loss.student) is some(seat)
+    and before.is_next_to_go(seat, loss.id)
+    and before.find(seat, loss.id)?.blocks == loss.blocks
+    and not after.has(seat, loss.id)
+    and after.differs_only_at(before, seat, loss.id)
 }
 
 spec fn lacks_only(lists: Baskets, before: Baskets, purged: [Loss]) -> Bool {

@@ -44,6 +44,11 @@ pub data Saved { replaced: LossId? = none, purged: List<Loss> = [] }
 pub type Volume { disk: BlockStore, tree: Tree, baskets: Baskets, homes: Map<Text, NodeId> }
   claim tree.are_stored_on(@tree.nodes, @disk)
   claim @homes.size == @baskets.seat_count() and are_homes(@tree, @homes)
+  claim every node: NodeId {
+    if tree.is_node(@tree.nodes, node) and @tree.nodes[node].parent is none {
+      @homes.entry_list().any(entry => entry.value == node)
+    }
+  }
   // Each detached node has a tombstone, and no other node has one.
   claim every node: NodeId {
     @tree.is_detached(node) == (@baskets.place_of(node) is not none)
@@ -116,6 +121,23 @@ pub fn Volume.write(
       or result.purged.any(loss => loss.id == id)
   }
 
+  // Discarded work never keeps a file from being saved.
+  spec needed_blocks = contents.size.ceil_div(old @disk.block_size)
+  claim succeeds
+    == ((old self).can_hold_file(student, path)
+      and needed_blocks <= (old self).room_for(previous_node))
+
+  // Once the previous version is on its list, the losses that go are just the fair choices, one
+  // after another. The last of them had to go, since less than it freed is left over.
+  claim if succeeds {
+    any listed: Baskets {
+      adds_only(listed, old @baskets, @homes.position(student), result.replaced)
+        and purges_fairly(listed, result.purged, @baskets, @homes)
+    }
+  }
+
+  claim if succeeds and result.purged.last() is some(loss) { @disk.free_count < loss.blocks }
+
   // Nothing is purged while there's room, and nothing is ever purged silently.
   claim if contents.size <= old @disk.free_count * @disk.block_size {
     @baskets.has_all_of(old @baskets)
@@ -170,6 +192,7 @@ fn Volume.vacate(edit self, seat: Size, spot: Spot, now: Moment) -> LossId? {
   }
 
   claim every node: NodeId { @tree.is_home(node) == (old @tree).is_home(node) }
+  claim adds_only(@baskets, old @baskets, seat, result)
   claim (result is none) == (occupant is none) and if result is none { identical(self, old self) }
   claim tree.has_same_files(@tree.nodes, old @tree.nodes)
   claim if result is some(id) { @lists(old self, seat, id, occupant, :replaced, now) }
@@ -184,16 +207,23 @@ fn Volume.make_room(edit self, needed: Size) -> List<Loss> {
   claim @disk.free_count >= needed and @only_purged(old self)
   claim if needed <= old @disk.free_count { identical(self, old self) }
   claim lacks_only(@baskets, old @baskets, result)
+  claim purges_fairly(old @baskets, result, @baskets, @homes)
+  claim if result.last() is some(loss) { @disk.free_count - loss.blocks < needed }
 
   var purged = List<Loss>()
+  spec var history = History { states: [@baskets] }
   while @disk.free_count < needed {
     invariant if needed <= old @disk.free_count { identical(self, old self) }
     invariant @only_purged(old self) and @keeps_listed_work(old self)
     invariant lacks_only(@baskets, old @baskets, purged)
+    invariant history.shows(old @baskets, purged, @baskets, @homes)
+    invariant if purged.last() is some(loss) { @disk.free_count - loss.blocks < needed }
 
     purged.push(@purge())
+    spec history = History { states: history.states + [@baskets] }
   }
 
+  proof unfold purges_fairly(old @baskets, purged, @baskets, @homes)
   purged
 }
 
@@ -205,6 +235,7 @@ fn Volume.add_file(edit self, spot: Spot, contents: [u8]) {
   claim tree.child_of(@tree.nodes, spot.folder, spot.name) is some(file)
     and @contents_of(file) == contents
   claim @keeps_live_work(old self, [])
+  claim @disk.free_count == old @disk.free_count - (old @disk).blocks_for(contents.size)
 
   file = @tree.new_file(@disk.store(contents), @disk.blocks_for(contents.size))
   @tree.attach(file, spot)
@@ -214,6 +245,8 @@ fn Volume.add_file(edit self, spot: Spot, contents: [u8]) {
 // same student's, and was purged first, which is how this proves what `erase` requires.
 fn Volume.purge(edit self) -> Loss {
   claim @only_purged(old self) and lacks_only(@baskets, old @baskets, [result])
+  claim is_fair_purge(old @baskets, result, @baskets, @homes)
+  claim @disk.free_count == old @disk.free_count + result.blocks
 
   victim = @baskets.remove_victim()
   loss = describe(@tree, @homes.key_at(victim.seat), victim.id, victim.tombstone)
@@ -318,6 +351,7 @@ fn Volume.discard(edit self, seat: Size, node: NodeId, cause: Cause, when: Momen
   claim @tree.is_after_detaching(old @tree, node) and identical(@homes, old @homes)
   claim @purged_nothing(old self) and @keeps_live_work(old self, [node])
   claim @lists(old self, seat, result, node, cause, when)
+    and adds_only(@baskets, old @baskets, seat, result)
 
   @tree.detach(node)
   @baskets.add(seat, Tombstone { node, blocks: @tree.nodes[node].blocks, cause, when })
