@@ -1,5 +1,6 @@
 // Each student's tombstones. A student is known here by their seat, which counts from 0.
 import sorted { SortedMap }
+import ./problem { counter_is_full }
 import ./ranking { Ranking, Standing }
 import ./tree { NodeId }
 
@@ -79,6 +80,8 @@ pub fn Baskets.tombstones(self, seat: Size) -> read SortedMap<LossId, Tombstone>
 
 pub fn Baskets.add(edit self, seat: Size, tombstone: Tombstone) -> LossId {
   proved require @place_of(tombstone.node) is none
+  proved require seat < @seat_count() and @blocks + tombstone.blocks <= 1 << 56
+  claim never panics except [counter_is_full]
   claim @moves_only(old self, tombstone.node, Place { seat, id: result })
   claim @seat_count() == (old self).seat_count() and @blocks == old @blocks + tombstone.blocks
   claim @find(seat, result) == tombstone and result == @last_id == old @last_id + 1
@@ -91,9 +94,10 @@ pub fn Baskets.add(edit self, seat: Size, tombstone: Tombstone) -> LossId {
     }
   }
 
-  @last_id += 1
+  proof basket_has_room(self, seat)
+  @last_id = @last_id.checked_add(1) else counter_is_full()
   edit basket = @baskets[seat]
-  _ = basket.tombstones.put(@last_id, tombstone)
+  put(edit basket.tombstones, @last_id, tombstone)
   basket.blocks += tombstone.blocks
   @blocks += tombstone.blocks
   @ranking.update(standing_of(seat, @baskets[seat]))
@@ -101,8 +105,17 @@ pub fn Baskets.add(edit self, seat: Size, tombstone: Tombstone) -> LossId {
   @last_id
 }
 
+// The prover only sees that the map has room if a `require` says so.
+fn put(edit tombstones: SortedMap<LossId, Tombstone>, id: LossId, tombstone: Tombstone) {
+  require tombstones.size <= 1 << 32
+
+  _ = tombstones.put(id, tombstone)
+}
+
 // Returns none, and changes nothing, if this student has no such tombstone.
 pub fn Baskets.remove(edit self, seat: Size, id: LossId) -> Tombstone? {
+  proved require seat < @seat_count()
+  claim never panics
   claim @seat_count() == (old self).seat_count()
     and @blocks == old @blocks - (result?.blocks else 0)
   claim result == (old self).find(seat, id) and not @has(seat, id)
@@ -130,6 +143,7 @@ pub data Victim { seat: Size, id: LossId, tombstone: Tombstone }
 // Removes the oldest tombstone of the student whose tombstones hold the most blocks.
 pub fn Baskets.remove_victim(edit self) -> Victim {
   require @blocks > 0
+  claim never panics
   claim @seat_count() == (old self).seat_count()
     and @blocks == old @blocks - result.tombstone.blocks
   claim @moves_only(old self, result.tombstone.node, none) and @last_id == old @last_id
@@ -196,4 +210,14 @@ pub spec fn Baskets.has_all_of(self, before: Baskets) -> Bool {
       if before.has(seat, id) { @find(seat, id) == before.find(seat, id) }
     }
   }
+}
+
+// A node has at most one tombstone, so a basket is never full.
+proof fn basket_has_room(lists: Baskets, seat: Size) {
+  require seat < lists.baskets.size
+  claim lists.baskets[seat].tombstones.entries().size <= 1 << 32
+
+  entries = lists.baskets[seat].tombstones.entries()
+  prove every entry in entries { lists.find(seat, entry.key) == entry.value }
+  pigeonhole_in_range(entries, entry => entry.value.node, 0, 1 << 32)
 }

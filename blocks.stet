@@ -8,7 +8,7 @@
 pub const max_block_count = 0xffff_ffff
 
 // No list can be longer than this.
-const max_disk_size = 1 << 48
+pub const max_disk_size = 1 << 48
 
 // Where some bytes are stored. If there are none, then `first` and `last` mean nothing.
 pub type Chain { first: u32, last: u32, pub readonly size: Size }

@@ -35,3 +35,6 @@ pub Problem is Shown {
     }
   }
 }
+
+// The one panic that the proofs allow. It takes 2^32 files and folders at once, or a count of 2^63.
+pub fn counter_is_full() -> never { panic("the volume has run out of numbers") }

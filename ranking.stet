@@ -28,6 +28,8 @@ pub fn Ranking.add_seat(edit self) {
 }
 
 pub fn Ranking.update(edit self, standing: Standing) {
+  proved require standing.seat < @standings.size
+  claim never panics
   claim @standings.size == old @standings.size and @standings[standing.seat] == standing
   claim every seat in 0..@standings.size {
     seat == standing.seat or @standings[seat] == (old @standings)[seat]

@@ -4,9 +4,9 @@
 // name and its link to that folder, so its path goes on following the folders above it.
 part tree_terms, proofs/tree_erasing, proofs/tree_paths, proofs/tree_totals
 
-import ./blocks { BlockStore, Chain }
+import ./blocks { BlockStore, Chain, max_disk_size }
 import ./forest { Forest }
-import ./problem { Problem }
+import ./problem { Problem, counter_is_full }
 
 pub type NodeId = u32
 
@@ -36,6 +36,7 @@ pub type Tree {
   claim have_parents(@nodes)
   claim have_true_totals(@nodes, @links)
   claim every node in @nodes { is_measured(node) }
+  claim file_total(@nodes, :bytes) <= max_disk_size
 
 // Proof-only fields can't be compared as a program runs, so this leaves them out.
 pub Tree is Equal {
@@ -53,7 +54,7 @@ pub fn Tree.new_folder(edit self) -> NodeId {
 }
 
 pub fn Tree.new_file(edit self, chain: Chain, blocks: Size) -> NodeId {
-  proved require blocks <= chain.size
+  proved require blocks <= chain.size and file_total(@nodes, :bytes) + chain.size <= max_disk_size
   claim @has_one_more(old self, result) and chain_of(@nodes, result) == chain
   claim @nodes[result].blocks == blocks
 
@@ -64,13 +65,14 @@ fn Tree.insert(edit self, take node: Node) -> NodeId {
   proved require node.parent is none and is_measured(node)
   proved require node.body is :file(_) or (node.size == 0 and node.blocks == 0)
   proved require node.body is :file(_) or (node.body is :folder(children) and children.is_empty())
+  proved require file_total(@nodes, :bytes) + node.size <= max_disk_size
   claim @has_one_more(old self, result) and identical(@nodes[result], node)
 
   prove every id: NodeId { is_node(@nodes, @links.top(id)) or @links.top(id) == id } by {
     forest.outer_has_child(@links, @links.top(id), id)
   }
 
-  id = @vacant.pop() else u32(@nodes.size)
+  id = @vacant.pop() else u32.of(@nodes.size) else counter_is_full()
   if id < @nodes.size { @nodes[id] = node } else { @nodes.push(node) }
   proof totals_after_inserting(@nodes, old @nodes, @links, id)
   id
@@ -79,6 +81,7 @@ fn Tree.insert(edit self, take node: Node) -> NodeId {
 // Destroys a detached node and all that's under it, and frees their blocks.
 pub fn Tree.erase(edit self, root: NodeId, edit disk: BlockStore) {
   proved require are_stored_on(@nodes, disk) and @is_detached(root)
+  claim never panics
 
   // No other detached node remembers a folder that goes with it.
   proved require every id: NodeId {
@@ -114,6 +117,7 @@ pub fn Tree.erase(edit self, root: NodeId, edit disk: BlockStore) {
     invariant disk.free_count + file_total(@nodes, :blocks)
       == old disk.free_count + file_total(old @nodes, :blocks)
     invariant live_blocks(@nodes) == live_blocks(old @nodes)
+    invariant file_total(@nodes, :bytes) <= max_disk_size
 
     spec (before, queue) = (@nodes, @vacant)
     proof queue_has_next(@nodes, old @nodes, @links, root, @vacant, visited)
@@ -157,6 +161,7 @@ pub fn Tree.is_folder(self, id: NodeId) -> Bool { @nodes[id].body is :folder(_) 
 
 pub fn Tree.at(self, spot: Spot) -> NodeId? {
   proved require is_folder_in(@nodes, spot.folder)
+  claim never panics
   claim result == child_of(@nodes, spot.folder, spot.name)
   claim if result is some(id) {
     is_node(@nodes, id)
@@ -174,6 +179,7 @@ pub fn Tree.attach(edit self, id: NodeId, spot: Spot) {
   proved require is_node(@nodes, id) and @links.parent(id) is none
   proved require @is_live_folder(spot.folder) and @links.top(spot.folder) != id
   proved require child_of(@nodes, spot.folder, spot.name) is none and is_name(spot.name)
+  claim never panics
   claim @keeps_all_of(old self) and has_same_files(@nodes, old @nodes)
   claim @nodes[id].parent == spot.folder and @nodes[id].name == spot.name
   claim @has_same_but_for(old self, id, spot.folder, spot.name, id)
@@ -186,6 +192,7 @@ pub fn Tree.attach(edit self, id: NodeId, spot: Spot) {
   }
 
   proof folder_leads_home(self, spot.folder)
+  proof totals_fit_the_disk(self)
   proof no_more_blocks_than_bytes(@nodes, @links, id, @nodes.size)
   :folder(children) = edit @nodes[spot.folder].body else panic("a spot is in a folder")
   if children.get_or_insert(spot.name, id) != id { panic("the spot is vacant") }
@@ -205,10 +212,12 @@ pub fn Tree.attach(edit self, id: NodeId, spot: Spot) {
 
 pub fn Tree.detach(edit self, id: NodeId) {
   proved require @links.parent(id) is not none and @is_live(id)
+  claim never panics
   claim @is_after_detaching(old self, id)
 
   folder = @nodes[id].parent else panic("a home folder is never detached")
   proof folder_leads_home(self, folder)
+  proof totals_above_are_larger(self, id)
   proof no_more_blocks_than_bytes(@nodes, @links, id, @nodes.size)
   name = copy @nodes[id].name
   :folder(children) = edit @nodes[folder].body else panic("a parent is a folder")
@@ -247,6 +256,13 @@ fn add_to_totals(
   links: ProofOnly<Forest>,
 ) {
   proved require leads_home(nodes, links, folder) and if size == 0 { blocks == 0 }
+  proved require every id: NodeId {
+    if links.contains(id, folder) {
+      0 <= nodes[id].size + size <= 1 << 56 and 0 <= nodes[id].blocks + blocks <= 1 << 56
+    }
+  }
+
+  claim never panics
   claim have_grown(nodes, old nodes, links, folder, none, size, blocks)
   claim has_same_files(nodes, old nodes) and live_blocks(nodes) == live_blocks(old nodes) + blocks
 
@@ -271,6 +287,7 @@ fn add_to_totals(
 // Returns the node that a path names. The empty path names the home folder.
 pub fn Tree.find(self, home: NodeId, path: Str) -> NodeId fails Problem {
   proved require @is_home(home)
+  claim never panics
   claim if succeeds { is_node(@nodes, result) and @links.top(result) == home }
   claim node_at(@nodes, home, path) == if succeeds { result } else { none }
 
@@ -283,6 +300,7 @@ pub fn Tree.find(self, home: NodeId, path: Str) -> NodeId fails Problem {
 pub fn Tree.locate(self, home: NodeId, path: Str) -> Spot fails Problem {
   from path
   proved require @is_home(home)
+  claim never panics
   claim succeeds == is_spot(@nodes, home, path)
   claim if succeeds {
     is_folder_in(@nodes, result.folder) and @links.top(result.folder) == home
@@ -342,6 +360,7 @@ fn check_names(path: Str) fails Problem {
 // first of those, so a failure changes nothing.
 pub fn Tree.make_folders(edit self, home: NodeId, path: Str) fails Problem {
   proved require @is_home(home)
+  claim never panics except [counter_is_full]
   claim if fails { identical(self, old self) }
   claim @only_adds_folders(old self, home)
 
@@ -391,6 +410,7 @@ fn Tree.open_folder(edit self, spot: Spot) -> NodeId? {
 // Returns the nodes from just below a home folder down to this one.
 fn Tree.lineage(self, id: NodeId) -> List<NodeId> {
   proved require is_node(@nodes, id)
+  claim never panics
   claim if @is_live(id) { leads_down(@links, @links.top(id), result, id) }
   claim every step in result { is_node(@nodes, step) and @nodes[step].parent is not none }
   claim if @is_live(id) {
@@ -425,6 +445,7 @@ fn Tree.lineage(self, id: NodeId) -> List<NodeId> {
 
 pub fn Tree.path_of(self, id: NodeId) -> Text {
   proved require is_node(@nodes, id)
+  claim never panics
   claim if @is_live(id) { node_at(@nodes, @links.top(id), result) == id }
 
   steps = @lineage(id)
@@ -459,6 +480,7 @@ pub fn Tree.is_within(self, id: NodeId, outer: NodeId) -> Bool {
 // for each loss keeps this quick when many versions of one file are restored.
 pub fn Tree.put_back(edit self, home: NodeId, id: NodeId, number: Int) {
   proved require @is_home(home) and @is_detached(id)
+  claim never panics except [counter_is_full]
   claim @keeps_all_of(old self) and has_same_files(@nodes, old @nodes)
   claim live_blocks(@nodes) == live_blocks(old @nodes) + (old @nodes)[id].blocks
 
@@ -535,7 +557,7 @@ fn Tree.vacant_name(self, folder: NodeId, id: NodeId, number: Int) -> Text {
     invariant is_name(name) and (name == original or child_of(@nodes, folder, original) is not none)
 
     name = restored_name(original, next, is_file: not @is_folder(id))
-    next += 1
+    next = next.checked_add(1) else counter_is_full()
   }
 
   name
@@ -559,7 +581,7 @@ fn Tree.reopen_folder(edit self, folder: NodeId, original: Str) -> NodeId {
 
     name = restored_name(original, number, is_file: false)
     if @open_folder(Spot { folder, name }) is some(id) { return id }
-    number += 1
+    number = number.checked_add(1) else counter_is_full()
   }
 }
 

@@ -11,7 +11,7 @@ part volume_terms, proofs/volume
 
 import ./baskets { Baskets, Tombstone }
 import ./blocks { BlockStore }
-import ./problem
+import ./problem { counter_is_full }
 import ./tree { NodeId, Spot, Tree }
 
 pub type Cause = baskets.Cause
@@ -63,12 +63,15 @@ pub type Volume { disk: BlockStore, tree: Tree, baskets: Baskets, homes: Map<Tex
 
 // Makes an empty volume. Its blocks are held in memory.
 pub fn Volume.new(block_count: Int, block_size: Int = 4096) -> Volume fails Problem {
+  claim never panics
+
   disk = BlockStore.new(block_count, block_size) else fail :bad_shape
   Volume { disk, tree: Tree.new(), baskets: Baskets.new(), homes: Map() }
 }
 
 // Gives a student an empty home folder.
 pub fn Volume.enroll(edit self, student: Str) fails Problem {
+  claim never panics except [counter_is_full]
   claim if fails { identical(self, old self) }
   claim @purged_nothing(old self) and @keeps_live_work(old self, [])
 
@@ -88,11 +91,15 @@ pub fn Volume.free_blocks(self) -> Size { @disk.free_count }
 
 // Returns the number of blocks that a student's discarded work occupies.
 pub fn Volume.discarded_blocks(self, student: Str) -> Size fails Problem {
+  claim never panics
+  claim if @homes.position(student) is some(seat) { succeeds and result == @baskets.weight(seat) }
+
   @baskets.blocks_of(@seat_of(student))
 }
 
 // Makes a folder, and any that are missing above it. It's fine if they all exist.
 pub fn Volume.make_folders(edit self, student: Str, path: Str) fails Problem {
+  claim never panics except [counter_is_full]
   claim if fails { identical(self, old self) }
   claim @purged_nothing(old self) and @keeps_live_work(old self, [])
 
@@ -109,6 +116,7 @@ pub fn Volume.write(
   contents: [u8],
   now: Moment,
 ) -> ignorable Saved fails Problem {
+  claim never panics except [counter_is_full]
   claim if fails { identical(self, old self) }
 
   // The file reads back, and the only live file that goes is the one that it replaces.
@@ -183,6 +191,7 @@ fn Volume.vacate(edit self, seat: Size, spot: Spot, now: Moment) -> LossId? {
     and tree.is_folder_in(@tree.nodes, spot.folder)
     and @tree.links.top(spot.folder) == @home(seat)
   proved require if occupant is some(id) { not tree.is_folder_in(@tree.nodes, id) }
+  claim never panics except [counter_is_full]
   claim @purged_nothing(old self) and identical(@homes, old @homes)
   claim tree.child_of(@tree.nodes, spot.folder, spot.name) is none
     and @tree.is_live_folder(spot.folder)
@@ -193,6 +202,7 @@ fn Volume.vacate(edit self, seat: Size, spot: Spot, now: Moment) -> LossId? {
 
   claim every node: NodeId { @tree.is_home(node) == (old @tree).is_home(node) }
   claim adds_only(@baskets, old @baskets, seat, result)
+  claim @disk.free_count + @baskets.blocks == (old self).room_for(occupant)
   claim (result is none) == (occupant is none) and if result is none { identical(self, old self) }
   claim tree.has_same_files(@tree.nodes, old @tree.nodes)
   claim if result is some(id) { @lists(old self, seat, id, occupant, :replaced, now) }
@@ -204,6 +214,8 @@ fn Volume.vacate(edit self, seat: Size, spot: Spot, now: Moment) -> LossId? {
 
 // Purges losses until this many blocks are free, and returns them in the order that they went.
 fn Volume.make_room(edit self, needed: Size) -> List<Loss> {
+  proved require needed <= @disk.free_count + @baskets.blocks
+  claim never panics
   claim @disk.free_count >= needed and @only_purged(old self)
   claim if needed <= old @disk.free_count { identical(self, old self) }
   claim lacks_only(@baskets, old @baskets, result)
@@ -216,6 +228,7 @@ fn Volume.make_room(edit self, needed: Size) -> List<Loss> {
     invariant if needed <= old @disk.free_count { identical(self, old self) }
     invariant @only_purged(old self) and @keeps_listed_work(old self)
     invariant lacks_only(@baskets, old @baskets, purged)
+    invariant needed <= @disk.free_count + @baskets.blocks
     invariant history.shows(old @baskets, purged, @baskets, @homes)
     invariant if purged.last() is some(loss) { @disk.free_count - loss.blocks < needed }
 
@@ -231,12 +244,15 @@ fn Volume.add_file(edit self, spot: Spot, contents: [u8]) {
   proved require @tree.is_live_folder(spot.folder)
     and tree.child_of(@tree.nodes, spot.folder, spot.name) is none
     and tree.is_name(spot.name)
+  proved require @disk.blocks_for(contents.size) <= @disk.free_count
+  claim never panics except [counter_is_full]
   claim identical(@baskets, old @baskets) and identical(@homes, old @homes)
   claim tree.child_of(@tree.nodes, spot.folder, spot.name) is some(file)
     and @contents_of(file) == contents
   claim @keeps_live_work(old self, [])
   claim @disk.free_count == old @disk.free_count - (old @disk).blocks_for(contents.size)
 
+  proof tree.files_fit_their_blocks(@tree, @disk)
   file = @tree.new_file(@disk.store(contents), @disk.blocks_for(contents.size))
   @tree.attach(file, spot)
 }
@@ -244,6 +260,9 @@ fn Volume.add_file(edit self, spot: Spot, contents: [u8]) {
 // Destroys one loss for good. Any other loss that remembered a folder in it was an older one of the
 // same student's, and was purged first, which is how this proves what `erase` requires.
 fn Volume.purge(edit self) -> Loss {
+  proved require @baskets.blocks > 0
+  claim never panics
+  claim @baskets.blocks == old @baskets.blocks - result.blocks
   claim @only_purged(old self) and lacks_only(@baskets, old @baskets, [result])
   claim is_fair_purge(old @baskets, result, @baskets, @homes)
   claim @disk.free_count == old @disk.free_count + result.blocks
@@ -255,6 +274,7 @@ fn Volume.purge(edit self) -> Loss {
 }
 
 pub fn Volume.read(self, student: Str, path: Str) -> List<u8> fails Problem {
+  claim never panics
   claim @contents_at(student, path) == if succeeds { result } else { none }
 
   id = @tree.find(@home(@seat_of(student)), path)
@@ -264,8 +284,11 @@ pub fn Volume.read(self, student: Str, path: Str) -> List<u8> fails Problem {
 
 // Returns what's directly in a folder, sorted by name.
 pub fn Volume.list(self, student: Str, path: Str = "") -> List<Entry> fails Problem {
+  claim never panics
+
   id = @tree.find(@home(@seat_of(student)), path)
   :folder(children) = @tree.nodes[id].body else fail :not_a_folder
+  prove every name, child in children { tree.child_of(@tree.nodes, id, name) == child }
   var entries = children.map((name, child) => {
     node = @tree.nodes[child]
     Entry { name, kind: kind_of(@tree, child), size: node.size, blocks: node.blocks }
@@ -283,6 +306,7 @@ fn kind_of(files: Tree, id: NodeId) -> Kind {
 // as when an editor saves by renaming. That one is then discarded, and the result is its loss.
 pub fn Volume.move(edit self, student: Str, path: Str, to: Str, now: Moment) -> ignorable LossId?
     fails Problem {
+  claim never panics except [counter_is_full]
   claim if fails { identical(self, old self) }
   claim @purged_nothing(old self)
 
@@ -323,6 +347,7 @@ pub fn Volume.move(edit self, student: Str, path: Str, to: Str, now: Moment) -> 
 // Discards a file, or a folder with all that's in it, in a time that doesn't depend on its size.
 pub fn Volume.delete(edit self, student: Str, path: Str, now: Moment) -> ignorable LossId
     fails Problem {
+  claim never panics except [counter_is_full]
   claim if fails { identical(self, old self) }
   claim @purged_nothing(old self)
   claim if succeeds { @is_listed(student, result) }
@@ -348,6 +373,7 @@ fn Volume.discard(edit self, seat: Size, node: NodeId, cause: Cause, when: Momen
   proved require seat < @homes.size
     and @tree.links.parent(node) is not none
     and @tree.links.top(node) == @home(seat)
+  claim never panics except [counter_is_full]
   claim @tree.is_after_detaching(old @tree, node) and identical(@homes, old @homes)
   claim @purged_nothing(old self) and @keeps_live_work(old self, [node])
   claim @lists(old self, seat, result, node, cause, when)
@@ -360,6 +386,8 @@ fn Volume.discard(edit self, seat: Size, node: NodeId, cause: Cause, when: Momen
 // Returns all that a student can restore, newest first. Restoring in that order brings a folder
 // back before the earlier losses that belong in it.
 pub fn Volume.losses(self, student: Str) -> List<Loss> fails Problem {
+  claim never panics
+
   seat = @seat_of(student)
   newest_first = @baskets.tombstones(seat).iter().descending()
   newest_first.map((id, tombstone) => describe(@tree, student, id, tombstone))
@@ -367,6 +395,7 @@ pub fn Volume.losses(self, student: Str) -> List<Loss> fails Problem {
 
 fn describe(files: Tree, student: Str, id: LossId, tombstone: Tombstone) -> Loss {
   proved require files.is_detached(tombstone.node)
+  claim never panics
 
   Loss {
     id,
@@ -384,6 +413,7 @@ fn describe(files: Tree, student: Str, id: LossId, tombstone: Tombstone) -> Loss
 // `losses` lists. Folders that have vanished are made again, and if something has taken the name,
 // the loss comes back beside it, as in "heron (restored 7).png".
 pub fn Volume.restore(edit self, student: Str, id: LossId) -> Text fails Problem {
+  claim never panics except [counter_is_full]
   claim if fails { identical(self, old self) }
   claim succeeds == (old self).is_listed(student, id)
   claim identical(@disk, old @disk) and @tree.keeps_all_of(old @tree)

@@ -212,3 +212,85 @@ proof fn totals_after_erasing(
     }
   }
 }
+
+proof fn total_within_all(nodes: [Node], links: Forest, unit: Unit, outer: NodeId, count: Int) {
+  require 0 <= count <= nodes.size <= 1 << 32
+  decreases count
+  claim total_in(nodes, links, unit, outer, count) <= file_total(nodes[..count], unit)
+
+  if count > 0 { total_within_all(nodes, links, unit, outer, count - 1) }
+}
+
+proof fn totals_fit_the_disk(files: Tree) {
+  claim every id: NodeId {
+    if id < files.nodes.size {
+      files.nodes[id].blocks <= files.nodes[id].size <= max_disk_size
+    }
+  }
+
+  prove every id: NodeId {
+    if id < files.nodes.size {
+      files.nodes[id].blocks <= files.nodes[id].size <= max_disk_size
+    }
+  } by {
+    total_within_all(files.nodes, files.links, :bytes, id, files.nodes.size)
+    no_more_blocks_than_bytes(files.nodes, files.links, id, files.nodes.size)
+  }
+}
+
+proof fn total_within_outer(
+  nodes: [Node],
+  links: Forest,
+  unit: Unit,
+  outer: NodeId,
+  id: NodeId,
+  count: Int,
+) {
+  require links.contains(outer, id)
+  decreases count
+  claim total_in(nodes, links, unit, id, count) <= total_in(nodes, links, unit, outer, count)
+
+  if count > 0 {
+    total_within_outer(nodes, links, unit, outer, id, count - 1)
+    forest.contains_is_transitive(links, outer, id, u32.wrap(count - 1))
+  }
+}
+
+pub proof fn totals_above_are_larger(files: Tree, id: NodeId) {
+  require id < files.nodes.size
+  claim every outer: NodeId {
+    if outer < files.nodes.size and files.links.contains(outer, id) {
+      files.nodes[id].size <= files.nodes[outer].size
+        and files.nodes[id].blocks <= files.nodes[outer].blocks
+    }
+  }
+
+  prove every outer: NodeId {
+    if outer < files.nodes.size and files.links.contains(outer, id) {
+      files.nodes[id].size <= files.nodes[outer].size
+        and files.nodes[id].blocks <= files.nodes[outer].blocks
+    }
+  } by {
+    total_within_outer(files.nodes, files.links, :bytes, outer, id, files.nodes.size)
+    total_within_outer(files.nodes, files.links, :blocks, outer, id, files.nodes.size)
+  }
+}
+
+pub proof fn files_fit_their_blocks(files: Tree, disk: BlockStore) {
+  require are_stored_on(files.nodes, disk)
+  claim file_total(files.nodes, :bytes) <= disk.block_size * file_total(files.nodes, :blocks)
+
+  prove every id, node in files.nodes {
+    node.own(:bytes) <= disk.block_size * node.own(:blocks)
+  } by {
+    prove chain_of(files.nodes, u32(id)) is none or node.blocks == disk.blocks_for(node.size)
+  }
+
+  sum_scaled(
+    files.nodes,
+    disk.block_size,
+    node => node.own(:blocks),
+    node => disk.block_size * node.own(:blocks),
+  )
+  sum_le(files.nodes, node => node.own(:bytes), node => disk.block_size * node.own(:blocks))
+}
