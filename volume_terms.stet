@@ -40,6 +40,15 @@ spec fn Volume.keeps_listed_work(self, before: Volume) -> Bool {
   }
 }
 
+spec fn Volume.keeps_seats(self, before: Volume) -> Bool {
+  every student: Text {
+    if before.homes.has(student) {
+      @homes.position(student) == before.homes.position(student)
+        and @homes.get(student) == before.homes.get(student)
+    }
+  }
+}
+
 // Every live file and folder, of any student, still has its name, its folder and its bytes, apart
 // from those that were `moved`.
 spec fn Volume.keeps_live_work(self, before: Volume, moved: [NodeId?]) -> Bool {
@@ -73,6 +82,7 @@ spec fn Volume.lists(
 spec fn Volume.only_purged(self, before: Volume) -> Bool {
   identical(@homes, before.homes)
     and @disk.block_size == before.disk.block_size
+    and @baskets.last_id == before.baskets.last_id
     and every node: NodeId {
       if before.tree.is_live(node) {
         @tree.links.top(node) == before.tree.links.top(node)

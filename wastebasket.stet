@@ -7,7 +7,7 @@
 
 pub module
 
-part volume_terms, proofs/volume
+part volume_terms, proofs/volume, laws
 
 import ./baskets { Baskets, Tombstone }
 import ./blocks { BlockStore }
@@ -60,6 +60,7 @@ pub type Volume { disk: BlockStore, tree: Tree, baskets: Baskets, homes: Map<Tex
   claim @disk.free_count + tree.live_blocks(@tree.nodes) + @baskets.blocks == @disk.block_count
   // Whatever stays on a list stays as it was, byte for byte.
   claim every method { @keeps_listed_work(old self) }
+  claim every method { @keeps_seats(old self) }
 
 // Makes an empty volume. Its blocks are held in memory.
 pub fn Volume.new(block_count: Int, block_size: Int = 4096) -> Volume fails Problem {
@@ -125,8 +126,12 @@ pub fn Volume.write(
   claim @keeps_live_work(old self, [previous_node])
   claim if succeeds { (result.replaced is none) == (previous_node is none) }
   claim if succeeds and result.replaced is some(id) {
-    @lists(old self, @homes.position(student), id, previous_node, :replaced, now)
-      or result.purged.any(loss => loss.id == id)
+    id == @baskets.last_id
+      and if @is_listed(student, id) {
+        @lists(old self, @homes.position(student), id, previous_node, :replaced, now)
+      } else {
+        result.purged.any(loss => loss.id == id)
+      }
   }
 
   // Discarded work never keeps a file from being saved.
@@ -202,6 +207,7 @@ fn Volume.vacate(edit self, seat: Size, spot: Spot, now: Moment) -> LossId? {
 
   claim every node: NodeId { @tree.is_home(node) == (old @tree).is_home(node) }
   claim adds_only(@baskets, old @baskets, seat, result)
+    and if result is some(id) { id == @baskets.last_id }
   claim @disk.free_count + @baskets.blocks == (old self).room_for(occupant)
   claim (result is none) == (occupant is none) and if result is none { identical(self, old self) }
   claim tree.has_same_files(@tree.nodes, old @tree.nodes)
@@ -387,14 +393,29 @@ fn Volume.discard(edit self, seat: Size, node: NodeId, cause: Cause, when: Momen
 // back before the earlier losses that belong in it.
 pub fn Volume.losses(self, student: Str) -> List<Loss> fails Problem {
   claim never panics
+  claim succeeds == @homes.has(student)
+  claim if succeeds {
+    every id: LossId { @is_listed(student, id) == result.any(loss => loss.id == id) }
+  }
 
   seat = @seat_of(student)
-  newest_first = @baskets.tombstones(seat).iter().descending()
-  newest_first.map((id, tombstone) => describe(@tree, student, id, tombstone))
+  spec entries = @baskets.tombstones(seat).entries()
+  var losses = List<Loss>()
+  for entry in @baskets.tombstones(seat).iter().descending() {
+    invariant losses.size + _rest.entries().size == entries.size
+    invariant identical(_rest.entries(), entries[..entries.size - losses.size])
+    invariant every i, loss in losses { loss.id == entries[entries.size - 1 - i].key }
+
+    losses.push(describe(@tree, student, entry.key, entry.value))
+  }
+
+  prove every i, entry in entries { losses[entries.size - 1 - i].id == entry.key }
+  losses
 }
 
 fn describe(files: Tree, student: Str, id: LossId, tombstone: Tombstone) -> Loss {
   proved require files.is_detached(tombstone.node)
+  claim result.id == id and result.student == student and result.blocks == tombstone.blocks
   claim never panics
 
   Loss {

@@ -93,6 +93,12 @@ proof fn dots_lead_nowhere(files: Tree, start: NodeId, names: [[u8]]) {
 }
 
 // A path leads to something that's under its start.
+pub proof fn path_goes_down(files: Tree, start: NodeId, path: [u8]) {
+  claim if node_at(files.nodes, start, path) is some(id) { files.links.contains(start, id) }
+
+  follow_goes_down(files, start, path.parts('/'))
+}
+
 proof fn follow_goes_down(files: Tree, start: NodeId, names: [[u8]]) {
   decreases names.size
   claim if follow(files.nodes, start, names) is some(id) { files.links.contains(start, id) }

@@ -36,3 +36,27 @@ proof fn saving_keeps_work(
   listed_work_is_kept(vacated, roomy, after)
   listed_work_is_kept(before, vacated, after)
 }
+
+proof fn same_work_reads_the_same(
+  before: Volume,
+  after: Volume,
+  student: Str,
+  path: Str,
+  new_path: Str,
+  inner: Str,
+) {
+  require before.node_at(student, path) is some(node)
+    and after.node_at(student, new_path) == node
+    and after.has_same_work(before, node)
+  claim after.contents_at(student, new_path.bytes + ['/'] + inner.bytes)
+    == before.contents_at(student, path.bytes + ['/'] + inner.bytes)
+
+  tree.path_joined(before.tree.nodes, before.homes.get(student) else 0, path, inner)
+  tree.path_joined(after.tree.nodes, after.homes.get(student) else 0, new_path, inner)
+  tree.paths_are_the_same(
+    after.tree.nodes,
+    before.tree,
+    before.node_at(student, path) else 0,
+    inner,
+  )
+}
