@@ -218,6 +218,5 @@ proof fn basket_has_room(lists: Baskets, seat: Size) {
   claim lists.baskets[seat].tombstones.entries().size <= 1 << 32
 
   entries = lists.baskets[seat].tombstones.entries()
-  prove every entry in entries { lists.find(seat, entry.key) == entry.value }
   pigeonhole_in_range(entries, entry => entry.value.node, 0, 1 << 32)
 }

@@ -166,8 +166,6 @@ pub proof fn contains_after_detaching(
   if before.parent(other) is some(parent) {
     contains_after_detaching(before, after, id, outer, parent)
   }
-
-  contains_is_transitive(before, id, outer, other)
 }
 
 pub proof fn contains_is_transitive(forest: Forest, outer: u32, middle: u32, id: u32) {

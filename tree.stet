@@ -150,11 +150,7 @@ pub fn Tree.erase(edit self, root: NodeId, edit disk: BlockStore) {
 fn push_children(edit ids: List<NodeId>, children: Map<Text, NodeId>) {
   claim ids == old ids + children.entry_list().map(entry => entry.value)
 
-  for at in 0..children.size {
-    invariant ids == old ids + children.entry_list()[..at].map(entry => entry.value)
-
-    ids.push(children.value_at(at))
-  }
+  for at in 0..children.size { ids.push(children.value_at(at)) }
 }
 
 pub fn Tree.is_folder(self, id: NodeId) -> Bool { @nodes[id].body is :folder(_) }
@@ -271,9 +267,7 @@ fn add_to_totals(
 
   var above: NodeId? = folder
   while above is some(id) {
-    invariant if above is some(next) { links.contains(next, folder) }
     invariant have_grown(nodes, old nodes, links, folder, above, size, blocks)
-    invariant has_same_files(nodes, old nodes)
     invariant live_blocks(nodes) == live_blocks(old nodes) + if above is none { blocks } else { 0 }
 
     proof forest.contains_parent(links, id, folder)
@@ -323,7 +317,6 @@ pub fn Tree.locate(self, home: NodeId, path: Str) -> Spot fails Problem {
   }
 
   if name.is_empty() { fail :bad_path }
-  prove name == last_name(path) and folder_path == folder_path_of(path)
   proof path_ends_in_name(@nodes, home, path)
   proof last_name_is_a_name(path)
   folder = @walk(home, folder_path)
@@ -371,10 +364,7 @@ pub fn Tree.make_folders(edit self, home: NodeId, path: Str) fails Problem {
     invariant @only_adds_folders(old self, home)
     invariant is_folder_in(@nodes, folder) and @links.top(folder) == home
 
-    invariant every part in _rest.remaining() { not is_dots(part) and not part.has('/') }
-
     if name.is_empty() { continue }
-    prove is_name(name) by { unfold is_name(name) }
     folder = @open_folder(Spot { folder, name }) else fail :not_a_folder
   }
 }
@@ -422,7 +412,6 @@ fn Tree.lineage(self, id: NodeId) -> List<NodeId> {
   var ids = List<NodeId>(), at = id
   while @nodes[at].parent is some(parent) {
     invariant is_node(@nodes, at) and if ids.is_empty() { at == id } else { ids[0] == id }
-    invariant every step in ids { is_node(@nodes, step) and @nodes[step].parent is not none }
     invariant if @is_live(id) {
       @links.top(at) == @links.top(id) and every outer: NodeId {
         @links.contains(outer, id) == (ids.has(outer) or @links.contains(outer, at))
@@ -450,7 +439,6 @@ pub fn Tree.path_of(self, id: NodeId) -> Text {
 
   steps = @lineage(id)
   var path = ""
-  proof path_of_one_name(@nodes, @links.top(id), path)
   for depth, step in steps {
     invariant if @is_live(id) {
       node_at(@nodes, @links.top(id), path)
@@ -554,8 +542,6 @@ fn Tree.vacant_name(self, folder: NodeId, id: NodeId, number: Int) -> Text {
   original = @nodes[id].name
   var name = copy original, next = number
   while @at(Spot { folder, name }) is not none {
-    invariant is_name(name) and (name == original or child_of(@nodes, folder, original) is not none)
-
     name = restored_name(original, next, is_file: not @is_folder(id))
     next = next.checked_add(1) else counter_is_full()
   }
@@ -587,10 +573,7 @@ fn Tree.reopen_folder(edit self, folder: NodeId, original: Str) -> NodeId {
 
 // A file keeps its extension, so that it still opens in the same program.
 fn restored_name(name: Str, number: Int, is_file: Bool = true) -> Text {
-  claim if is_name(name) { is_name(result) } by {
-    unfold is_name(name)
-    unfold is_name(result)
-  }
+  claim if is_name(name) { is_name(result) }
 
   match name.cut_last('.') {
     (stem, some(extension)) if is_file and not stem.is_empty() => {

@@ -231,18 +231,15 @@ fn Volume.make_room(edit self, needed: Size) -> List<Loss> {
   var purged = List<Loss>()
   spec var history = History { states: [@baskets] }
   while @disk.free_count < needed {
-    invariant if needed <= old @disk.free_count { identical(self, old self) }
-    invariant @only_purged(old self) and @keeps_listed_work(old self)
-    invariant lacks_only(@baskets, old @baskets, purged)
+    // So there's always something left to purge.
     invariant needed <= @disk.free_count + @baskets.blocks
+    invariant @only_purged(old self) and @keeps_listed_work(old self)
     invariant history.shows(old @baskets, purged, @baskets, @homes)
-    invariant if purged.last() is some(loss) { @disk.free_count - loss.blocks < needed }
 
     purged.push(@purge())
     spec history = History { states: history.states + [@baskets] }
   }
 
-  proof unfold purges_fairly(old @baskets, purged, @baskets, @homes)
   purged
 }
 

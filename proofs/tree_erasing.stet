@@ -52,15 +52,6 @@ proof fn queue_starts(files: Tree, root: NodeId) {
     files.vacant + [root],
     files.vacant.size,
   )
-
-  unfold is_queue(
-    files.nodes,
-    files.nodes,
-    files.links,
-    root,
-    files.vacant + [root],
-    files.vacant.size,
-  )
 }
 
 spec fn children_of(node: Node) -> [NodeId] {
@@ -76,10 +67,6 @@ proof fn children_are_linked(nodes: [Node], links: Forest, folder: NodeId) {
 
   claim every id: NodeId {
     if links.parent(id) == folder { children_of(nodes[folder]).has(id) }
-  }
-
-  if nodes[folder].body is :folder(children) {
-    prove every entry in children.entry_list() { child_of(nodes, folder, entry.key) == entry.value }
   }
 }
 
@@ -104,24 +91,12 @@ proof fn queue_advances(
   claim is_queue(after, before, links, root, ids + children_of(nodes[ids[visited]]), visited + 1)
 
   id = ids[visited]
-  children = children_of(nodes[id])
-  unfold is_queue(nodes, before, links, root, ids, visited)
-  prove identical(nodes[id], before[id]) and links.top(id) == root
   children_are_linked(before, links, id)
-  prove every child in children {
-    not ids.has(child) and is_node(after, child) and is_due(after, links, root, child)
-  }
 
-  prove has_no_repeats(ids + children)
-  prove every i, other in ids + children {
-    other < after.size and is_node(after, other) == (i >= visited + 1)
+  // Its children only fall due now that it has gone, so none of them is in the queue yet.
+  prove every child in children_of(nodes[id]) {
+    not ids.has(child) and is_due(after, links, root, child)
   }
-
-  prove every other in ids + children {
-    if is_node(before, other) { is_due(after, links, root, other) }
-  }
-
-  unfold is_queue(after, before, links, root, ids + children, visited + 1)
 }
 
 proof fn queue_has_next(
@@ -135,8 +110,6 @@ proof fn queue_has_next(
   require links.parent(root) is none, is_erasing(nodes, before, links, root)
   require is_queue(nodes, before, links, root, ids, visited), visited < ids.size
   claim links.top(ids[visited]) == root
-
-  unfold is_queue(nodes, before, links, root, ids, visited)
 }
 
 proof fn queue_ends(nodes: [Node], before: [Node], links: Forest, root: NodeId, ids: [NodeId]) {
@@ -151,7 +124,6 @@ proof fn queue_ends(nodes: [Node], before: [Node], links: Forest, root: NodeId, 
     if links.top(id) == root { not is_node(nodes, id) }
   }
 
-  unfold is_queue(nodes, before, links, root, ids, ids.size)
   prove every id: NodeId {
     if links.top(id) == root { not is_node(nodes, id) }
   } by {
@@ -174,11 +146,4 @@ proof fn linked_after_erasing(
   }
 
   claim are_linked(nodes, links)
-
-  prove every folder: NodeId {
-    every name: Text {
-      child_of(nodes, folder, name)
-        == if old_links.top(folder) == root { none } else { child_of(before, folder, name) }
-    }
-  }
 }

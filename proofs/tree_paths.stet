@@ -7,11 +7,8 @@ proof fn follow_joined(nodes: [Node], start: NodeId, first: [[u8]], then: [[u8]]
     == if follow(nodes, start, first) is some(middle) { follow(nodes, middle, then) } else { none }
 
   if first.size > 0 {
-    prove (first + then)[1..] == first[1..] + then
     follow_joined(nodes, child_of(nodes, start, first[0]) else start, first[1..], then)
     follow_joined(nodes, start, first[1..], then)
-  } else {
-    prove first + then == then
   }
 }
 
@@ -23,7 +20,6 @@ pub proof fn path_joined(nodes: [Node], start: NodeId, first: [u8], then: [u8]) 
       none
     }
 
-  parts_join(first, '/', then)
   follow_joined(nodes, start, first.parts('/'), then.parts('/'))
 }
 
@@ -31,8 +27,6 @@ pub proof fn path_of_one_name(nodes: [Node], start: NodeId, name: [u8]) {
   require not name.has('/')
   claim node_at(nodes, start, name)
     == if name.is_empty() { start } else { child_of(nodes, start, name) }
-
-  parts_one(name, '/')
 }
 
 proof fn slashes_are_ignored(nodes: [Node], start: NodeId, path: [u8], from: Int, to: Int) {
@@ -44,16 +38,9 @@ proof fn slashes_are_ignored(nodes: [Node], start: NodeId, path: [u8], from: Int
   inner = path[from..to]
   if from > 0 {
     slashes_are_ignored(nodes, start, path, from - 1, to)
-    prove path[from - 1..to] == inner[..0] + ['/'] + inner
-    path_joined(nodes, start, inner[..0], inner)
-    path_of_one_name(nodes, start, inner[..0])
   } else if to < path.size {
     slashes_are_ignored(nodes, start, path, from, to + 1)
-    prove path[from..to + 1] == inner + ['/'] + inner[..0]
     path_joined(nodes, start, inner, inner[..0])
-    path_of_one_name(nodes, node_at(nodes, start, inner) else start, inner[..0])
-  } else {
-    prove inner == path
   }
 }
 
@@ -70,15 +57,9 @@ pub proof fn path_ends_in_name(nodes: [Node], start: NodeId, path: [u8]) {
   begin = path[..end].skip(0, "/")
   trimmed = path.trim_chars("/")
   (folder_path, name) = (folder_path_of(path), last_name(path))
-  prove trimmed == path[begin..end]
   slashes_are_ignored(nodes, start, path, begin, end)
   path_of_one_name(nodes, node_at(nodes, start, folder_path) else start, name)
-  if trimmed.has('/') {
-    prove trimmed == folder_path + ['/'] + name
-    path_joined(nodes, start, folder_path, name)
-  } else {
-    path_of_one_name(nodes, start, folder_path)
-  }
+  if trimmed.has('/') { path_joined(nodes, start, folder_path, name) }
 }
 
 proof fn dots_lead_nowhere(files: Tree, start: NodeId, names: [[u8]]) {
@@ -86,7 +67,6 @@ proof fn dots_lead_nowhere(files: Tree, start: NodeId, names: [[u8]]) {
   claim if names.any(name => is_dots(name)) { follow(files.nodes, start, names) is none }
 
   if names.size > 0 {
-    unfold is_name(names[0])
     dots_lead_nowhere(files, child_of(files.nodes, start, names[0]) else start, names[1..])
     dots_lead_nowhere(files, start, names[1..])
   }
@@ -204,20 +184,9 @@ proof fn last_name_is_a_name(path: [u8]) {
   if begin > 0 {
     prove path[..end] == path[..begin - 1] + ['/'] + name
     parts_join(path[..begin - 1], '/', name)
-  } else {
-    prove path[..end] == name
   }
 
-  prove path[..end].parts('/').has(name)
-  if end < path.size {
-    prove path == path[..end] + ['/'] + path[end + 1..]
-    parts_join(path[..end], '/', path[end + 1..])
-  } else {
-    prove path[..end] == path
-  }
-
-  prove path.parts('/').has(name)
-  unfold is_name(name)
+  if end < path.size { prove path == path[..end] + ['/'] + path[end + 1..] }
 }
 
 // A path to a node's folder leads on to the node once its name is added.
@@ -229,7 +198,6 @@ proof fn path_goes_on(files: Tree, start: NodeId, path: [u8], id: NodeId) {
   }
 
   if files.links.parent(id) is some(folder) {
-    unfold is_name(files.nodes[id].name)
     path_of_one_name(files.nodes, folder, files.nodes[id].name)
     path_joined(files.nodes, start, path, files.nodes[id].name)
   }

@@ -94,7 +94,6 @@ proof fn totals_after_inserting(nodes: [Node], before: [Node], links: Forest, id
     }
   } by {
     total_differs_at(nodes, links, before, links, id, unit, outer, nodes.size)
-    if outer == id { total_of_nothing(before, links, unit, outer, nodes.size) }
   }
 }
 
@@ -170,7 +169,6 @@ proof fn totals_after_detaching(
     total_across_link(before, old_links, nodes, links, id, folder, unit, outer, nodes.size)
     total_across_link(before, old_links, nodes, links, id, folder, unit, id, nodes.size)
     forest.contains_after_detaching(old_links, links, id, outer, folder)
-    forest.contains_is_transitive(old_links, id, outer, folder)
   }
 }
 
@@ -204,12 +202,6 @@ proof fn totals_after_erasing(
     } by {
       forest.contains_after_erasing(old_links, links, root, outer, id)
     }
-
-    if old_links.top(outer) == root {
-      total_of_nothing(nodes, links, unit, outer, nodes.size)
-    } else {
-      total_differs_at(nodes, links, before, old_links, root, unit, outer, nodes.size)
-    }
   }
 }
 
@@ -234,7 +226,6 @@ proof fn totals_fit_the_disk(files: Tree) {
     }
   } by {
     total_within_all(files.nodes, files.links, :bytes, id, files.nodes.size)
-    no_more_blocks_than_bytes(files.nodes, files.links, id, files.nodes.size)
   }
 }
 
@@ -292,5 +283,4 @@ pub proof fn files_fit_their_blocks(files: Tree, disk: BlockStore) {
     node => node.own(:blocks),
     node => disk.block_size * node.own(:blocks),
   )
-  sum_le(files.nodes, node => node.own(:bytes), node => disk.block_size * node.own(:blocks))
 }

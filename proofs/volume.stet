@@ -52,7 +52,6 @@ proof fn same_work_reads_the_same(
     == before.contents_at(student, path.bytes + ['/'] + inner.bytes)
 
   tree.path_joined(before.tree.nodes, before.homes.get(student) else 0, path, inner)
-  tree.path_joined(after.tree.nodes, after.homes.get(student) else 0, new_path, inner)
   tree.paths_are_the_same(
     after.tree.nodes,
     before.tree,
