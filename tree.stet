@@ -25,7 +25,8 @@ pub data Node {
 // A name in a folder, which may or may not be taken.
 pub data Spot { folder: NodeId, name: Str }
 
-// `vacant` lists the nodes that were erased, whose ids can be used again.
+// `vacant` lists the nodes that were erased, whose ids can be used again. `links` tells the proofs
+// which nodes are attached to their parents.
 pub type Tree {
   pub readonly nodes: List<Node> = [],
   vacant: List<NodeId> = [],
@@ -81,13 +82,13 @@ fn Tree.insert(edit self, take node: Node) -> NodeId {
 // Destroys a detached node and all that's under it, and frees their blocks.
 pub fn Tree.erase(edit self, root: NodeId, edit disk: BlockStore) {
   proved require are_stored_on(@nodes, disk) and @is_detached(root)
-  claim never panics
 
   // No other detached node remembers a folder that goes with it.
   proved require every id: NodeId {
     if @is_detached(id) and id != root { @former_top(id) != root }
   }
 
+  claim never panics
   claim are_stored_on(@nodes, disk) and keeps_contents(@nodes, disk, old disk)
   claim disk.block_size == old disk.block_size and disk.block_count == old disk.block_count
   claim disk.free_count == old disk.free_count + (old @nodes)[root].blocks
@@ -102,8 +103,9 @@ pub fn Tree.erase(edit self, root: NodeId, edit disk: BlockStore) {
     }
   }
 
-  // The end of the vacant list doubles as the queue of nodes to visit, so any depth is safe.
   proof queue_starts(self, root)
+
+  // The end of the vacant list doubles as the queue of nodes to visit, so any depth is safe.
   var visited = @vacant.size
   @vacant.push(root)
   while visited < @vacant.size {

@@ -78,6 +78,18 @@ spec fn Volume.lists(
     and @has_same_work(before, tombstone.node)
 }
 
+// If the folder that this node left was live, it's there again, with its name unless that was
+// taken.
+spec fn Volume.is_back_in_place(self, before: Volume, node: NodeId) -> Bool {
+  if node >= before.tree.nodes.size or node >= @tree.nodes.size { return false }
+  was = before.tree.nodes[node]
+  if was.parent is some(folder) and before.tree.is_live(folder) {
+    @tree.links.parent(node) == folder
+      and (@tree.nodes[node].name == was.name
+        or tree.child_of(before.tree.nodes, folder, was.name) is not none)
+  }
+}
+
 // Nothing that's live has been touched.
 spec fn Volume.only_purged(self, before: Volume) -> Bool {
   identical(@homes, before.homes)

@@ -44,6 +44,7 @@ pub data Saved { replaced: LossId? = none, purged: List<Loss> = [] }
 pub type Volume { disk: BlockStore, tree: Tree, baskets: Baskets, homes: Map<Text, NodeId> }
   claim tree.are_stored_on(@tree.nodes, @disk)
   claim @homes.size == @baskets.seat_count() and are_homes(@tree, @homes)
+  // Nothing but a student's home is without a parent, so no work is out of everyone's reach.
   claim every node: NodeId {
     if tree.is_node(@tree.nodes, node) and @tree.nodes[node].parent is none {
       @homes.entry_list().any(entry => entry.value == node)
@@ -65,6 +66,10 @@ pub type Volume { disk: BlockStore, tree: Tree, baskets: Baskets, homes: Map<Tex
 // Makes an empty volume. Its blocks are held in memory.
 pub fn Volume.new(block_count: Int, block_size: Int = 4096) -> Volume fails Problem {
   claim never panics
+  claim if succeeds {
+    result.disk.free_count == result.disk.block_count == block_count
+      and result.disk.block_size == block_size
+  }
 
   disk = BlockStore.new(block_count, block_size) else fail :bad_shape
   Volume { disk, tree: Tree.new(), baskets: Baskets.new(), homes: Map() }
@@ -439,13 +444,14 @@ pub fn Volume.restore(edit self, student: Str, id: LossId) -> Text fails Problem
     @baskets.differs_only_at(old @baskets, seat, id)
   }
 
-  // The loss is at the path that's returned.
+  // The loss is at the path that's returned, with all that it had in it.
   claim if succeeds {
     @node_at(student, result) == (old self).lost_node(student, id)
   }
 
   claim if (old self).lost_node(student, id) is some(node) { @has_same_work(old self, node) }
   claim @keeps_live_work(old self, [])
+  claim if (old self).lost_node(student, id) is some(node) { @is_back_in_place(old self, node) }
 
   seat = @seat_of(student)
   home = @home(seat)
