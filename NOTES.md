@@ -5,6 +5,7 @@
 - **May a save purge the version that it replaces?** Here it may. The old version is discarded first, and then counts like any other discarded work. Otherwise a nearly full volume would refuse a save that fits on a volume with no wastebasket. The save's result says what was purged.
 - **Do names and folders take room?** Here only a file's contents take blocks, so that a restore never needs room. An empty file or folder is still purged when it's the oldest item, though that frees nothing, and until then it takes some memory.
 - **Who loses on a tie?** Of the students with the most discarded blocks, the one whose oldest item is the oldest.
+- **May a student see what their save purged?** Here the result gives the calling program each purged loss's student and path, though never its contents, so that it can tell the owners. Keeping those from the student who saved is left to that program.
 
 ## Rules that must always hold
 1. Whatever my list of losses shows comes back byte for byte, even if its folder has moved or vanished, and even if the volume is full.

@@ -35,7 +35,7 @@ That prints `art`, `art/heron (restored 1).png` and `a finished heron`. For a lo
 | `restore(student, id)` | Brings a loss back and returns its path. It needs no room. |
 | `free_blocks()`, `discarded_blocks(student)` | Say how the blocks are used. |
 
-A refused call fails with a `Problem`, but a volume that the machine has no memory for ends the program. The package takes your word for who the student is. NOTES.md has the finer rules, and the questions that the spec left open.
+A refused call fails with a `Problem`, but a volume that the machine has no memory for ends the program. The package takes your word for who the student is. A save's `purged` has other students' paths, so tell each owner of theirs, and don't show them all to whoever saved. NOTES.md has the finer rules, and the questions that the spec left open.
 
 ## How it works
 A file is a chain of blocks, as in FAT. Deleting unhooks one node from its folder and adds a fixed-size tombstone, and each folder keeps its total of blocks, so nothing under it is visited. The node keeps its link to its parent, which is how it follows a move. A tournament over the students finds the next to lose an item.
@@ -51,19 +51,35 @@ test/large.stet times these, on one core:
 | Saving 8 GiB of paintings on a 1 GiB volume | 1.7 s |
 
 ## What's proved
-These hold for every call that returns or is refused. That no call panics is only tested.
-- The item chosen for purging is the oldest of the student whose tombstones add up to the most blocks, and a tie goes against the oldest item. That a tombstone records its true number of blocks, and that a save purges just the items chosen, is only tested.
-- Restoring changes no block, and every name that was in a folder still leads to the same file or folder.
-- Restoring is refused only if the student has no such loss, and it takes no other loss off any list.
-- A deletion adds a loss to the student's list. Deleting, moving, making folders and enrolling purge nothing.
-- A save that fits in the free blocks takes no loss off any list. If a larger one does, its result has that loss's id.
+These hold after any sequence of calls, on a volume of any shape.
+
+**Listed work comes back**
+- Lose a file or a folder by deleting it, saving over it or moving over it, and let the class make any calls at all. If `losses` still lists it, `restore` accepts it, and each file in it reads byte for byte as it did, at the path that's returned (laws.stet).
+- `losses` has the id of every loss that the student can restore, and of no other.
+- Whatever is deleted or replaced goes on its student's list, with its cause and the caller's time. It only leaves when they restore it, or when a save purges it and says so.
+- A folder is never purged while another loss remembers it. If a loss's folder is live, the loss goes back into it, wherever that has moved, and under its own name unless that's taken.
+
+**Live work is safe**
+- A saved file reads back as it was given.
+- Every live file and folder keeps its name, its folder and its bytes, apart from the one that a call moves, deletes or replaces. So restoring overwrites nothing. It also changes no block.
+- No student's path leads to another's work, or to discarded work, and only its owner can restore a loss.
 - A refused call changes nothing.
 
-## What's only tested
-Examples, and random steps that are compared with a plain model (tests/), check the rest:
-- `losses` shows the student's whole list, and whatever it shows comes back byte for byte, in the right folder.
-- A replaced file goes on the list.
-- Purging stops as soon as there's room, and a save is refused for room only when live work leaves too little.
-- A student can't read or change another's files.
+**Room is shared fairly**
+- Each item that a save purges is, at its turn, the oldest of the student whose discarded work occupies the most blocks. A tie goes against the oldest item. The save's result lists just those, in order.
+- A save purges nothing if it fits in the free blocks, and otherwise stops as soon as it does. No other call purges.
+- A save to a path that can hold a file is accepted exactly when live work leaves room for it, not counting the version that it replaces.
+- The counts behind all that are true. A loss's blocks are those of the files in it, purging it frees just those, and every block is free, live or discarded.
 
-test/large.stet checks that deleting a million files is instant.
+**No call panics,** unless the volume would have more than 2^32 files and folders at once, or a loss's id or the number in a restored name would reach 2^63. The proofs don't cover running out of memory, and they take Stet's own `Map` and `SortedMap` on trust.
+
+The rules are the claims in wastebasket.stet, in the terms of volume_terms.stet and tree_terms.stet. Those, laws.stet, forest.stet and proofs/ add nothing to a call's work.
+
+## What's only tested
+Examples, and random steps whose results and refusals are compared with a plain model (tests/), check the rest:
+- Where a loss goes when its folder is discarded too, and the name that it gets when its own is taken.
+- What `list` returns, the order of `losses`, and the path, kind, size, cause and time that a `Loss` shows.
+- That `make_folders` makes its folders, and that a valid `new`, `enroll`, `make_folders`, `move` or `delete` is accepted.
+- Which `Problem` a refused call fails with.
+- That a call adds nothing but what it was asked for.
+- That every call ends. test/large.stet also checks that deleting a million files is instant.
