@@ -73,7 +73,7 @@ These hold after any sequence of calls, on a volume of any shape.
 
 **No call panics,** unless the volume would have more than 2^32 files and folders at once, or a loss's id or the number in a restored name would reach 2^63. The proofs don't cover running out of memory, and they take Stet's own `Map` and `SortedMap` on trust.
 
-The rules are the claims in wastebasket.stet, in the terms of volume_terms.stet and tree_terms.stet. Those, laws.stet, forest.stet and proofs/ add nothing to a call's work.
+The rules are the claims in wastebasket.stet, in the terms of volume_terms.stet and tree_terms.stet. Those, laws.stet, forest.stet and proofs/ add nothing to a call's work. A helper that has a `proved require` is `internal` and not `pub`, or each program that imports the package would have to prove it again.
 
 ## What's only tested
 Examples, and random steps whose results and refusals are compared with a plain model (tests/), check the rest:

@@ -78,7 +78,7 @@ pub fn Baskets.tombstones(self, seat: Size) -> read SortedMap<LossId, Tombstone>
   @baskets[seat].tombstones
 }
 
-pub fn Baskets.add(edit self, seat: Size, tombstone: Tombstone) -> LossId {
+internal fn Baskets.add(edit self, seat: Size, tombstone: Tombstone) -> LossId {
   proved require @place_of(tombstone.node) is none
   proved require seat < @seat_count() and @blocks + tombstone.blocks <= 1 << 56
   claim never panics except [counter_is_full]
@@ -113,7 +113,7 @@ fn put(edit tombstones: SortedMap<LossId, Tombstone>, id: LossId, tombstone: Tom
 }
 
 // Returns none, and changes nothing, if this student has no such tombstone.
-pub fn Baskets.remove(edit self, seat: Size, id: LossId) -> Tombstone? {
+internal fn Baskets.remove(edit self, seat: Size, id: LossId) -> Tombstone? {
   proved require seat < @seat_count()
   claim never panics
   claim @seat_count() == (old self).seat_count()

@@ -141,7 +141,7 @@ fn write_block(edit bytes: List<u8>, block_size: Size, block: u32, piece: [u8]) 
   bytes[start..start + piece.size].copy_from(piece)
 }
 
-pub fn BlockStore.load(self, chain: Chain) -> List<u8> {
+internal fn BlockStore.load(self, chain: Chain) -> List<u8> {
   proved require @contents_of(chain) is not none
   claim never panics
   claim @contents_of(chain) == result
@@ -166,7 +166,7 @@ pub fn BlockStore.load(self, chain: Chain) -> List<u8> {
 }
 
 // Frees a chain's blocks, and no others.
-pub fn BlockStore.release(edit self, chain: Chain) {
+internal fn BlockStore.release(edit self, chain: Chain) {
   proved require @contents_of(chain) is not none
   claim never panics
   claim every other: Chain {

@@ -27,7 +27,7 @@ pub fn Ranking.add_seat(edit self) {
   replay(@standings, edit @leaders, standing.seat)
 }
 
-pub fn Ranking.update(edit self, standing: Standing) {
+internal fn Ranking.update(edit self, standing: Standing) {
   proved require standing.seat < @standings.size
   claim never panics
   claim @standings.size == old @standings.size and @standings[standing.seat] == standing

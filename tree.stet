@@ -54,7 +54,7 @@ pub fn Tree.new_folder(edit self) -> NodeId {
   @insert(Node { body: :folder(Map()) })
 }
 
-pub fn Tree.new_file(edit self, chain: Chain, blocks: Size) -> NodeId {
+internal fn Tree.new_file(edit self, chain: Chain, blocks: Size) -> NodeId {
   proved require blocks <= chain.size and file_total(@nodes, :bytes) + chain.size <= max_disk_size
   claim @has_one_more(old self, result) and chain_of(@nodes, result) == chain
   claim @nodes[result].blocks == blocks
@@ -80,7 +80,7 @@ fn Tree.insert(edit self, take node: Node) -> NodeId {
 }
 
 // Destroys a detached node and all that's under it, and frees their blocks.
-pub fn Tree.erase(edit self, root: NodeId, edit disk: BlockStore) {
+internal fn Tree.erase(edit self, root: NodeId, edit disk: BlockStore) {
   proved require are_stored_on(@nodes, disk) and @is_detached(root)
 
   // No other detached node remembers a folder that goes with it.
@@ -157,7 +157,7 @@ fn push_children(edit ids: List<NodeId>, children: Map<Text, NodeId>) {
 
 pub fn Tree.is_folder(self, id: NodeId) -> Bool { @nodes[id].body is :folder(_) }
 
-pub fn Tree.at(self, spot: Spot) -> NodeId? {
+internal fn Tree.at(self, spot: Spot) -> NodeId? {
   proved require is_folder_in(@nodes, spot.folder)
   claim never panics
   claim result == child_of(@nodes, spot.folder, spot.name)
@@ -173,7 +173,7 @@ pub fn Tree.at(self, spot: Spot) -> NodeId? {
 }
 
 // This is the only way into a folder. Its callers have to prove that nothing has the name.
-pub fn Tree.attach(edit self, id: NodeId, spot: Spot) {
+internal fn Tree.attach(edit self, id: NodeId, spot: Spot) {
   proved require is_node(@nodes, id) and @links.parent(id) is none
   proved require @is_live_folder(spot.folder) and @links.top(spot.folder) != id
   proved require child_of(@nodes, spot.folder, spot.name) is none and is_name(spot.name)
@@ -208,7 +208,7 @@ pub fn Tree.attach(edit self, id: NodeId, spot: Spot) {
   }
 }
 
-pub fn Tree.detach(edit self, id: NodeId) {
+internal fn Tree.detach(edit self, id: NodeId) {
   proved require @links.parent(id) is not none and @is_live(id)
   claim never panics
   claim @is_after_detaching(old self, id)
@@ -232,7 +232,7 @@ pub fn Tree.detach(edit self, id: NodeId) {
 }
 
 // Takes a node out of its folder, and puts it at a vacant spot in the same home.
-pub fn Tree.move(edit self, id: NodeId, spot: Spot) {
+internal fn Tree.move(edit self, id: NodeId, spot: Spot) {
   proved require @links.parent(id) is not none and @links.top(id) == @links.top(spot.folder)
   proved require @is_live_folder(spot.folder) and not @links.contains(id, spot.folder)
   proved require child_of(@nodes, spot.folder, spot.name) is none and is_name(spot.name)
@@ -281,7 +281,7 @@ fn add_to_totals(
 }
 
 // Returns the node that a path names. The empty path names the home folder.
-pub fn Tree.find(self, home: NodeId, path: Str) -> NodeId fails Problem {
+internal fn Tree.find(self, home: NodeId, path: Str) -> NodeId fails Problem {
   proved require @is_home(home)
   claim never panics
   claim if succeeds { is_node(@nodes, result) and @links.top(result) == home }
@@ -293,7 +293,7 @@ pub fn Tree.find(self, home: NodeId, path: Str) -> NodeId fails Problem {
 }
 
 // Returns the spot that a path names. Its folder has to exist.
-pub fn Tree.locate(self, home: NodeId, path: Str) -> Spot fails Problem {
+internal fn Tree.locate(self, home: NodeId, path: Str) -> Spot fails Problem {
   from path
   proved require @is_home(home)
   claim never panics
@@ -353,7 +353,7 @@ fn check_names(path: Str) fails Problem {
 
 // Makes each folder of a path that doesn't exist yet. A file can only be in the way before the
 // first of those, so a failure changes nothing.
-pub fn Tree.make_folders(edit self, home: NodeId, path: Str) fails Problem {
+internal fn Tree.make_folders(edit self, home: NodeId, path: Str) fails Problem {
   proved require @is_home(home)
   claim never panics except [counter_is_full]
   claim if fails { identical(self, old self) }
@@ -434,7 +434,7 @@ fn Tree.lineage(self, id: NodeId) -> List<NodeId> {
   ids
 }
 
-pub fn Tree.path_of(self, id: NodeId) -> Text {
+internal fn Tree.path_of(self, id: NodeId) -> Text {
   proved require is_node(@nodes, id)
   claim never panics
   claim if @is_live(id) { node_at(@nodes, @links.top(id), result) == id }
@@ -458,7 +458,7 @@ pub fn Tree.path_of(self, id: NodeId) -> Text {
 }
 
 // Whether `id` is `outer` itself, or is anywhere under it.
-pub fn Tree.is_within(self, id: NodeId, outer: NodeId) -> Bool {
+internal fn Tree.is_within(self, id: NodeId, outer: NodeId) -> Bool {
   proved require is_node(@nodes, id) and @is_live(id) and @links.parent(outer) is not none
   claim result == @links.contains(outer, id)
 
@@ -468,7 +468,7 @@ pub fn Tree.is_within(self, id: NodeId, outer: NodeId) -> Bool {
 // Attaches a detached node at its remembered path, or as near as it can without replacing anything.
 // If its own name is taken, the new name has `number` in it. Counting from a number that differs
 // for each loss keeps this quick when many versions of one file are restored.
-pub fn Tree.put_back(edit self, home: NodeId, id: NodeId, number: Int) {
+internal fn Tree.put_back(edit self, home: NodeId, id: NodeId, number: Int) {
   proved require @is_home(home) and @is_detached(id)
   claim never panics except [counter_is_full]
   claim @keeps_all_of(old self) and has_same_files(@nodes, old @nodes)
