@@ -29,12 +29,22 @@ spec fn Volume.has_same_work(self, before: Volume, root: NodeId) -> Bool {
   }
 }
 
+// This node has the name that it had, and the link to the same folder.
+spec fn Volume.remembers(self, before: Volume, node: NodeId) -> Bool {
+  node < @tree.nodes.size
+    and node < before.tree.nodes.size
+    and @tree.nodes[node].parent == before.tree.nodes[node].parent
+    and @tree.nodes[node].name == before.tree.nodes[node].name
+}
+
 // A loss may have left a list, but none that remains has changed, and no id has been used again.
 spec fn Volume.keeps_listed_work(self, before: Volume) -> Bool {
   @baskets.last_id >= before.baskets.last_id and every seat: Size {
     every id: LossId {
       if id <= before.baskets.last_id and @baskets.find(seat, id) is some(tombstone) {
-        before.baskets.find(seat, id) == tombstone and @has_same_work(before, tombstone.node)
+        before.baskets.find(seat, id) == tombstone
+          and @has_same_work(before, tombstone.node)
+          and @remembers(before, tombstone.node)
       }
     }
   }
@@ -76,6 +86,7 @@ spec fn Volume.lists(
     and tombstone.cause == cause
     and tombstone.when == when
     and @has_same_work(before, tombstone.node)
+    and @remembers(before, tombstone.node)
 }
 
 // If the folder that this node left was live, it's there again, with its name unless that was

@@ -388,7 +388,9 @@ fn Volume.discard(edit self, seat: Size, node: NodeId, cause: Cause, when: Momen
     and adds_only(@baskets, old @baskets, seat, result)
 
   @tree.detach(node)
-  @baskets.add(seat, Tombstone { node, blocks: @tree.nodes[node].blocks, cause, when })
+  id = @baskets.add(seat, Tombstone { node, blocks: @tree.nodes[node].blocks, cause, when })
+  proof discarding_keeps_work(old self, self, seat, node, id)
+  id
 }
 
 // Returns all that a student can restore, newest first. Restoring in that order brings a folder

@@ -6,6 +6,28 @@ proof fn listed_work_is_kept(first: Volume, second: Volume, third: Volume) {
   claim third.keeps_listed_work(first)
 }
 
+proof fn discarding_keeps_work(
+  before: Volume,
+  after: Volume,
+  seat: Size,
+  node: NodeId,
+  id: LossId,
+) {
+  require before.tree.is_live(node),
+    after.tree.is_after_detaching(before.tree, node),
+    identical(after.disk, before.disk)
+  require after.baskets.differs_only_at(before.baskets, seat, id),
+    after.baskets.last_id == id > before.baskets.last_id
+  claim after.keeps_listed_work(before)
+
+  // What was discarded already is in other trees than the live node.
+  prove every root: NodeId {
+    if before.tree.is_detached(root) {
+      after.has_same_work(before, root) and after.remembers(before, root)
+    }
+  }
+}
+
 proof fn moving_keeps_work(before: Volume, after: Volume, seat: Size) {
   require seat < before.homes.size, after.tree.changes_only(before.tree, before.home(seat))
   require identical(after.disk, before.disk), identical(after.baskets, before.baskets)
