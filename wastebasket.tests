@@ -298,3 +298,15 @@ test "a folder is purged whole, and after the losses that remember it" {
   volume.delete("ann", "art", monday)
   expect volume.paint("bo", "x", 1) == ["art/empty", "art"] and volume.free_blocks() == 2
 }
+
+test "one student's long folder name doesn't multiply the cost of another's save" {
+  var volume = classroom(1)
+  for _ in 0..50 { volume.scrap("bo", "art/lock", 0) }
+  volume.scrap("bo", "art/mural", 1)
+  volume.move("bo", "art", "n".repeat(100_000), monday)
+
+  // Each path may be as long as Linux allows, but they can't all have a copy of that name.
+  listed = volume.losses("bo").sum(loss => loss.path.size)
+  purged = volume.paint("ann", "heron", 1).sum(path => path.size)
+  expect max(listed, purged) <= 51 * 4096
+}
