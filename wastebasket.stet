@@ -9,6 +9,7 @@ pub module
 
 part volume_terms, proofs/volume, laws
 
+import cost
 import ./baskets { Baskets, Tombstone }
 import ./blocks { BlockStore }
 import ./problem { counter_is_full }
@@ -24,11 +25,16 @@ pub type Kind = file | folder
 // A live file or folder. The size is in bytes, and a folder counts all that's under it.
 pub data Entry { name: Text, kind: Kind, size: Size, blocks: Size }
 
+// Any number of losses can share a folder, whose path can be made as long as its student likes. So
+// a loss shows no more of it than Linux allows in a path. A longer one is "…" and then its end.
+pub const max_shown_path_size = 4096
+pub type ShownPath = Text where it.size <= max_shown_path_size
+
 // Something that a student discarded. A folder is one loss, with all that was in it.
 pub data Loss {
   id: LossId,
   student: Text,
-  path: Text,  // Where it was, allowing for any of its folders that have moved since.
+  path: ShownPath,  // Where it was, allowing for any of its folders that have moved since.
   kind: Kind,
   size: Size,
   blocks: Size,
@@ -421,6 +427,9 @@ fn describe(files: Tree, student: Str, id: LossId, tombstone: Tombstone) -> Loss
   proved require files.is_detached(tombstone.node)
   claim result.id == id and result.student == student and result.blocks == tombstone.blocks
   claim never panics
+
+  // The work doesn't depend on how deep the loss was, or on how long its folders' names are.
+  claim cost.steps() <= student.size + 25 * max_shown_path_size
 
   Loss {
     id,

@@ -6,12 +6,13 @@ import ./model { Model, joined }
 const students: List<Text> = ["ann", "bo", "cy", "di"]
 
 // A run uses the names of one row. They're so few that they often collide, even with a name that a
-// restore would choose.
+// restore would choose. The last row's make paths on each side of the longest that a loss shows.
 const name_sets: List<List<Text>> = [
   ["a", "b", "a (restored 1)"],
   ["v1.2", "v1.2 (restored 1)", "v1 (restored 2).2"],
   [".a", "a.", "é.b.c"],
   ["...", "a", "A"],
+  ["a", "é".repeat(2047), "🎨".repeat(1025)],
 ]
 
 test "a volume agrees with the plain model" (seed: u32, size: u8) {

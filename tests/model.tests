@@ -106,13 +106,21 @@ fn Model.describe(self, loss: Discarded) -> Loss {
   Loss {
     id: loss.id,
     student: loss.student,
-    path: joined(@path_of(loss)),
+    path: shown(joined(@path_of(loss))),
     kind: kind_of(loss.items[0]),
     size: size_of(loss.items),
     blocks: @blocks_of(loss.items),
     cause: loss.cause,
     when: loss.when,
   }
+}
+
+// A path of over 4096 bytes keeps as many of its last characters as fit after "…".
+fn shown(path: Str) -> Text {
+  if path.size <= 4096 { return path }
+  var start = path.size - (4096 - "…".size)
+  while path.bytes[start..].utf8() is none { start += 1 }
+  "…{path[start..]}"
 }
 
 pub fn Model.discarded_blocks(self, student: Str) -> Int fails Problem {
