@@ -6,6 +6,7 @@
 - **Do names and folders take room?** Here only a file's contents take blocks, so that a restore never needs room. An empty file or folder is still purged when it's the oldest item, though that frees nothing, and until then it takes some memory.
 - **Who loses on a tie?** Of the students with the most discarded blocks, the one whose oldest item is the oldest.
 - **May a student see what their save purged?** Here the result gives the calling program each purged loss's student and path, though never its contents, so that it can tell the owners. Keeping those from the student who saved is left to that program.
+- **Should names and paths have a limit?** Here they have none, so no call is refused for one. But a loss shows at most 4096 bytes of its path, or one student's long path would be copied for each loss in another's save. A longer one is shown as `…` and its end. `restore` still uses and returns the whole path.
 
 ## Rules that must always hold
 1. Whatever my list of losses shows comes back byte for byte, even if its folder has moved or vanished, and even if the volume is full.

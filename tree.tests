@@ -57,6 +57,14 @@ test "a detached node's path follows its folder" {
   expect tree.find(home, "spring/oil/heron") fails :missing
 }
 
+test "a path is only shortened if it doesn't fit, and never inside a character" {
+  var (tree, home) = sample()
+  tree.make_folders(home, "art/🎨🎨")
+  folder = tree.find(home, "art/🎨🎨")
+  (limit, shown) = each((12, "art/🎨🎨"), (11, "…🎨🎨"), (10, "…🎨"), (4, "…"), (3, "…"))
+  expect tree.shortened_path_of(folder, limit) == shown
+}
+
 test restored_name {
   "heron.v2.png", 7, true => "heron.v2 (restored 7).png"
   ".palette", 7, true     => ".palette (restored 7)"

@@ -434,7 +434,7 @@ fn describe(files: Tree, student: Str, id: LossId, tombstone: Tombstone) -> Loss
   Loss {
     id,
     student,
-    path: files.path_of(tombstone.node),
+    path: files.shortened_path_of(tombstone.node, max_shown_path_size),
     kind: kind_of(files, tombstone.node),
     size: files.nodes[tombstone.node].size,
     blocks: tombstone.blocks,

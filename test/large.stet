@@ -69,6 +69,22 @@ fn deep_tree() {
   })
 }
 
+// Their whole paths would take 20 GB.
+fn many_losses_on_a_long_path() {
+  var volume = volume_for_ann(10_000, 16)
+  volume.make_folders("ann", "art")
+  for _ in 0..10_000 { volume.write("ann", "art/wren", "brown", now) }
+  folder = "a/".repeat(1_000_000)
+  volume.make_folders("ann", folder)
+  volume.move("ann", "art", "{folder}art", now)
+  timed("list and purge 10,000 losses that are 1,000,000 folders deep", () => {
+    losses = volume.losses("ann")
+    check(losses.all(loss => loss.path.ends_with("/a/art/wren")), "a path's end is shown")
+    purged = volume.write("ann", "mural", List.filled(16 * 9999, u8(1)), now).purged
+    check(purged == losses.reversed(), "they're all purged")
+  })
+}
+
 fn many_versions() {
   var volume = volume_for_ann(500_001, 16)
   timed("save over one file 1,000,000 times, purging half", () => {
@@ -124,6 +140,7 @@ fn large_paintings() {
 fn main() {
   wide_tree()
   deep_tree()
+  many_losses_on_a_long_path()
   many_versions()
   many_students()
   large_paintings()
