@@ -54,6 +54,20 @@ fn wide_tree() {
   check(volume.free_blocks() == 999_999, "purging frees every block")
 }
 
+// Even a glance at the names that are directly in the folder would take far too long.
+fn flat_folder() {
+  var volume = volume_for_ann(1_000_000, 16)
+  volume.make_folders("ann", "art")
+  for n in 0..1_000_000 { volume.write("ann", "art/{n}", "hi", now) }
+  timed("delete and restore a folder of 1,000,000 names, and one of them, 100,000 times", () => {
+    deadline = Clock.monotonic() + 10s
+    for n in 0..100_000 {
+      for path in ["art", "art/{n}"] { _ = volume.restore("ann", volume.delete("ann", path, now)) }
+      check(Clock.monotonic() < deadline, "deleting is instant")
+    }
+  })
+}
+
 fn deep_tree() {
   var volume = volume_for_ann(1, 16)
   folder = "a/".repeat(1_000_000)
@@ -139,6 +153,7 @@ fn large_paintings() {
 
 fn main() {
   wide_tree()
+  flat_folder()
   deep_tree()
   many_losses_on_a_long_path()
   many_versions()
