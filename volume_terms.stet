@@ -116,9 +116,29 @@ spec fn Volume.only_purged(self, before: Volume) -> Bool {
     }
 }
 
+spec fn Volume.is_spot(self, student: Str, path: [u8]) -> Bool {
+  @homes.get(student) is some(home) and tree.is_spot(@tree.nodes, home, path)
+}
+
+// A file or a folder is at this path, and it isn't the home folder.
+spec fn Volume.has_work_at(self, student: Str, path: [u8]) -> Bool {
+  @is_spot(student, path) and @node_at(student, path) is not none
+}
+
+// Nothing goes into itself, and only a file takes another's place, which has to be a file's.
+spec fn Volume.can_move(self, student: Str, path: [u8], to: [u8]) -> Bool {
+  @has_work_at(student, path)
+    and @is_spot(student, to)
+    and @node_at(student, path) is some(moved)
+    and @node_at(student, tree.folder_path_of(to)) is some(folder)
+    and not @tree.links.contains(moved, folder)
+    and if @node_at(student, to) is some(other) and other != moved {
+      not tree.is_folder_in(@tree.nodes, moved) and not tree.is_folder_in(@tree.nodes, other)
+    }
+}
+
 spec fn Volume.can_hold_file(self, student: Str, path: [u8]) -> Bool {
-  @homes.get(student) is some(home)
-    and tree.is_spot(@tree.nodes, home, path)
+  @is_spot(student, path)
     and not (@node_at(student, path) is some(node) and tree.is_folder_in(@tree.nodes, node))
 }
 

@@ -72,6 +72,10 @@ pub type Volume { disk: BlockStore, tree: Tree, baskets: Baskets, homes: Map<Tex
 // Makes an empty volume. Its blocks are held in memory.
 pub fn Volume.new(block_count: Int, block_size: Int = 4096) -> Volume fails Problem {
   claim never panics
+  claim succeeds
+    == (0 <= block_count < 1 << 32
+      and 1 <= block_size <= 1 << 48
+      and block_count * block_size <= 1 << 48)
   claim if succeeds {
     result.disk.free_count == result.disk.block_count == block_count
       and result.disk.block_size == block_size
@@ -85,6 +89,8 @@ pub fn Volume.new(block_count: Int, block_size: Int = 4096) -> Volume fails Prob
 pub fn Volume.enroll(edit self, student: Str) fails Problem {
   claim never panics except [counter_is_full]
   claim if fails { identical(self, old self) }
+  claim succeeds == not (old @homes).has(student)
+  claim @homes.has(student)
   claim @purged_nothing(old self) and @keeps_live_work(old self, [])
 
   if @homes.has(student) { fail :already_enrolled }
@@ -322,6 +328,7 @@ pub fn Volume.move(edit self, student: Str, path: Str, to: Str, now: Moment) -> 
     fails Problem {
   claim never panics except [counter_is_full]
   claim if fails { identical(self, old self) }
+  claim succeeds == (old self).can_move(student, path, to)
   claim @purged_nothing(old self)
 
   // It's at its new path, and whatever it replaced is on the list.
@@ -363,6 +370,7 @@ pub fn Volume.delete(edit self, student: Str, path: Str, now: Moment) -> ignorab
     fails Problem {
   claim never panics except [counter_is_full]
   claim if fails { identical(self, old self) }
+  claim succeeds == (old self).has_work_at(student, path)
   claim @purged_nothing(old self)
   claim if succeeds { @is_listed(student, result) }
   claim if succeeds {
