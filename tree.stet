@@ -462,7 +462,8 @@ internal fn Tree.path_of(self, id: NodeId) -> Text {
 internal fn Tree.shortened_path_of(self, id: NodeId, limit: Size) -> Text {
   proved require is_node(@nodes, id) and 3 <= limit <= 1 << 32
   claim never panics
-  claim result.size <= limit and cost.steps() <= 20 * limit + 100
+  claim result.size <= limit
+  claim cost.steps() <= 20 * limit + 100
 
   // A character has at most 4 bytes, so a name that's cut here is still too long to be shown whole.
   var names = List<Str>(), size = -1, at = id

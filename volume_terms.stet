@@ -9,6 +9,22 @@ spec fn Volume.lost_node(self, student: Str, id: Int) -> NodeId? {
   @baskets.find(try @homes.position(student), id)?.node
 }
 
+// All that this says of a listed loss is so, though nothing is said of its path.
+spec fn Volume.is_true(self, loss: Loss) -> Bool {
+  @homes.position(loss.student) is some(seat)
+    and @baskets.find(seat, loss.id) is some(tombstone)
+    and shows(loss, tombstone, @tree)
+}
+
+spec fn shows(loss: Loss, tombstone: Tombstone, files: Tree) -> Bool {
+  tombstone.node < files.nodes.size
+    and (loss.kind == :folder) == tree.is_folder_in(files.nodes, tombstone.node)
+    and loss.size == files.nodes[tombstone.node].size
+    and loss.blocks == tombstone.blocks
+    and loss.cause == tombstone.cause
+    and loss.when == tombstone.when
+}
+
 spec fn Volume.node_at(self, student: Str, path: [u8]) -> NodeId? {
   tree.node_at(@tree.nodes, try @homes.get(student), path)
 }

@@ -105,7 +105,11 @@ fn Volume.seat_of(self, student: Str) -> Size fails Problem {
 fn Volume.home(self, seat: Size) -> NodeId { @homes.value_at(seat) }
 
 // Returns the number of blocks that hold neither live nor discarded work.
-pub fn Volume.free_blocks(self) -> Size { @disk.free_count }
+pub fn Volume.free_blocks(self) -> Size {
+  claim result == @disk.block_count - tree.live_blocks(@tree.nodes) - @baskets.blocks
+
+  @disk.free_count
+}
 
 // Returns the number of blocks that a student's discarded work occupies.
 pub fn Volume.discarded_blocks(self, student: Str) -> Size fails Problem {
@@ -416,6 +420,14 @@ pub fn Volume.losses(self, student: Str) -> List<Loss> fails Problem {
     every id: LossId { @is_listed(student, id) == result.any(loss => loss.id == id) }
   }
 
+  claim if succeeds {
+    every loss in result { loss.student == student and @is_true(loss) }
+  }
+
+  claim if succeeds {
+    every i in 1..result.size { result[i - 1].id > result[i].id }
+  }
+
   seat = @seat_of(student)
   spec entries = @baskets.tombstones(seat).entries()
   var losses = List<Loss>()
@@ -423,17 +435,19 @@ pub fn Volume.losses(self, student: Str) -> List<Loss> fails Problem {
     invariant losses.size + _rest.entries().size == entries.size
     invariant identical(_rest.entries(), entries[..entries.size - losses.size])
     invariant every i, loss in losses { loss.id == entries[entries.size - 1 - i].key }
+    invariant every loss in losses { loss.student == student and @is_true(loss) }
 
     losses.push(describe(@tree, student, entry.key, entry.value))
   }
 
+  prove every i in 1..entries.size { entries[i - 1].key < entries[i].key }
   prove every i, entry in entries { losses[entries.size - 1 - i].id == entry.key }
   losses
 }
 
 fn describe(files: Tree, student: Str, id: LossId, tombstone: Tombstone) -> Loss {
   proved require files.is_detached(tombstone.node)
-  claim result.id == id and result.student == student and result.blocks == tombstone.blocks
+  claim result.id == id and result.student == student and shows(result, tombstone, files)
   claim never panics
 
   // The work doesn't depend on how deep the loss was, or on how long its folders' names are.
