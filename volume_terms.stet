@@ -158,15 +158,13 @@ spec fn Volume.can_hold_file(self, student: Str, path: [u8]) -> Bool {
     and not (@node_at(student, path) is some(node) and tree.is_folder_in(@tree.nodes, node))
 }
 
+spec fn Volume.blocks_of(self, file: NodeId?) -> Int {
+  if file is some(node) and node < @tree.nodes.size { @tree.nodes[node].blocks } else { 0 }
+}
+
 // The blocks that live work leaves, not counting a file that's to be replaced.
 spec fn Volume.room_for(self, previous: NodeId?) -> Int {
-  replaced = if previous is some(node) and node < @tree.nodes.size {
-    @tree.nodes[node].blocks
-  } else {
-    0
-  }
-
-  @disk.block_count - (tree.live_blocks(@tree.nodes) - replaced)
+  @disk.block_count - (tree.live_blocks(@tree.nodes) - @blocks_of(previous))
 }
 
 // The lists are as they were, except that they now have this loss, if there is one.

@@ -166,11 +166,16 @@ pub fn Volume.write(
   claim if succeeds {
     any listed: Baskets {
       adds_only(listed, old @baskets, @homes.position(student), result.replaced)
+        and listed.blocks == old @baskets.blocks + (old self).blocks_of(previous_node)
         and purges_fairly(listed, result.purged, @baskets, @homes)
     }
   }
 
   claim if succeeds and result.purged.last() is some(loss) { @disk.free_count < loss.blocks }
+  claim if succeeds {
+    @disk.free_count
+      == old @disk.free_count + result.purged.sum(loss => loss.blocks) - needed_blocks
+  }
 
   // Nothing is purged while there's room, and nothing is ever purged silently.
   claim if contents.size <= old @disk.free_count * @disk.block_size {
@@ -246,6 +251,7 @@ fn Volume.make_room(edit self, needed: Size) -> List<Loss> {
   claim @disk.free_count >= needed and @only_purged(old self)
   claim if needed <= old @disk.free_count { identical(self, old self) }
   claim lacks_only(@baskets, old @baskets, result)
+  claim @disk.free_count == old @disk.free_count + result.sum(loss => loss.blocks)
   claim purges_fairly(old @baskets, result, @baskets, @homes)
   claim if result.last() is some(loss) { @disk.free_count - loss.blocks < needed }
 
@@ -255,6 +261,7 @@ fn Volume.make_room(edit self, needed: Size) -> List<Loss> {
     // So there's always something left to purge.
     invariant needed <= @disk.free_count + @baskets.blocks
     invariant @only_purged(old self) and @keeps_listed_work(old self)
+    invariant @disk.free_count == old @disk.free_count + purged.sum(loss => loss.blocks)
     invariant history.shows(old @baskets, purged, @baskets, @homes)
 
     purged.push(@purge())
