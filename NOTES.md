@@ -3,7 +3,8 @@
 ## Open questions about the spec
 - **Do students share folders?** The spec doesn't say whose loss a shared folder would be. Here each student has a home folder that only they can reach, and all of them share the blocks.
 - **May a save purge the version that it replaces?** Here it may. The old version is discarded first, and then counts like any other discarded work. Otherwise a nearly full volume would refuse a save that fits on a volume with no wastebasket. The save's result says what was purged.
-- **Do names and folders take room?** Here only a file's contents take blocks, so that a restore never needs room. An empty file or folder is still purged when it's the oldest item, though that frees nothing, and until then it takes some memory.
+- **Do names and folders take room?** Here only a file's contents take blocks, so that a restore never needs room. So nothing limits the memory that empty files and folders take. A student whose losses are all empty never has one purged, and each keeps about 270 bytes. The alternative is a limit on each student's number of losses, which would purge work whose room nobody needs.
+- **Is an empty loss purged?** The spec says to take the oldest item, but also to purge only when new work needs its room. Here an empty file or folder goes when it's the oldest, though that frees nothing. The alternative is to skip it, and keep it for good.
 - **Who loses on a tie?** Of the students with the most discarded blocks, the one whose oldest item is the oldest.
 - **May a student see what their save purged?** Here the result gives the calling program each purged loss's student and path, though never its contents, so that it can tell the owners. Keeping those from the student who saved is left to that program.
 - **Should names and paths have a limit?** Here they have none, so no call is refused for one. But a loss shows at most 4096 bytes of its path, or one student's long path would be copied for each loss in another's save. A longer one is shown as `…` and its end. `restore` still uses and returns the whole path.

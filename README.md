@@ -13,7 +13,7 @@ fn main() {
   volume.write("ann", "art/heron.png", "a finished heron", Clock.now())
 
   saved = volume.write("ann", "art/heron.png", "a scribble", Clock.now())
-  for loss in saved.purged { Console.print("{loss.student}'s {loss.path} is gone for good") }
+  for loss in saved.purged { Console.print("To {loss.student}: your {loss.path} is gone for good") }
   volume.delete("ann", "art", Clock.now())
 
   for loss in volume.losses("ann") { Console.print(volume.restore("ann", loss.id)) }
@@ -31,7 +31,7 @@ That prints `art`, `art/heron (restored 1).png` and `a finished heron`. For a lo
 | `read(student, path)`, `list(student, path)` | Return a file's bytes, or a folder's entries by name. |
 | `move(student, path, to, now)` | Moves or renames. A file may replace a file, which is then discarded. |
 | `delete(student, path, now)` | Discards a file or a whole folder, as one loss. |
-| `losses(student)` | Lists what can be restored, newest first. |
+| `losses(student)` | Lists what can be restored, newest first. A path of over 4096 bytes is shown as `…` and its end, here and in `purged`. |
 | `restore(student, id)` | Brings a loss back and returns its path. It needs no room. |
 | `free_blocks()`, `discarded_blocks(student)` | Say how the blocks are used. |
 
@@ -55,7 +55,7 @@ These hold after any sequence of calls, on a volume of any shape.
 
 **Listed work comes back**
 - Lose a file or a folder by deleting it, saving over it or moving over it, and let the class make any calls at all. If `losses` still lists it, `restore` accepts it, and each file in it reads byte for byte as it did, at the path that's returned (laws.stet).
-- `losses` has the id of every loss that the student can restore, and of no other.
+- `losses` has every loss that the student can restore and no other, newest first, each with its true kind, size, blocks, cause and time.
 - Whatever is deleted or replaced goes on its student's list, with its cause and the caller's time. It only leaves when they restore it, or when a save purges it and says so.
 - A folder is never purged while another loss remembers it. If a loss's folder is live, the loss goes back into it, wherever that has moved, and under its own name unless that's taken.
 
@@ -64,12 +64,14 @@ These hold after any sequence of calls, on a volume of any shape.
 - Every live file and folder keeps its name, its folder and its bytes, apart from the one that a call moves, deletes or replaces. So restoring overwrites nothing. It also changes no block.
 - No student's path leads to another's work, or to discarded work, and only its owner can restore a loss.
 - A refused call changes nothing.
+- `new`, `enroll`, `move` and `delete` are accepted exactly when they're valid. A folder never moves into itself, and only a file replaces a file.
 
 **Room is shared fairly**
 - Each item that a save purges is, at its turn, the oldest of the student whose discarded work occupies the most blocks. A tie goes against the oldest item. The save's result lists just those, in order.
 - A save purges nothing if it fits in the free blocks, and otherwise stops as soon as it does. No other call purges.
 - A save to a path that can hold a file is accepted exactly when live work leaves room for it, not counting the version that it replaces.
-- The counts behind all that are true. A loss's blocks are those of the files in it, purging it frees just those, and every block is free, live or discarded.
+- The counts behind all that are true. A loss's blocks are those of the files in it, purging it frees just those, and every block is free, live or discarded. `free_blocks` and `discarded_blocks` return those counts.
+- However long a loss's path is, a `Loss` holds at most 4096 bytes of it, and takes a bounded number of steps to make.
 
 **No call panics,** unless the volume would have more than 2^32 files and folders at once, or a loss's id or the number in a restored name would reach 2^63. The proofs don't cover running out of memory, and they take Stet's own `Map` and `SortedMap` on trust.
 
@@ -78,8 +80,8 @@ The rules are the claims in wastebasket.stet, in the terms of volume_terms.stet 
 ## What's only tested
 Examples, and random steps whose results and refusals are compared with a plain model (tests/), check the rest:
 - Where a loss goes when its folder is discarded too, and the name that it gets when its own is taken.
-- What `list` returns, the order of `losses`, and the path, kind, size, cause and time that a `Loss` shows.
-- That `make_folders` makes its folders, and that a valid `new`, `enroll`, `make_folders`, `move` or `delete` is accepted.
+- What `list` returns, the path that a `Loss` shows, and the kind, size, cause and time of those in a save's `purged`.
+- That a valid `make_folders` is accepted, and makes its folders.
 - Which `Problem` a refused call fails with.
 - That a call adds nothing but what it was asked for.
-- That every call ends. test/large.stet also checks that deleting a million files is instant.
+- That every call ends. test/large.stet also checks that deleting a million files is instant, whether they're in one folder or in many.
