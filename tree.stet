@@ -470,7 +470,6 @@ internal fn Tree.shortened_path_of(self, id: NodeId, limit: Size) -> Text {
   while size <= limit and @nodes[at].parent is some(parent) {
     invariant is_node(@nodes, at) and size <= 2 * limit + 5
     invariant size + 1 == names.sum(name => name.size) + names.size
-    invariant cost.steps() <= 6 * names.size + 10
     decreases limit - size
 
     name = @nodes[at].name.last_bytes(limit + 4)

@@ -441,6 +441,8 @@ pub fn Volume.losses(self, student: Str) -> List<Loss> fails Problem {
   for entry in @baskets.tombstones(seat).iter().descending() {
     invariant losses.size + _rest.entries().size == entries.size
     invariant identical(_rest.entries(), entries[..entries.size - losses.size])
+
+    // The losses so far are the newest entries, in reverse, and each is truly described.
     invariant every i, loss in losses { loss.id == entries[entries.size - 1 - i].key }
     invariant every loss in losses { loss.student == student and @is_true(loss) }
 
