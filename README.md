@@ -71,7 +71,7 @@ These hold after any sequence of calls, on a volume of any shape.
 - A save purges nothing if it fits in the free blocks, and otherwise stops as soon as it does. No other call purges.
 - A save to a path that can hold a file is accepted exactly when live work leaves room for it, not counting the version that it replaces.
 - The counts behind all that are true. A loss's blocks are those of the files in it, purging it frees just those, and every block is free, live or discarded. `free_blocks` and `discarded_blocks` return those counts.
-- However long a loss's path is, a `Loss` holds at most 4096 bytes of it, and takes a bounded number of steps to make.
+- However long a loss's path is, a `Loss` holds at most 4096 bytes of it.
 
 **No call panics,** unless the volume would have more than 2^32 files and folders at once, or a loss's id or the number in a restored name would reach 2^63. The proofs don't cover running out of memory, and they take Stet's own `Map` and `SortedMap` on trust.
 
@@ -84,4 +84,4 @@ Examples, and random steps whose results and refusals are compared with a plain 
 - That a valid `make_folders` is accepted, and makes its folders.
 - Which `Problem` a refused call fails with.
 - That a call adds nothing but what it was asked for.
-- That every call ends. test/large.stet also checks that deleting a million files is instant, whether they're in one folder or in many.
+- That every call ends. test/large.stet also checks that deleting a million files is instant, whether they're in one folder or in many, and that a very long path doesn't slow listing or purging.

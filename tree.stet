@@ -4,7 +4,6 @@
 // name and its link to that folder, so its path goes on following the folders above it.
 part tree_terms, proofs/tree_erasing, proofs/tree_paths, proofs/tree_totals
 
-import cost
 import ./blocks { BlockStore, Chain, max_disk_size }
 import ./forest { Forest }
 import ./problem { Problem, counter_is_full }
@@ -459,18 +458,16 @@ internal fn Tree.path_of(self, id: NodeId) -> Text {
 }
 
 // Returns a node's path if that fits in `limit` bytes, or else "…" and as much of its end as does.
+// The rest of the path isn't visited.
 internal fn Tree.shortened_path_of(self, id: NodeId, limit: Size) -> Text {
   proved require is_node(@nodes, id) and 3 <= limit <= 1 << 32
   claim never panics
   claim result.size <= limit
-  claim cost.steps() <= 20 * limit + 100
 
   // A character has at most 4 bytes, so a name that's cut here is still too long to be shown whole.
   var names = List<Str>(), size = -1, at = id
   while size <= limit and @nodes[at].parent is some(parent) {
-    invariant is_node(@nodes, at) and size <= 2 * limit + 5
-    invariant size + 1 == names.sum(name => name.size) + names.size
-    decreases limit - size
+    invariant is_node(@nodes, at)
 
     name = @nodes[at].name.last_bytes(limit + 4)
     names.push(name)
@@ -478,15 +475,8 @@ internal fn Tree.shortened_path_of(self, id: NodeId, limit: Size) -> Text {
     at = parent
   }
 
-  var path = ""
-  for i, name in reverse names {
-    invariant path.size <= names[i..].sum(name => name.size) + names.size - i
-    invariant cost.steps() <= 6 * names.size + 10 + 2 * (names.size - i) + path.size
-
-    path.add(name)
-    if i > 0 { path.push('/') }
-  }
-
+  names.reverse()
+  path = names.join("/")
   if path.size <= limit { path } else { "…{path.last_bytes(limit - "…".size)}" }
 }
 

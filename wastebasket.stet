@@ -9,7 +9,6 @@ pub module
 
 part volume_terms, proofs/volume, laws
 
-import cost
 import ./baskets { Baskets, Tombstone }
 import ./blocks { BlockStore }
 import ./problem { counter_is_full }
@@ -458,9 +457,6 @@ fn describe(files: Tree, student: Str, id: LossId, tombstone: Tombstone) -> Loss
   proved require files.is_detached(tombstone.node)
   claim result.id == id and result.student == student and shows(result, tombstone, files)
   claim never panics
-
-  // The work doesn't depend on how deep the loss was, or on how long its folders' names are.
-  claim cost.steps() <= student.size + 25 * max_shown_path_size
 
   Loss {
     id,

@@ -91,12 +91,15 @@ fn many_losses_on_a_long_path() {
   folder = "a/".repeat(1_000_000)
   volume.make_folders("ann", folder)
   volume.move("ann", "art", "{folder}art", now)
-  timed("list and purge 10,000 losses that are 1,000,000 folders deep", () => {
+  elapsed = timed("list and purge 10,000 losses that are 1,000,000 folders deep", () => {
     losses = volume.losses("ann")
     check(losses.all(loss => loss.path.ends_with("/a/art/wren")), "a path's end is shown")
     purged = volume.write("ann", "mural", List.filled(16 * 9999, u8(1)), now).purged
     check(purged == losses.reversed(), "they're all purged")
   })
+
+  // Walking each whole path, only to cut it, would be 2 * 10^10 steps.
+  check(elapsed < 10s, "a long path doesn't slow each loss")
 }
 
 fn many_versions() {
