@@ -1,13 +1,7 @@
 # Notes
 
 ## Open questions about the spec
-- **Do students share folders?** The spec doesn't say whose loss a shared folder would be. Here each student has a home folder that only they can reach, and all of them share the blocks.
-- **May a save purge the version that it replaces?** Here it may. The old version is discarded first, and then counts like any other discarded work. Otherwise a nearly full volume would refuse a save that fits on a volume with no wastebasket. The save's result says what was purged.
-- **Do names and folders take room?** Here only a file's contents take blocks, so that a restore never needs room. So nothing limits the memory that empty files and folders take. A student whose losses are all empty never has one purged, and each keeps about 270 bytes. The alternative is a limit on each student's number of losses, which would purge work whose room nobody needs.
-- **Is an empty loss purged?** The spec says to take the oldest item, but also to purge only when new work needs its room. Here an empty file or folder goes when it's the oldest, though that frees nothing. The alternative is to skip it, and keep it for good.
-- **Who loses on a tie?** Of the students with the most discarded blocks, the one whose oldest item is the oldest.
-- **May a student see what their save purged?** Here the result gives the calling program each purged loss's student and path, though never its contents, so that it can tell the owners. Keeping those from the student who saved is left to that program.
-- **Should names and paths have a limit?** Here they have none, so no call is refused for one. But a loss shows at most 4096 bytes of its path, or one student's long path would be copied for each loss in another's save. A longer one is shown as `…` and its end. `restore` still uses and returns the whole path.
+There are none.
 
 ## Rules that must always hold
 1. Whatever my list of losses shows comes back byte for byte, even if its folder has moved or vanished, and even if the volume is full.
@@ -16,14 +10,36 @@
 4. Purging takes the oldest item from the student whose discarded work occupies the most blocks.
 5. Discarded work never keeps me from saving, and a call that's refused changes nothing.
 6. Deleting a folder takes no longer when there's more in it.
-7. Nobody else can read, delete or restore my work.
+7. Nobody else can read, delete or restore my work, or look at, find or take what I've lost.
+8. What I see inside a loss is what I get back, byte for byte, whole or in part. Looking and finding change nothing.
+9. Taking back a part overwrites nothing and loses nothing. All the rest, and every other loss, still comes back byte for byte, and is no newer for it. A loss's contents change in no other way.
 
 ## Other rules
+**Students and paths**
+- Students share no folders. Each has a home folder that only they can reach, and all of them share the blocks, with no quota on live work.
+- A home folder can't be moved or deleted.
+- Names are compared byte for byte. Extra slashes are ignored, and `.` and `..` are refused.
+- Names and paths have no limit, but a loss shows at most 4096 bytes of its path. A longer one is shown as `…` and its end. Restoring and finding use the whole path.
+- A call with several faults is refused for the first: the student, then a loss's id, then each path in turn, then what's at it, and room last.
+
+**Room**
+- Only a file's contents take blocks, so restoring never needs room. Nothing limits the number of empty files, folders or losses, and a student whose losses are all empty never has one purged.
+- A save may purge the version that it replaces. That's discarded first, and then counts like any other discarded work.
+- An empty loss is purged when it's the oldest, though that frees nothing. A folder is purged with all that's still in it.
+- Of the students who tie for the most discarded blocks, the one whose oldest item is the oldest loses it.
+- Age is the order of discarding, and not the time that the caller passes. A loss that's restored and discarded again is a new one, with a new id.
+- A save's result gives the calling program each purged loss's student and path, though never its contents. Keeping those from the student who saved is that program's job.
+
+**Restoring**
 - A loss returns to the folder that it left, wherever that is now, and not to a newer folder with that folder's old name.
 - If that folder is discarded too, the loss goes to the path where the folder was. Live folders on that path are used, and missing ones are made empty. If a file has a folder's name, the folder becomes `art (restored 1)`, or the next number that no file has.
 - A loss whose name is taken comes back as `heron (restored 7).png`, where 7 is its id, or the next number that's free.
-- A folder is restored or purged whole, and is never merged with another. So if a file's restore has made `art` again, the old `art` comes back beside it.
-- Age is the order of discarding, and not the time that the caller passes. A loss that's restored and discarded again is a new one, with a new id.
-- Names are compared byte for byte. Extra slashes are ignored, and `.` and `..` are refused.
-- A home folder can't be moved or deleted.
-- A call with several faults is refused for the first: the student, then each path in turn, then what's at it, and room last.
+- A folder is never merged with another. So if restoring a file or a part has made `art` again, the old `art` comes back beside it.
+
+**Looking, finding and taking a part**
+- An inner path starts at the loss, and an empty one means the loss itself. It's refused for the reasons that a live path is.
+- Something that was lost from a folder before that folder was deleted is its own loss, and isn't inside it.
+- A path's versions are the student's losses whose own path it is, and their deleted folders that have something at it, newest loss first. Paths follow folders that have moved. Live work isn't included, and the path needn't exist now.
+- A part goes where a loss from a discarded folder goes, and a new name counts from the id of the loss that it was in. Earlier losses that remember a folder in the part follow that folder.
+- The rest keeps its id, cause, time and age, even as an empty folder. Its size and blocks drop by the part's, and the next purge goes by those.
+- Finding versions takes no longer when deleted folders hold more. Taking a part takes no longer when there's more in it, or in the rest.
