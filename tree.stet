@@ -280,16 +280,17 @@ fn add_to_totals(
   }
 }
 
-// Returns the node that a path names. The empty path names the home folder.
-internal fn Tree.find(self, home: NodeId, path: Str) -> NodeId fails Problem {
-  proved require @is_home(home)
+// Returns the node that a path names, starting from a home folder or a detached node. The empty
+// path names that node itself.
+internal fn Tree.find(self, top: NodeId, path: Str) -> NodeId fails Problem {
+  proved require @is_home(top) or @is_detached(top)
   claim never panics
-  claim if succeeds { is_node(@nodes, result) and @links.top(result) == home }
-  claim node_at(@nodes, home, path) == if succeeds { result } else { none }
+  claim if succeeds { is_node(@nodes, result) and @links.top(result) == top }
+  claim node_at(@nodes, top, path) == if succeeds { result } else { none }
 
-  proof dots_lead_nowhere(self, home, path.bytes.parts('/'))
+  proof dots_lead_nowhere(self, top, path.bytes.parts('/'))
   check_names(path)
-  @walk(home, path)
+  @walk(top, path)
 }
 
 // Returns the spot that a path names. Its folder has to exist.
@@ -326,15 +327,15 @@ internal fn Tree.locate(self, home: NodeId, path: Str) -> Spot fails Problem {
   Spot { folder, name }
 }
 
-fn Tree.walk(self, home: NodeId, path: Str) -> NodeId fails Problem {
-  proved require @is_home(home)
-  claim if succeeds { is_node(@nodes, result) and @links.top(result) == home }
-  claim node_at(@nodes, home, path) == if succeeds { result } else { none }
+fn Tree.walk(self, top: NodeId, path: Str) -> NodeId fails Problem {
+  proved require @is_home(top) or @is_detached(top)
+  claim if succeeds { is_node(@nodes, result) and @links.top(result) == top }
+  claim node_at(@nodes, top, path) == if succeeds { result } else { none }
 
-  var id = home
+  var id = top
   for name in path.split('/') {
-    invariant follow(@nodes, id, _rest.remaining()) == node_at(@nodes, home, path)
-    invariant is_node(@nodes, id) and @links.top(id) == home
+    invariant follow(@nodes, id, _rest.remaining()) == node_at(@nodes, top, path)
+    invariant is_node(@nodes, id) and @links.top(id) == top
 
     if name.is_empty() { continue }
     :folder(children) = @nodes[id].body else fail :not_a_folder

@@ -38,6 +38,15 @@ spec fn Volume.contents_at(self, student: Str, path: [u8]) -> [u8]? {
   @contents_of(try @node_at(student, path))
 }
 
+// The node that a path leads to, starting from one of this student's losses.
+spec fn Volume.lost_node_at(self, student: Str, id: Int, inner: [u8]) -> NodeId? {
+  tree.node_at(@tree.nodes, try @lost_node(student, id), inner)
+}
+
+spec fn Volume.lost_contents_at(self, student: Str, id: Int, inner: [u8]) -> [u8]? {
+  @contents_of(try @lost_node_at(student, id, inner))
+}
+
 // This file has the bytes that it had, or this folder all the files and folders that it had.
 spec fn Volume.has_same_work(self, before: Volume, root: NodeId) -> Bool {
   @tree.has_same_under(before.tree, root) and every node: NodeId {

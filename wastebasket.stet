@@ -21,7 +21,7 @@ pub type Shortage = problem.Shortage
 
 pub type Kind = file | folder
 
-// A live file or folder. The size is in bytes, and a folder counts all that's under it.
+// A file or a folder in a listing. The size is in bytes, and a folder counts all that's under it.
 pub data Entry { name: Text, kind: Kind, size: Size, blocks: Size }
 
 // Any number of losses can share a folder, whose path can be made as long as its student likes. So
@@ -307,7 +307,13 @@ pub fn Volume.read(self, student: Str, path: Str) -> List<u8> fails Problem {
   claim never panics
   claim @contents_at(student, path) == if succeeds { result } else { none }
 
-  id = @tree.find(@home(@seat_of(student)), path)
+  @read_node(@tree.find(@home(@seat_of(student)), path))
+}
+
+fn Volume.read_node(self, id: NodeId) -> List<u8> fails Problem {
+  proved require tree.is_node(@tree.nodes, id)
+  claim @contents_of(id) == if succeeds { result } else { none }
+
   :file(chain) = @tree.nodes[id].body else fail :not_a_file
   @disk.load(chain)
 }
@@ -316,7 +322,13 @@ pub fn Volume.read(self, student: Str, path: Str) -> List<u8> fails Problem {
 pub fn Volume.list(self, student: Str, path: Str = "") -> List<Entry> fails Problem {
   claim never panics
 
-  id = @tree.find(@home(@seat_of(student)), path)
+  @list_node(@tree.find(@home(@seat_of(student)), path))
+}
+
+fn Volume.list_node(self, id: NodeId) -> List<Entry> fails Problem {
+  proved require tree.is_node(@tree.nodes, id)
+  claim succeeds == tree.is_folder_in(@tree.nodes, id)
+
   :folder(children) = @tree.nodes[id].body else fail :not_a_folder
   prove every name, child in children { tree.child_of(@tree.nodes, id, name) == child }
   var entries = children.map((name, child) => {
@@ -468,6 +480,34 @@ fn describe(files: Tree, student: Str, id: LossId, tombstone: Tombstone) -> Loss
     cause: tombstone.cause,
     when: tombstone.when,
   }
+}
+
+// Returns the node that's at the top of one of this student's losses.
+fn Volume.root_of(self, seat: Size, id: LossId) -> NodeId fails Problem {
+  proved require seat < @homes.size
+  claim @baskets.find(seat, id)?.node == if succeeds { result } else { none }
+  claim if succeeds { @tree.is_detached(result) }
+
+  @baskets.tombstones(seat).get(id)?.node else fail :not_restorable
+}
+
+// Returns the bytes of a file in a loss. `inner` is a path that starts at the loss, so an empty one
+// means the loss itself.
+pub fn Volume.read_lost(self, student: Str, id: LossId, inner: Str = "") -> List<u8> fails Problem {
+  claim never panics
+  claim @lost_contents_at(student, id, inner) == if succeeds { result } else { none }
+
+  @read_node(@tree.find(@root_of(@seat_of(student), id), inner))
+}
+
+// Returns what's directly in a folder in a loss, sorted by name.
+pub fn Volume.list_lost(self, student: Str, id: LossId, inner: Str = "") -> List<Entry>
+    fails Problem {
+  claim never panics
+  claim succeeds
+    == (@lost_node_at(student, id, inner) is some(node) and tree.is_folder_in(@tree.nodes, node))
+
+  @list_node(@tree.find(@root_of(@seat_of(student), id), inner))
 }
 
 // Brings a loss back, and returns its new path. This needs no room, so it works for every loss that

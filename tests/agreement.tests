@@ -45,6 +45,7 @@ test "a volume agrees with the plain model" (seed: u32, size: u8) {
 fn take_step(edit volume: Volume, edit model: Model, edit rng: Rng, student: Text, names: [Text]) {
   before = copy volume
   path = random_path(model, edit rng, student, names)
+  (id, inner) = random_part(model, edit rng, names)
 
   // The clock jumps both ways, since age mustn't depend on it.
   now = Moment.from_seconds(rng.between(-1_000_000_000, 100_000_000_000))
@@ -70,18 +71,15 @@ fn take_step(edit volume: Volume, edit model: Model, edit rng: Rng, student: Tex
     }
     14..=17 =>
       agree(() => volume.delete(student, path, now), () => model.delete(student, path, now))
-    18..=20 => {
-      // This may be somebody else's loss, or one that's gone.
-      listed = rng.choice(model.discarded.map(loss => loss.id)) else 1
-      id = if rng.chance(0.9) { listed } else { rng.between(-1, model.loss_count + 1) }
-      agree(() => volume.restore(student, id), () => model.restore(student, id))
-    }
+    18..=20 => agree(() => volume.restore(student, id), () => model.restore(student, id))
     else => agree(() => volume.enroll(student), () => model.enroll(student))
   }
 
   expect succeeded or volume == before
   agree(() => volume.read(student, path), () => model.read(student, path))
   agree(() => volume.list(student, path), () => model.list(student, path))
+  agree(() => volume.read_lost(student, id, inner), () => model.read_lost(student, id, inner))
+  agree(() => volume.list_lost(student, id, inner), () => model.list_lost(student, id, inner))
 }
 
 type Outcome<T> = returned(T) | refused(Problem)
@@ -100,9 +98,23 @@ fn agree<T: Owned + Equal>(
   expected is :returned(_)
 }
 
-// Starts from something live or lost. Now and then it has extra slashes, or isn't allowed.
+// Starts from something live or lost.
 fn random_path(model: Model, edit rng: Rng, student: Text, names: [Text]) -> Text {
-  var path = random_names(model, edit rng, student, names)
+  path = random_names(model, edit rng, student, names)
+  spell(path, edit rng)
+}
+
+// Returns a loss's id and a path inside it. It may be somebody else's loss, or one that's gone.
+fn random_part(model: Model, edit rng: Rng, names: [Text]) -> (Int, Text) {
+  loss = rng.choice(model.discarded) else return (1, "")
+  id = if rng.chance(0.9) { loss.id } else { rng.between(-1, model.loss_count + 1) }
+  var path = copy loss.items[rng.below(loss.items.size)].path
+  while rng.chance(0.1) { path.push(names[rng.below(names.size)]) }
+  (id, spell(path, edit rng))
+}
+
+// Now and then the path gets extra slashes, or a name that isn't allowed.
+fn spell(take path: List<Text>, edit rng: Rng) -> Text {
   while rng.chance(0.1) {
     path.insert(rng.between(1, path.size), ["", "", "", "", ".", ".."][rng.below(6)])
   }

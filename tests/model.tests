@@ -97,6 +97,27 @@ pub fn Model.list(self, student: Str, text: Str) -> List<Entry> fails Problem {
   })
 }
 
+fn Model.position_of(self, student: Str, id: Int) -> Size fails Problem {
+  _ = @parse(student, "")
+  @discarded.find_where(loss => loss.id == id and loss.student == student) else fail :not_restorable
+}
+
+// Returns a model whose only student has this loss in place of their home folder.
+fn Model.inside(self, student: Str, id: Int) -> Model fails Problem {
+  items = @discarded[@position_of(student, id)].items
+  var inside = Model { block_count: @block_count, block_size: @block_size }
+  inside.place(items, [student])
+  inside
+}
+
+pub fn Model.read_lost(self, student: Str, id: Int, inner: Str) -> List<u8> fails Problem {
+  @inside(student, id).read(student, inner)
+}
+
+pub fn Model.list_lost(self, student: Str, id: Int, inner: Str) -> List<Entry> fails Problem {
+  @inside(student, id).list(student, inner)
+}
+
 pub fn Model.losses(self, student: Str) -> List<Loss> fails Problem {
   _ = @parse(student, "")
   @discarded.reversed().filter(loss => loss.student == student).map(loss => @describe(loss))
@@ -229,9 +250,7 @@ pub fn Model.move(edit self, student: Str, text: Str, to_text: Str, now: Moment)
 }
 
 pub fn Model.restore(edit self, student: Str, id: Int) -> Text fails Problem {
-  _ = @parse(student, "")
-  at = @discarded.find_where(loss => loss.id == id and loss.student == student)
-    else fail :not_restorable
+  at = @position_of(student, id)
   remembered = @path_of(@discarded[at])
   var path = List<Text>()
   for depth, name in remembered {
