@@ -134,6 +134,18 @@ internal fn Baskets.remove(edit self, seat: Size, id: LossId) -> Tombstone? {
   tombstone
 }
 
+// Takes some blocks off a tombstone, which keeps its id and so its age.
+internal fn Baskets.lighten(edit self, seat: Size, id: LossId, blocks: Size) {
+  proved require @find(seat, id) is some(tombstone) and blocks <= tombstone.blocks
+
+  edit basket = @baskets[seat]
+  edit tombstone = basket.tombstones.get(id) else panic("the loss is listed")
+  tombstone.blocks -= blocks
+  basket.blocks -= blocks
+  @blocks -= blocks
+  @ranking.update(standing_of(seat, @baskets[seat]))
+}
+
 fn standing_of(seat: Size, basket: Basket) -> Standing {
   Standing { seat, blocks: basket.blocks, oldest: basket.tombstones.first()?.key else 0 }
 }

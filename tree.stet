@@ -197,7 +197,7 @@ internal fn Tree.attach(edit self, id: NodeId, spot: Spot) {
   @nodes[id].parent = spot.folder
   @nodes[id].name = spot.name
   (size, blocks) = (@nodes[id].size, @nodes[id].blocks)
-  add_to_totals(edit @nodes, spot.folder, size, blocks, @links)
+  add_to_totals(edit @nodes, spot.folder, none, size, blocks, @links)
   @links = proof_only(@links.attached(id, spot.folder))
   proof totals_after_attaching(@nodes, @links, old @nodes, old @links, id, spot.folder)
   prove every other: NodeId {
@@ -208,8 +208,10 @@ internal fn Tree.attach(edit self, id: NodeId, spot: Spot) {
   }
 }
 
-internal fn Tree.detach(edit self, id: NodeId) {
-  proved require @links.parent(id) is not none and @is_live(id)
+// Takes a node out of its folder. If it isn't live, `root` is the detached node that it's under.
+internal fn Tree.detach(edit self, id: NodeId, root: NodeId? = none) {
+  proved require @links.parent(id) is not none
+  proved require if root is none { @is_live(id) } else { @links.top(id) == root }
   claim never panics
   claim @is_after_detaching(old self, id)
 
@@ -221,7 +223,7 @@ internal fn Tree.detach(edit self, id: NodeId) {
   :folder(children) = edit @nodes[folder].body else panic("a parent is a folder")
   children.swap_remove(name)
   (size, blocks) = (@nodes[id].size, @nodes[id].blocks)
-  add_to_totals(edit @nodes, folder, -size, -blocks, @links)
+  add_to_totals(edit @nodes, folder, root, -size, -blocks, @links)
   @links = proof_only(@links.detached(id))
   proof totals_after_detaching(@nodes, @links, old @nodes, old @links, id, folder)
   prove every other: NodeId {
@@ -246,9 +248,12 @@ internal fn Tree.move(edit self, id: NodeId, spot: Spot) {
   @attach(id, spot)
 }
 
+// Adds to a folder and those above it, up to its home or else to the detached node `root`. That
+// still has a link to the folder that it left, whose totals no longer count it.
 fn add_to_totals(
   edit nodes: List<Node>,
   folder: NodeId,
+  root: NodeId?,
   size: Int,
   blocks: Int,
   links: ProofOnly<Forest>,
@@ -276,7 +281,7 @@ fn add_to_totals(
     edit node = nodes[id]
     node.size += size
     node.blocks += blocks
-    above = node.parent
+    above = if id == root { none } else { node.parent }
   }
 }
 

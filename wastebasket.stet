@@ -64,8 +64,8 @@ pub type Volume { disk: BlockStore, tree: Tree, baskets: Baskets, homes: Map<Tex
   // Each block is free, live or discarded.
   claim @disk.free_count + tree.file_total(@tree.nodes, :blocks) == @disk.block_count
   claim @disk.free_count + tree.live_blocks(@tree.nodes) + @baskets.blocks == @disk.block_count
-  // Whatever stays on a list stays as it was, byte for byte.
-  claim every method { @keeps_listed_work(old self) }
+  // Whatever stays on a list stays as it was, byte for byte, unless a part of it is taken back.
+  claim every method except [restore_part] { @keeps_listed_work(old self) }
   claim every method { @keeps_seats(old self) }
 
 // Makes an empty volume. Its blocks are held in memory.
@@ -536,4 +536,20 @@ pub fn Volume.restore(edit self, student: Str, id: LossId) -> Text fails Problem
   tombstone = @baskets.remove(seat, id) else fail :not_restorable
   @tree.put_back(home, tombstone.node, id)
   @tree.path_of(tombstone.node)
+}
+
+// Brings back just the file or folder at a path inside a loss, and returns its new path. It goes
+// where `restore` would put it if it were a loss with this id, and needs no room. The rest stays
+// listed, and is no newer. With an empty path, this is `restore`.
+pub fn Volume.restore_part(edit self, student: Str, id: LossId, inner: Str) -> Text fails Problem {
+  seat = @seat_of(student)
+  home = @home(seat)
+  root = @root_of(seat, id)
+  node = @tree.find(root, inner)
+  if node == root { return @restore(student, id) }
+
+  @baskets.lighten(seat, id, @tree.nodes[node].blocks)
+  @tree.detach(node, root)
+  @tree.put_back(home, node, id)
+  @tree.path_of(node)
 }

@@ -55,7 +55,7 @@ fn take_step(edit volume: Volume, edit model: Model, edit rng: Rng, student: Tex
     return
   }
 
-  succeeded = match rng.below(22) {
+  succeeded = match rng.below(25) {
     0..=3 =>
       agree(() => volume.make_folders(student, path), () => model.make_folders(student, path))
     4..=11 => {
@@ -72,6 +72,10 @@ fn take_step(edit volume: Volume, edit model: Model, edit rng: Rng, student: Tex
     14..=17 =>
       agree(() => volume.delete(student, path, now), () => model.delete(student, path, now))
     18..=20 => agree(() => volume.restore(student, id), () => model.restore(student, id))
+    21..=23 => agree(
+      () => volume.restore_part(student, id, inner),
+      () => model.restore_part(student, id, inner),
+    )
     else => agree(() => volume.enroll(student), () => model.enroll(student))
   }
 

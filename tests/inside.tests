@@ -1,5 +1,5 @@
 // Looking inside a loss, finding a path's versions, and taking back a part.
-import wastebasket { Entry, Volume }
+import wastebasket { Entry, Loss, Volume }
 
 const monday = Moment.from_seconds(1_799_020_800)
 
@@ -59,4 +59,104 @@ test "an earlier loss is its own, and isn't inside the folder that it left" {
   expect volume.read_lost("ann", 2, "studies/foot.png") fails :missing
   expect volume.read_lost("ann", 1, each("", "/")) == "a foot".bytes
   expect volume.read_lost("ann", 1, "foot.png") fails :not_a_folder
+}
+
+// Returns loss 1 as Ann's list shows it, when this much of her art is left.
+fn lost_art(size: Size, blocks: Size) -> Loss {
+  Loss {
+    id: 1,
+    student: "ann",
+    path: "art",
+    kind: :folder,
+    size,
+    blocks,
+    cause: :deleted,
+    when: monday,
+  }
+}
+
+// Bo saves a file of that many bytes. Returns the losses that this purged.
+fn save_mural(edit volume: Volume, size: Size) -> ignorable List<Loss> {
+  volume.write("bo", "mural", List.filled(size, u8(7)), monday + 24h).purged
+}
+
+test "a refused part changes nothing" {
+  var volume = with_lost_art()
+  expect volume.restore_part("cy", 2, "..") fails :unknown_student
+  expect volume.restore_part("bo", 1, each("heron.png", "..")) fails :not_restorable
+  expect volume.restore_part("ann", 1, "studies/..") fails :bad_path
+  expect volume.restore_part("ann", 1, "owl.png") fails :missing
+  expect volume.restore_part("ann", 1, "heron.png/x") fails :not_a_folder
+  expect volume == with_lost_art()
+}
+
+test "a part comes back on a full volume, and the rest stays listed" {
+  var volume = with_lost_art()
+  save_mural(edit volume, 20)
+  expect volume.free_blocks() == 0
+  expect volume.restore_part("ann", 1, "studies/hand.png") == "art/studies/hand.png"
+  expect volume.read("ann", "art/studies/hand.png") == "hand".bytes
+  expect volume.losses("ann") == [lost_art(11, 4)] and volume.discarded_blocks("ann") == 4
+  expect volume.list_lost("ann", 1)[1]
+    == Entry { name: "studies", kind: :folder, size: 6, blocks: 2 }
+  expect volume.list("ann") == [Entry { name: "art", kind: :folder, size: 4, blocks: 1 }]
+  expect volume.restore_part("ann", 1, "studies/hand.png") fails :missing
+
+  expect volume.restore_part("ann", 1, each("", "/")) == "art (restored 1)"
+  expect names(volume.list("ann", "art (restored 1)")) == ["heron.png", "studies"]
+  expect names(volume.list("ann", "art (restored 1)/studies")) == ["foot.png"]
+  expect volume.losses("ann").is_empty()
+}
+
+test "a part goes beside a live file with its name, and an emptied folder stays listed" {
+  var volume = with_lost_art()
+  volume.make_folders("ann", "art")
+  volume.write("ann", "art/heron.png", "new", monday)
+  expect volume.restore_part("ann", 1, "heron.png") == "art/heron (restored 1).png"
+  expect volume.read("ann", "art/heron.png") == "new".bytes
+  expect volume.restore_part("ann", 1, "studies") == "art/studies"
+  expect volume.losses("ann") == [lost_art(0, 0)] and volume.list_lost("ann", 1).is_empty()
+}
+
+test "an earlier loss follows its folder out of a loss" {
+  var volume = with_art()
+  volume.delete("ann", "art/studies/foot.png", monday)
+  volume.delete("ann", "art", monday)
+  expect volume.restore_part("ann", 2, "studies") == "art/studies"
+  volume.move("ann", "art/studies", "sketches", monday)
+  expect volume.losses("ann").map(loss => (loss.id, loss.path[..]))
+    == [(2, "art"), (1, "sketches/foot.png")]
+  expect volume.restore("ann", 1) == "sketches/foot.png"
+}
+
+test "taking a part leaves the totals of the folder that its loss left" {
+  var volume = with_art()
+  volume.delete("ann", "art/studies", monday)
+  volume.delete("ann", "art", monday)
+  expect volume.restore_part("ann", 1, "foot.png") == "art/studies/foot.png"
+  expect volume.losses("ann").map(loss => (loss.id, loss.size, loss.blocks))
+    == [(2, 5, 2), (1, 4, 1)]
+}
+
+// Bo's loss 2 has 4 blocks, and one block is free.
+fn with_both_losses() -> Volume {
+  var volume = with_lost_art()
+  save_mural(edit volume, 16)
+  volume.delete("bo", "mural", monday)
+  volume
+}
+
+test "the next purge goes by what's left of a loss" {
+  var volume = with_both_losses()
+  _ = volume.restore_part("ann", 1, "studies")
+  expect volume.discarded_blocks("ann") == 2 and volume.discarded_blocks("bo") == 4
+  expect save_mural(edit volume, 8).map(loss => loss.id) == [2]
+}
+
+test "what's left of a loss is no newer, and is purged without the part" {
+  var volume = with_both_losses()
+  _ = volume.restore_part("ann", 1, "studies/hand.png")
+  expect save_mural(edit volume, 8) == [lost_art(11, 4)]
+  expect volume.read("ann", "art/studies/hand.png") == "hand".bytes
+  expect volume.list_lost("ann", 1) fails :not_restorable
 }

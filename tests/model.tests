@@ -252,10 +252,28 @@ pub fn Model.move(edit self, student: Str, text: Str, to_text: Str, now: Moment)
 pub fn Model.restore(edit self, student: Str, id: Int) -> Text fails Problem {
   at = @position_of(student, id)
   remembered = @path_of(@discarded[at])
+  loss = @discarded.remove(at)
+  @put_back(loss.items, remembered, id)
+}
+
+pub fn Model.restore_part(edit self, student: Str, id: Int, text: Str) -> Text fails Problem {
+  var inside = @inside(student, id)
+  path = @parse(student, text)
+  _ = inside.existing(path)
+  if path.size == 1 { return @restore(student, id) }
+
+  at = @position_of(student, id)
+  remembered = @path_of(@discarded[at]) + path[1..]
+  items = inside.lift(path)
+  @discarded[at].items.retain(item => not items.any(taken => taken.identity == item.identity))
+  @put_back(items, remembered, id)
+}
+
+fn Model.put_back(edit self, items: [Item], remembered: [Text], id: Int) -> Text {
   var path = List<Text>()
   for depth, name in remembered {
     is_last = depth == remembered.size - 1
-    is_file = is_last and kind_of(@discarded[at].items[0]) == :file
+    is_file = is_last and kind_of(items[0]) == :file
     stem_size = if is_file { stem_size_of(name) } else { name.size }
     var number = if is_last { id } else { 1 }
     path.push(name)
@@ -267,8 +285,7 @@ pub fn Model.restore(edit self, student: Str, id: Int) -> Text fails Problem {
     if not is_last and not @is_folder(path) { @create(path, none) }
   }
 
-  loss = @discarded.remove(at)
-  @place(loss.items, path)
+  @place(items, path)
   joined(path)
 }
 
