@@ -12,6 +12,7 @@ part volume_terms, proofs/volume, laws
 import ./baskets { Baskets, Tombstone }
 import ./blocks { BlockStore }
 import ./problem { counter_is_full }
+import ./search { Search }
 import ./tree { NodeId, Spot, Tree }
 
 pub type Cause = baskets.Cause
@@ -40,6 +41,10 @@ pub data Loss {
   cause: Cause,
   when: Moment,
 }
+
+// A file or a folder that was at some path, and is kept in a loss. `inner` is its path inside the
+// loss, which is empty for the loss itself. The kind, size and blocks are its own.
+pub data Version { loss: Loss, inner: Text, kind: Kind, size: Size, blocks: Size }
 
 // What a save cost. `replaced` is the loss that the previous version became, and `purged` has the
 // losses, of any student, that were destroyed to make room, in the order that they went.
@@ -480,6 +485,25 @@ fn describe(files: Tree, student: Str, id: LossId, tombstone: Tombstone) -> Loss
     cause: tombstone.cause,
     when: tombstone.when,
   }
+}
+
+// Returns each kept file or folder that was at a path, newest loss first. That's a loss whose own
+// path it is, or something inside a deleted folder. Paths follow the folders that have moved.
+pub fn Volume.versions(self, student: Str, path: Str) -> List<Version> fails Problem {
+  seat = @seat_of(student)
+  var search = Search.new(@tree, @home(seat), path), versions = List<Version>()
+  for entry in @baskets.tombstones(seat).iter().descending() {
+    found = search.visit(@tree, entry.value.node) else continue
+    versions.push(Version {
+      loss: describe(@tree, student, entry.key, entry.value),
+      inner: found.inner,
+      kind: kind_of(@tree, found.node),
+      size: @tree.nodes[found.node].size,
+      blocks: @tree.nodes[found.node].blocks,
+    })
+  }
+
+  versions
 }
 
 // Returns the node that's at the top of one of this student's losses.

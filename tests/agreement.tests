@@ -32,6 +32,14 @@ test "a volume agrees with the plain model" (seed: u32, size: u8) {
     for student in class { compare(volume, model, student) }
   }
 
+  // Each file and folder that's kept can be found by its path.
+  for loss in model.discarded {
+    for item in loss.items {
+      path = joined(model.path_of(loss) + item.path[1..])
+      expect volume.versions(loss.student, path) == model.versions(loss.student, path)
+    }
+  }
+
   // Whatever is still listed has to come back, with the contents that the model kept.
   for student in class {
     for loss in model.discarded.reversed().filter(loss => loss.student == student) {
@@ -82,6 +90,7 @@ fn take_step(edit volume: Volume, edit model: Model, edit rng: Rng, student: Tex
   expect succeeded or volume == before
   agree(() => volume.read(student, path), () => model.read(student, path))
   agree(() => volume.list(student, path), () => model.list(student, path))
+  agree(() => volume.versions(student, path), () => model.versions(student, path))
   agree(() => volume.read_lost(student, id, inner), () => model.read_lost(student, id, inner))
   agree(() => volume.list_lost(student, id, inner), () => model.list_lost(student, id, inner))
 }

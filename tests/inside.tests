@@ -1,5 +1,5 @@
 // Looking inside a loss, finding a path's versions, and taking back a part.
-import wastebasket { Entry, Loss, Volume }
+import wastebasket { Entry, Loss, LossId, Version, Volume }
 
 const monday = Moment.from_seconds(1_799_020_800)
 
@@ -159,4 +159,65 @@ test "what's left of a loss is no newer, and is purged without the part" {
   expect save_mural(edit volume, 8) == [lost_art(11, 4)]
   expect volume.read("ann", "art/studies/hand.png") == "hand".bytes
   expect volume.list_lost("ann", 1) fails :not_restorable
+}
+
+// Returns the loss's id and the inner path of each of Ann's versions of a path.
+fn places(volume: Volume, path: Str) -> List<(LossId, Text)> {
+  volume.versions("ann", path).map(version => (version.loss.id, version.inner))
+}
+
+test "a path's versions are found in losses and inside them, and follow a move" {
+  var volume = classroom()
+  volume.make_folders("ann", "art")
+  for text in ["one", "two"] { volume.write("ann", "art/heron.png", text, monday) }
+  volume.delete("ann", "art", monday)
+  volume.make_folders("ann", "art")
+  for text in ["three", "four"] { volume.write("ann", "art/heron.png", text, monday) }
+
+  losses = volume.losses("ann")
+  versions = volume.versions("ann", "art/heron.png")
+  expect versions == [
+    Version { loss: losses[0], inner: "", kind: :file, size: 5, blocks: 2 },
+    Version { loss: losses[1], inner: "heron.png", kind: :file, size: 3, blocks: 1 },
+    Version { loss: losses[2], inner: "", kind: :file, size: 3, blocks: 1 },
+  ]
+
+  expect versions.map(found => volume.read_lost("ann", found.loss.id, found.inner).utf8_lossy())
+    == ["three", "two", "one"]
+
+  volume.move("ann", "art", "work", monday)
+  expect places(volume, "art/heron.png") == [(2, "heron.png"), (1, "")]
+  expect places(volume, "work/heron.png") == [(3, "")]
+  expect places(volume, "art") == [(2, "")]
+}
+
+test "a version has its own totals, and an inner path with single slashes" {
+  volume = with_lost_art()
+  expect volume.versions("ann", "art/studies")
+    == [Version { loss: lost_art(15, 5), inner: "studies", kind: :folder, size: 10, blocks: 3 }]
+  expect places(volume, "/art//studies//hand.png/") == [(1, "studies/hand.png")]
+}
+
+test "only a student's own discarded work has versions" {
+  var volume = with_lost_art()
+  expect volume.versions("bo", "art").is_empty()
+  expect places(volume, each("", "/", "owl.png", "heron.png", "art/heron.png/x")).is_empty()
+  expect volume.versions("cy", "..") fails :unknown_student
+  expect volume.versions("ann", "ink/..") fails :bad_path
+  _ = volume.restore_part("ann", 1, "heron.png")
+  expect places(volume, "art/heron.png").is_empty()
+}
+
+test "paths that are shown alike are told apart" {
+  var volume = classroom()
+  long = "n".repeat(5000)
+  for folder in ["a/{long}", "b/{long}"] {
+    volume.make_folders("ann", folder)
+    volume.write("ann", "{folder}/wren", "hi", monday)
+    volume.delete("ann", "{folder}/wren", monday)
+  }
+
+  losses = volume.losses("ann")
+  expect losses[0].path == losses[1].path and places(volume, losses[0].path).is_empty()
+  expect places(volume, "a/{long}/wren") == [(1, "")]
 }

@@ -1,6 +1,6 @@
 // A slow, plain volume, written from SPEC.md and NOTES.md. It has no blocks, links or running
 // totals: each item has its whole path and its contents, and everything is found by searching.
-import wastebasket { Cause, Entry, Kind, Loss, Problem, Saved, Shortage }
+import wastebasket { Cause, Entry, Kind, Loss, Problem, Saved, Shortage, Version }
 
 // A path starts with the student's name. A folder has no contents.
 pub data Item { identity: Int, path: List<Text>, contents: List<u8>? }
@@ -121,6 +121,25 @@ pub fn Model.list_lost(self, student: Str, id: Int, inner: Str) -> List<Entry> f
 pub fn Model.losses(self, student: Str) -> List<Loss> fails Problem {
   _ = @parse(student, "")
   @discarded.reversed().filter(loss => loss.student == student).map(loss => @describe(loss))
+}
+
+pub fn Model.versions(self, student: Str, text: Str) -> List<Version> fails Problem {
+  path = @parse(student, text)
+  var versions = List<Version>()
+  for loss in @discarded.reversed() {
+    own_path = @path_of(loss)
+    item = loss.items.first_where(item => own_path + item.path[1..] == path) else continue
+    all = loss.items.filter(other => other.path.starts_with(item.path))
+    versions.push(Version {
+      loss: @describe(loss),
+      inner: joined(item.path),
+      kind: kind_of(item),
+      size: size_of(all),
+      blocks: @blocks_of(all),
+    })
+  }
+
+  versions
 }
 
 fn Model.describe(self, loss: Discarded) -> Loss {
