@@ -68,6 +68,41 @@ fn flat_folder() {
   })
 }
 
+// Visiting the other files, or those in the part, would be 10^11 steps.
+fn parts_of_a_large_loss() {
+  var volume = volume_for_ann(1_000_000, 16)
+  volume.make_folders("ann", "art/oil")
+  for n in 0..1_000_000 { volume.write("ann", "art/oil/{n}", "{n}", now) }
+  var id = volume.delete("ann", "art", now)
+  timed("take back a part with 1,000,000 files, 100,000 times", () => {
+    deadline = Clock.monotonic() + 10s
+    for _ in 0..100_000 {
+      check(volume.restore_part("ann", id, "oil") == "art/oil", "the part comes back")
+      id = volume.delete("ann", "art", now)
+      check(Clock.monotonic() < deadline, "a part's size doesn't slow taking it")
+    }
+  })
+
+  // The emptied folders would each be looked at by every search.
+  for loss in volume.losses("ann")[1..] { _ = volume.restore("ann", loss.id) }
+  timed("list a lost folder of 1,000,000 names", () => {
+    check(volume.list_lost("ann", id, "oil").size == 1_000_000, "they're all listed")
+  })
+
+  timed("find, read and take back each of them", () => {
+    deadline = Clock.monotonic() + 30s
+    for n in 0..1_000_000 {
+      inner = volume.versions("ann", "art/oil/{n}")[0].inner
+      check(volume.read_lost("ann", id, inner) == "{n}".bytes, "a file is found")
+      path = volume.restore_part("ann", id, inner)
+      check(volume.read("ann", path) == "{n}".bytes, "it comes back")
+      check(Clock.monotonic() < deadline, "the rest doesn't slow finding or taking a part")
+    }
+  })
+
+  check(volume.discarded_blocks("ann") == 0, "nothing is left")
+}
+
 fn deep_tree() {
   var volume = volume_for_ann(1, 16)
   folder = "a/".repeat(1_000_000)
@@ -81,6 +116,25 @@ fn deep_tree() {
     volume.delete("ann", "a", now)
     check(volume.write("ann", "note", "hi", now).purged.size == 2, "both trees are purged")
   })
+}
+
+// Comparing each loss's whole path would be 10^10 steps.
+fn versions_on_a_long_path() {
+  var volume = volume_for_ann(10_001, 16)
+  volume.make_folders("ann", "art")
+  for _ in 0..=10_000 { volume.write("ann", "art/wren", "brown", now) }
+  folder = "a/".repeat(1_000_000)
+  volume.make_folders("ann", folder)
+  volume.move("ann", "art", "{folder}art", now)
+  id = volume.delete("ann", "a", now)
+  elapsed = timed("find 10,001 versions that are 1,000,000 folders deep, and take one", () => {
+    versions = volume.versions("ann", "{folder}art/wren")
+    check(versions.size == 10_001 and versions[0].loss.id == id, "they're all found")
+    check(volume.versions("ann", "b/{folder[2..]}art/wren").is_empty(), "the whole path counts")
+    check(volume.restore_part("ann", id, versions[0].inner) == "{folder}art/wren", "it comes back")
+  })
+
+  check(elapsed < 10s, "a long path doesn't slow each version")
 }
 
 // Their whole paths would take 20 GB.
@@ -106,6 +160,10 @@ fn many_versions() {
   var volume = volume_for_ann(500_001, 16)
   timed("save over one file 1,000,000 times, purging half", () => {
     for n in 1..=1_000_001 { volume.write("ann", "heron.png", "{n}", now) }
+  })
+
+  timed("find the other half by their path", () => {
+    check(volume.versions("ann", "heron.png").size == 500_000, "they're all found")
   })
 
   timed("list, restore and read the other half", () => {
@@ -157,7 +215,9 @@ fn large_paintings() {
 fn main() {
   wide_tree()
   flat_folder()
+  parts_of_a_large_loss()
   deep_tree()
+  versions_on_a_long_path()
   many_losses_on_a_long_path()
   many_versions()
   many_students()
