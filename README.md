@@ -1,5 +1,5 @@
 # wastebasket
-A simulated classroom volume, held in memory, that keeps deleted and overwritten work in otherwise free blocks. Students list their losses and restore them, even after the folder has moved or vanished. When a save needs room, the student whose discarded work occupies the most blocks loses their oldest item.
+A simulated classroom volume, held in memory, that keeps deleted and overwritten work in otherwise free blocks. Students list their losses and restore them, even after the folder has moved or vanished. They can also find the versions of a path, look inside a loss, and take back just a part of it. When a save needs room, the student whose discarded work occupies the most blocks loses their oldest item.
 
 Add it to a Stet project with `stet add path/to/this/folder school/wastebasket`, and then:
 
@@ -21,7 +21,35 @@ fn main() {
 }
 ```
 
-That prints `art`, `art/heron (restored 1).png` and `a finished heron`. For a longer story, with purging, build the demo with `stet build demo/main.stet -o tmp/demo`, and run `tmp/demo`.
+That prints `art`, `art/heron (restored 1).png` and `a finished heron`.
+
+To find one painting in a deleted folder, look at it, and take back just that:
+
+```stet
+import school/wastebasket { Volume }
+
+fn main() {
+  var volume = Volume.new(block_count: 1000)
+  volume.enroll("ann")
+  volume.make_folders("ann", "art")
+  volume.write("ann", "art/wren.png", "a wren", Clock.now())
+  volume.write("ann", "art/heron.png", "a sketch", Clock.now())
+  volume.write("ann", "art/heron.png", "a finished heron", Clock.now())
+  art = volume.delete("ann", "art", Clock.now())
+
+  for version in volume.versions("ann", "art/heron.png") {
+    picture = volume.read_lost("ann", version.loss.id, version.inner).utf8_lossy()
+    Console.print("Loss {version.loss.id} has {picture}")
+    if picture == "a finished heron" {
+      Console.print(volume.restore_part("ann", version.loss.id, version.inner))
+    }
+  }
+
+  for entry in volume.list_lost("ann", art) { Console.print("Still kept: {entry.name}") }
+}
+```
+
+That prints `Loss 2 has a finished heron`, `art/heron.png`, `Loss 1 has a sketch` and `Still kept: wren.png`. For a longer story, with purging, build the demo with `stet build demo/main.stet -o tmp/demo`, and run `tmp/demo`.
 
 | Call | What it does |
 |-|-|
@@ -32,13 +60,18 @@ That prints `art`, `art/heron (restored 1).png` and `a finished heron`. For a lo
 | `move(student, path, to, now)` | Moves or renames. A file may replace a file, which is then discarded. |
 | `delete(student, path, now)` | Discards a file or a whole folder, as one loss. |
 | `losses(student)` | Lists what can be restored, newest first. A path of over 4096 bytes is shown as `…` and its end, here and in `purged`. |
+| `versions(student, path)` | Lists each kept file or folder that was at a path, newest loss first, with its loss and its inner path. |
+| `read_lost(student, id, inner)`, `list_lost(student, id, inner)` | Read and list inside a loss. The inner path starts at the loss, and an empty one means the loss itself. |
 | `restore(student, id)` | Brings a loss back and returns its path. It needs no room. |
+| `restore_part(student, id, inner)` | Does that for just one file or folder in a loss. The rest stays listed, and is no newer. |
 | `free_blocks()`, `discarded_blocks(student)` | Say how the blocks are used. |
 
-A refused call fails with a `Problem`, but a volume that the machine has no memory for ends the program. The package takes your word for who the student is. A save's `purged` has other students' paths, so tell each owner of theirs, and don't show them all to whoever saved. NOTES.md has the finer rules, and the questions that the spec left open.
+A refused call fails with a `Problem`, but a volume that the machine has no memory for ends the program. The package takes your word for who the student is. A save's `purged` has other students' paths, so tell each owner of theirs, and don't show them all to whoever saved. NOTES.md has the finer rules.
 
 ## How it works
 A file is a chain of blocks, as in FAT. Deleting unhooks one node from its folder and adds a fixed-size tombstone, and each folder keeps its total of blocks, so nothing under it is visited. The node keeps its link to its parent, which is how it follows a move. A tournament over the students finds the next to lose an item.
+
+Taking a part unhooks it from its loss in the same way, and then restores it. Finding versions follows the path down from the home folder and on into each loss that left a folder on it, so it glances at each of the student's losses, and visits nothing in them that's off the path.
 
 test/large.stet times these, on one core:
 
@@ -46,7 +79,9 @@ test/large.stet times these, on one core:
 |-|-|
 | Saving 1,000,000 small files | 0.2 s |
 | Deleting their folder and restoring it | 0.13 µs |
-| Purging that folder, inside the save that needs its room | 30 ms |
+| Finding, reading and taking back one of those files, once it's deleted | 1.5 µs |
+| Finding 500,000 versions of one file | 70 ms |
+| Purging the million files, inside the save that needs its room | 30 ms |
 | Purging from 100,000 students in one save | 35 ms |
 | Saving 8 GiB of paintings on a 1 GiB volume | 1.7 s |
 

@@ -1,15 +1,21 @@
 // A week in an art class, on a volume of 24 blocks. Each bar shows how those blocks are used.
-import wastebasket { Volume }
+import wastebasket { LossId, Volume }
 
 const block_count = 24
 const block_size = 1024
 const monday = Moment.from_seconds(1_799_053_200)
 
-fn paint(edit volume: Volume, student: Str, path: Str, blocks: Size, when: Moment) {
-  saved = volume.write(student, path, List.filled(blocks * block_size, u8(0)), when)
+// A picture is a few words, padded to fill its blocks.
+fn paint(edit volume: Volume, student: Str, path: Str, picture: Str, blocks: Size, when: Moment) {
+  saved = volume.write(student, path, picture.pad_end(blocks * block_size), when)
   for loss in saved.purged {
     Console.print("    purged {loss.student}'s {loss.path} (loss {loss.id}, {loss.blocks} blocks)")
   }
+}
+
+fn take_back(edit volume: Volume, id: LossId, inner: Str) {
+  path = volume.restore_part("Ann", id, inner)
+  Console.print("      taken back as {path}")
 }
 
 fn show_blocks(volume: Volume) {
@@ -30,26 +36,40 @@ fn main() {
 
   Console.print("Monday: Ann paints a heron and a wren, and Bo starts a mural.")
   volume.make_folders("Ann", "art/birds")
-  paint(edit volume, "Ann", "art/birds/heron.png", 2, monday)
-  paint(edit volume, "Ann", "art/birds/wren.png", 1, monday)
-  paint(edit volume, "Bo", "mural.png", 5, monday)
+  paint(edit volume, "Ann", "art/birds/heron.png", "a finished heron", 2, monday)
+  paint(edit volume, "Ann", "art/birds/wren.png", "a wren", 1, monday)
+  paint(edit volume, "Bo", "mural.png", "a mural", 5, monday)
   show_blocks(volume)
 
   Console.print("Tuesday: Ann saves over the heron, deletes birds, and renames art to spring.")
-  paint(edit volume, "Ann", "art/birds/heron.png", 1, monday + 24h)
-  volume.delete("Ann", "art/birds", monday + 25h)
+  paint(edit volume, "Ann", "art/birds/heron.png", "a scribble", 1, monday + 24h)
+  birds = volume.delete("Ann", "art/birds", monday + 25h)
   volume.move("Ann", "art", "spring", monday + 26h)
   show_blocks(volume)
 
   Console.print("Wednesday: Bo saves his mural five times. Ann's losses are older, but smaller.")
-  for _ in 0..5 { paint(edit volume, "Bo", "mural.png", 5, monday + 48h) }
+  for _ in 0..5 {
+    paint(edit volume, "Bo", "mural.png", "a mural", 5, monday + 48h)
+  }
+
   show_blocks(volume)
 
-  Console.print("A week later, Ann looks for her birds.")
+  Console.print("A week later, Ann finds each version of her heron, and looks at it.")
+  for version in volume.versions("Ann", "spring/birds/heron.png") {
+    loss = version.loss
+    picture = volume.read_lost("Ann", loss.id, version.inner).utf8_lossy().trim()
+    Console.print("    {picture}, in loss {loss.id}: {loss.path}, {loss.cause.name} at {loss.when}")
+    if picture == "a finished heron" { take_back(edit volume, loss.id, version.inner) }
+  }
+
+  Console.print("She looks inside the deleted folder too, and takes back just the wren.")
+  for entry in volume.list_lost("Ann", birds) {
+    Console.print("    {entry.name}, {entry.size} bytes")
+  }
+
+  take_back(edit volume, birds, "wren.png")
   for loss in volume.losses("Ann") {
-    Console.print("    loss {loss.id}: {loss.path}, {loss.cause.name} at {loss.when}")
-    path = volume.restore("Ann", loss.id)
-    Console.print("      restored as {path}")
+    Console.print("    still listed: loss {loss.id}, {loss.path}, {loss.size} bytes")
   }
 
   show_blocks(volume)
