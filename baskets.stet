@@ -137,6 +137,13 @@ internal fn Baskets.remove(edit self, seat: Size, id: LossId) -> Tombstone? {
 // Takes some blocks off a tombstone, which keeps its id and so its age.
 internal fn Baskets.lighten(edit self, seat: Size, id: LossId, blocks: Size) {
   proved require @find(seat, id) is some(tombstone) and blocks <= tombstone.blocks
+  claim never panics
+  claim @seat_count() == (old self).seat_count() and @blocks == old @blocks - blocks
+  claim (old self).find(seat, id) is some(was)
+    and @find(seat, id) is some(kept)
+    and is_lighter(kept, was, blocks)
+  claim @differs_only_at(old self, seat, id) and @last_id == old @last_id
+  claim every node: NodeId { @place_of(node) == (old self).place_of(node) }
 
   edit basket = @baskets[seat]
   edit tombstone = basket.tombstones.get(id) else panic("the loss is listed")
@@ -177,6 +184,14 @@ pub spec fn Baskets.find(self, seat: Int, id: Int) -> Tombstone? {
 }
 
 pub spec fn Baskets.has(self, seat: Int, id: Int) -> Bool { @find(seat, id) is not none }
+
+// The only difference is that it has this many fewer blocks.
+pub spec fn is_lighter(tombstone: Tombstone, before: Tombstone, blocks: Int) -> Bool {
+  tombstone.node == before.node
+    and tombstone.blocks == before.blocks - blocks
+    and tombstone.cause == before.cause
+    and tombstone.when == before.when
+}
 
 pub data Place { seat: Size, id: LossId }
 

@@ -189,7 +189,7 @@ internal fn Tree.attach(edit self, id: NodeId, spot: Spot) {
       == (old @links).top(if (old @links).top(other) == id { spot.folder } else { other })
   }
 
-  proof folder_leads_home(self, spot.folder)
+  proof folder_leads_up(self, spot.folder, none)
   proof totals_fit_the_disk(self)
   proof no_more_blocks_than_bytes(@nodes, @links, id, @nodes.size)
   :folder(children) = edit @nodes[spot.folder].body else panic("a spot is in a folder")
@@ -210,13 +210,12 @@ internal fn Tree.attach(edit self, id: NodeId, spot: Spot) {
 
 // Takes a node out of its folder. If it isn't live, `root` is the detached node that it's under.
 internal fn Tree.detach(edit self, id: NodeId, root: NodeId? = none) {
-  proved require @links.parent(id) is not none
-  proved require if root is none { @is_live(id) } else { @links.top(id) == root }
+  proved require @links.parent(id) is not none and @is_under(id, root)
   claim never panics
   claim @is_after_detaching(old self, id)
 
   folder = @nodes[id].parent else panic("a home folder is never detached")
-  proof folder_leads_home(self, folder)
+  proof folder_leads_up(self, folder, root)
   proof totals_above_are_larger(self, id)
   proof no_more_blocks_than_bytes(@nodes, @links, id, @nodes.size)
   name = copy @nodes[id].name
@@ -258,7 +257,7 @@ fn add_to_totals(
   blocks: Int,
   links: ProofOnly<Forest>,
 ) {
-  proved require leads_home(nodes, links, folder) and if size == 0 { blocks == 0 }
+  proved require leads_up(nodes, links, folder, root) and if size == 0 { blocks == 0 }
   proved require every id: NodeId {
     if links.contains(id, folder) {
       0 <= nodes[id].size + size <= 1 << 56 and 0 <= nodes[id].blocks + blocks <= 1 << 56
@@ -267,7 +266,8 @@ fn add_to_totals(
 
   claim never panics
   claim have_grown(nodes, old nodes, links, folder, none, size, blocks)
-  claim has_same_files(nodes, old nodes) and live_blocks(nodes) == live_blocks(old nodes) + blocks
+  claim has_same_files(nodes, old nodes)
+  claim live_blocks(nodes) == live_blocks(old nodes) + if root is none { blocks } else { 0 }
 
   // Without this, making a path of n empty folders would take n^2 steps.
   if size == 0 { return }
@@ -275,7 +275,8 @@ fn add_to_totals(
   var above: NodeId? = folder
   while above is some(id) {
     invariant have_grown(nodes, old nodes, links, folder, above, size, blocks)
-    invariant live_blocks(nodes) == live_blocks(old nodes) + if above is none { blocks } else { 0 }
+    invariant live_blocks(nodes)
+      == live_blocks(old nodes) + if above is none and root is none { blocks } else { 0 }
 
     proof forest.contains_parent(links, id, folder)
     edit node = nodes[id]
@@ -538,6 +539,36 @@ internal fn Tree.put_back(edit self, home: NodeId, id: NodeId, number: Int) {
   } by {
     forest.contains_after_attaching(before, @links, id, folder, id, other)
   }
+}
+
+// Takes a node from under the detached node `root`, and puts it back as if it had been discarded.
+internal fn Tree.take_back(edit self, home: NodeId, root: NodeId, id: NodeId, number: Int) {
+  proved require @is_home(home) and @is_under(id, root) and id != root
+  claim never panics except [counter_is_full]
+  claim has_same_files(@nodes, old @nodes) and @has_same_under(old self, id)
+  claim live_blocks(@nodes) == live_blocks(old @nodes) + (old @nodes)[id].blocks
+  claim @nodes[root].size == (old @nodes)[root].size - (old @nodes)[id].size
+  claim @nodes[root].blocks == (old @nodes)[root].blocks - (old @nodes)[id].blocks
+  claim every other: NodeId {
+    @is_detached(other) == (old self).is_detached(other)
+      and @is_home(other) == (old self).is_home(other)
+  }
+
+  claim every other: NodeId {
+    if is_node(old @nodes, other) {
+      @links.top(other)
+          == (if (old @links).contains(id, other) { home } else { (old @links).top(other) })
+        and (other == id or @has_same_place(old self, other))
+        and ((old @links).top(other) == home
+          or (old @links).top(other) == root
+          or is_untouched(@nodes, old @nodes, other))
+    }
+  }
+
+  @detach(id, root)
+  spec apart = self
+  prove apart.has_same_under(old self, id)
+  @put_back(home, id, number)
 }
 
 // Returns the live folder that stands for a detached node's parent.

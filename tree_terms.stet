@@ -131,6 +131,11 @@ pub spec fn Tree.is_live_folder(self, id: NodeId) -> Bool {
   is_folder_in(@nodes, id) and @is_live(id)
 }
 
+// It's under this detached node, or is live if there's none.
+pub spec fn Tree.is_under(self, id: NodeId, root: NodeId?) -> Bool {
+  if root is some(top) { @is_detached(top) and @links.top(id) == top } else { @is_live(id) }
+}
+
 // The home or the detached node that now holds the folder which this node remembers.
 pub spec fn Tree.former_top(self, id: NodeId) -> NodeId? {
   if id < @nodes.size and @nodes[id].parent is some(parent) { @links.top(parent) } else { none }
@@ -163,11 +168,15 @@ spec fn have_parents(nodes: [Node]) -> Bool {
   }
 }
 
-// From this folder up, each node is a folder that's attached to its parent, until one has none.
-spec fn leads_home(nodes: [Node], links: Forest, folder: NodeId) -> Bool {
+// From this folder up, each node is a folder that's attached to its parent, as far as the detached
+// `root`, or else until one has no parent.
+spec fn leads_up(nodes: [Node], links: Forest, folder: NodeId, root: NodeId?) -> Bool {
   every id: NodeId {
     if links.contains(id, folder) {
-      is_folder_in(nodes, id) and nodes[id].parent == links.parent(id)
+      is_folder_in(nodes, id)
+        and links.parent(id) == (if id == root { none } else { nodes[id].parent })
+        and (root is none or nodes[id].parent is not none)
+        and (root is none or links.top(id) == root)
     }
   }
 }
@@ -248,7 +257,8 @@ pub spec fn Tree.is_after_detaching(self, before: Tree, id: NodeId) -> Bool {
     and id < before.nodes.size
     and @has_same_but_for(before, id, folder, before.nodes[id].name, none)
     and @links.is_relinked(before.links, id, none)
-    and live_blocks(@nodes) == live_blocks(before.nodes) - before.nodes[id].blocks
+    and live_blocks(@nodes)
+      == live_blocks(before.nodes) - (if before.is_live(id) { before.nodes[id].blocks } else { 0 })
     and every other: NodeId {
       @links.top(other)
         == if before.links.contains(id, other) { id } else { before.links.top(other) }
@@ -305,9 +315,9 @@ pub proof fn file_is_alone(files: Tree, file: NodeId) {
   }
 }
 
-proof fn folder_leads_home(files: Tree, folder: NodeId) {
-  require files.is_live_folder(folder)
-  claim leads_home(files.nodes, files.links, folder)
+proof fn folder_leads_up(files: Tree, folder: NodeId, root: NodeId?) {
+  require is_folder_in(files.nodes, folder), files.is_under(folder, root)
+  claim leads_up(files.nodes, files.links, folder, root)
 
   prove every id: NodeId {
     if files.links.contains(id, folder) { is_folder_in(files.nodes, id) }

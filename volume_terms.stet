@@ -63,16 +63,40 @@ spec fn Volume.remembers(self, before: Volume, node: NodeId) -> Bool {
 }
 
 // A loss may have left a list, but none that remains has changed, and no id has been used again.
-spec fn Volume.keeps_listed_work(self, before: Volume) -> Bool {
+spec fn Volume.keeps_listed_work(self, before: Volume) -> Bool { @keeps_other_losses(before, none) }
+
+// The same, but for one loss.
+spec fn Volume.keeps_other_losses(self, before: Volume, but_for: Int?) -> Bool {
   @baskets.last_id >= before.baskets.last_id and every seat: Size {
     every id: LossId {
-      if id <= before.baskets.last_id and @baskets.find(seat, id) is some(tombstone) {
+      if id <= before.baskets.last_id
+          and id != but_for
+          and @baskets.find(seat, id) is some(tombstone) {
         before.baskets.find(seat, id) == tombstone
           and @has_same_work(before, tombstone.node)
           and @remembers(before, tombstone.node)
       }
     }
   }
+}
+
+// This loss is listed as it was, less the size and blocks of `part`. Each of its other files and
+// folders is still in it, with its name, its folder and its bytes.
+spec fn Volume.keeps_the_rest(self, before: Volume, seat: Int, id: Int, part: NodeId) -> Bool {
+  was = before.baskets.find(seat, id) else return false
+  tombstone = @baskets.find(seat, id) else return false
+  (root, nodes) = (was.node, before.tree.nodes)
+  part < nodes.size
+    and @remembers(before, root)
+    and baskets.is_lighter(tombstone, was, nodes[part].blocks)
+    and @tree.nodes[root].size == nodes[root].size - nodes[part].size
+    and every node: NodeId {
+      if before.tree.links.top(node) == root and not before.tree.links.contains(part, node) {
+        @tree.links.top(node) == root
+          and @tree.has_same_place(before.tree, node)
+          and @contents_of(node) == before.contents_of(node)
+      }
+    }
 }
 
 spec fn Volume.keeps_seats(self, before: Volume) -> Bool {

@@ -70,7 +70,7 @@ pub type Volume { disk: BlockStore, tree: Tree, baskets: Baskets, homes: Map<Tex
   claim @disk.free_count + tree.file_total(@tree.nodes, :blocks) == @disk.block_count
   claim @disk.free_count + tree.live_blocks(@tree.nodes) + @baskets.blocks == @disk.block_count
   // Whatever stays on a list stays as it was, byte for byte, unless a part of it is taken back.
-  claim every method except [restore_part] { @keeps_listed_work(old self) }
+  claim every method except [restore_part, take_out] { @keeps_listed_work(old self) }
   claim every method { @keeps_seats(old self) }
 
 // Makes an empty volume. Its blocks are held in memory.
@@ -566,14 +566,52 @@ pub fn Volume.restore(edit self, student: Str, id: LossId) -> Text fails Problem
 // where `restore` would put it if it were a loss with this id, and needs no room. The rest stays
 // listed, and is no newer. With an empty path, this is `restore`.
 pub fn Volume.restore_part(edit self, student: Str, id: LossId, inner: Str) -> Text fails Problem {
+  claim never panics except [counter_is_full]
+  claim if fails { identical(self, old self) }
+  spec part = (old self).lost_node_at(student, id, inner)
+  claim succeeds == (part is not none)
+
+  // The part is at the path that's returned, with all that it had in it, and overwrites nothing.
+  claim if succeeds { @node_at(student, result) == part }
+  claim if part is some(node) { @has_same_work(old self, node) }
+  claim identical(@disk, old @disk) and @keeps_live_work(old self, [])
+
+  // The rest stays, and so does every other loss.
+  claim if part is some(node) and @homes.position(student) is some(seat) {
+    if node == (old self).lost_node(student, id) {
+      not @baskets.has(seat, id)
+    } else {
+      @keeps_the_rest(old self, seat, id, node)
+    }
+  }
+
+  claim if @homes.position(student) is some(seat) {
+    @baskets.differs_only_at(old @baskets, seat, id)
+  }
+
+  claim @keeps_other_losses(old self, id)
+
   seat = @seat_of(student)
-  home = @home(seat)
   root = @root_of(seat, id)
   node = @tree.find(root, inner)
   if node == root { return @restore(student, id) }
-
-  @baskets.lighten(seat, id, @tree.nodes[node].blocks)
-  @tree.detach(node, root)
-  @tree.put_back(home, node, id)
+  @take_out(seat, id, root, node)
   @tree.path_of(node)
+}
+
+// Restores a node from inside a loss, whose own node is `root`.
+fn Volume.take_out(edit self, seat: Size, id: LossId, root: NodeId, node: NodeId) {
+  proved require seat < @homes.size and @baskets.find(seat, id)?.node == root
+  proved require @tree.links.top(node) == root and node != root
+  claim never panics except [counter_is_full]
+  claim identical(@disk, old @disk) and identical(@homes, old @homes)
+  claim tree.is_node(@tree.nodes, node) and @tree.links.top(node) == @home(seat)
+  claim @has_same_work(old self, node) and @keeps_live_work(old self, [])
+  claim @keeps_the_rest(old self, seat, id, node)
+  claim @baskets.differs_only_at(old @baskets, seat, id) and @keeps_other_losses(old self, id)
+
+  proof tree.totals_above_are_larger(@tree, node)
+  home = @home(seat)
+  @baskets.lighten(seat, id, @tree.nodes[node].blocks)
+  @tree.take_back(home, root, node, id)
 }
