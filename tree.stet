@@ -353,7 +353,7 @@ fn Tree.walk(self, top: NodeId, path: Str) -> NodeId fails Problem {
 
 // As names, . and .. would mean something else to any program that a file is handed on to.
 pub fn check_names(path: Str) fails Problem {
-  claim fails == path.bytes.parts('/').any(name => is_dots(name))
+  claim fails == has_dots(path)
 
   if path.split('/').any(name => name == "." or name == "..") { fail :bad_path }
 }

@@ -98,9 +98,13 @@ pub spec fn is_name(name: [u8]) -> Bool {
 
 spec fn is_dots(name: [u8]) -> Bool { name == "." or name == ".." }
 
+pub spec fn has_dots(path: [u8]) -> Bool { path.parts('/').any(name => is_dots(name)) }
+
+pub spec fn names_in(path: [u8]) -> [[u8]] { path.parts('/').filter(name => not name.is_empty()) }
+
 // Whether something could be put at this path, since its folder exists.
 pub spec fn is_spot(nodes: [Node], home: NodeId, path: [u8]) -> Bool {
-  not path.parts('/').any(name => is_dots(name))
+  not has_dots(path)
     and not last_name(path).is_empty()
     and node_at(nodes, home, folder_path_of(path)) is some(folder)
     and is_folder_in(nodes, folder)

@@ -47,6 +47,31 @@ spec fn Volume.lost_contents_at(self, student: Str, id: Int, inner: [u8]) -> [u8
   @contents_of(try @lost_node_at(student, id, inner))
 }
 
+// This is the node's whole path, going by where the folders that it's in or remembers are now.
+spec fn Volume.has_path(self, student: Str, path: [u8], node: NodeId) -> Bool {
+  names = tree.names_in(path)
+  @homes.get(student) is some(home) and search.has_path(@tree.nodes, home, names, names.size, node)
+}
+
+// This loss of this student's has this path, or has something in it that does.
+spec fn Volume.has_version_in(self, student: Str, path: [u8], id: Int) -> Bool {
+  @lost_node(student, id) is some(root) and any node: NodeId {
+    @tree.links.top(node) == root and @has_path(student, path, node)
+  }
+}
+
+// Its inner path leads, in one of this student's losses, to what has this path and is as it says.
+spec fn Volume.is_version(self, student: Str, path: [u8], version: Version) -> Bool {
+  version.loss.student == student
+    and @is_true(version.loss)
+    and @lost_node_at(student, version.loss.id, version.inner) is some(node)
+    and @has_path(student, path, node)
+    and node < @tree.nodes.size
+    and (version.kind == :folder) == tree.is_folder_in(@tree.nodes, node)
+    and version.size == @tree.nodes[node].size
+    and version.blocks == @tree.nodes[node].blocks
+}
+
 // This file has the bytes that it had, or this folder all the files and folders that it had.
 spec fn Volume.has_same_work(self, before: Volume, root: NodeId) -> Bool {
   @tree.has_same_under(before.tree, root) and every node: NodeId {

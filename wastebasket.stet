@@ -490,10 +490,51 @@ fn describe(files: Tree, student: Str, id: LossId, tombstone: Tombstone) -> Loss
 // Returns each kept file or folder that was at a path, newest loss first. That's a loss whose own
 // path it is, or something inside a deleted folder. Paths follow the folders that have moved.
 pub fn Volume.versions(self, student: Str, path: Str) -> List<Version> fails Problem {
+  claim never panics
+  claim succeeds == (@homes.has(student) and not tree.has_dots(path))
+  claim if succeeds {
+    every version in result { @is_version(student, path, version) }
+  }
+
+  // None is left out.
+  claim if succeeds {
+    every id: LossId {
+      if @has_version_in(student, path, id) { result.any(version => version.loss.id == id) }
+    }
+  }
+
+  claim if succeeds {
+    every i in 1..result.size { result[i - 1].loss.id > result[i].loss.id }
+  }
+
   seat = @seat_of(student)
-  var search = Search.new(@tree, @home(seat), path), versions = List<Version>()
+  home = @home(seat)
+  spec entries = @baskets.tombstones(seat).entries()
+  var finder = Search.new(@tree, home, path), versions = List<Version>()
   for entry in @baskets.tombstones(seat).iter().descending() {
-    found = search.visit(@tree, entry.value.node) else continue
+    invariant _rest.entries().size <= entries.size
+    invariant identical(_rest.entries(), entries[.._rest.entries().size])
+    invariant finder.names == tree.names_in(path) and finder.is_true(@tree, home)
+    invariant finder.has_passed(@tree, home, home)
+    invariant every i in _rest.entries().size..entries.size {
+      finder.has_passed(@tree, home, entries[i].value.node)
+    }
+
+    invariant every i in _rest.entries().size..entries.size {
+      if @has_version_in(student, path, entries[i].key) {
+        versions.any(version => version.loss.id == entries[i].key)
+      }
+    }
+
+    invariant every version in versions { @is_version(student, path, version) }
+    invariant every version in versions {
+      every older in _rest.entries() { older.key < version.loss.id }
+    }
+
+    invariant every i in 1..versions.size { versions[i - 1].loss.id > versions[i].loss.id }
+
+    prove @baskets.find(seat, entry.key) == entry.value
+    found = finder.visit(@tree, entry.value.node, proof_only(home)) else continue
     versions.push(Version {
       loss: describe(@tree, student, entry.key, entry.value),
       inner: found.inner,

@@ -1,0 +1,126 @@
+// Why following a path down, from a home and then in each loss, finds every node that has it.
+part of search
+
+// The node that the names in `first..end` lead to from `top`.
+spec fn reached(nodes: [Node], top: NodeId, names: [[u8]], first: Int, end: Int) -> NodeId? {
+  decreases end
+
+  if not 0 <= first < end <= names.size { return top }
+  tree.child_of(nodes, try reached(nodes, top, names, first, end - 1), names[end - 1])
+}
+
+proof fn dead_end(nodes: [Node], top: NodeId, names: [[u8]], first: Int, stop: Int) {
+  require 0 <= first <= stop <= names.size
+  decreases names.size - stop
+  claim if reached(nodes, top, names, first, stop) is none {
+    every end in stop..=names.size { reached(nodes, top, names, first, end) is none }
+  }
+
+  if stop < names.size { dead_end(nodes, top, names, first, stop + 1) }
+}
+
+proof fn joined_names_lead_there(nodes: [Node], top: NodeId, names: [[u8]], first: Int, end: Int) {
+  require 0 <= first <= end <= names.size
+  require every name in names { not name.is_empty() and not name.has('/') }
+  decreases end
+  claim tree.node_at(nodes, top, names[first..end].join("/"))
+    == reached(nodes, top, names, first, end)
+
+  if first < end {
+    joined_names_lead_there(nodes, top, names, first, end - 1)
+    tree.path_of_one_name(
+      nodes,
+      reached(nodes, top, names, first, end - 1) else top,
+      names[end - 1],
+    )
+    tree.path_joined(nodes, top, names[first..end - 1].join("/"), names[end - 1])
+    prove names[first..end][..end - first - 1] == names[first..end - 1]
+  }
+}
+
+proof fn has_one_depth(nodes: [Node], home: NodeId, names: [[u8]], a: Int, b: Int, id: NodeId) {
+  require home < nodes.size, nodes[home].parent is none
+  decreases a
+  claim if has_path(nodes, home, names, a, id) and has_path(nodes, home, names, b, id) { a == b }
+
+  if a > 0 and id < nodes.size and nodes[id].parent is some(folder) {
+    has_one_depth(nodes, home, names, a - 1, b - 1, folder)
+  }
+}
+
+// A node's path passes through the top of its home or its loss, and goes straight down from there.
+proof fn passes_top(files: Tree, home: NodeId, names: [[u8]], count: Int, id: NodeId) {
+  require files.is_home(home)
+  decreases count
+  claim if has_path(files.nodes, home, names, count, id) {
+    any depth in 0..=count {
+      has_path(files.nodes, home, names, depth, files.links.top(id))
+        and reached(files.nodes, files.links.top(id), names, depth, count) == id
+    }
+  }
+
+  if count > 0 and files.links.parent(id) is some(folder) {
+    passes_top(files, home, names, count - 1, folder)
+  } else {
+    prove reached(files.nodes, id, names, count, count) == id
+  }
+}
+
+proof fn only_the_way_down_has_the_path(
+  files: Tree,
+  home: NodeId,
+  names: [[u8]],
+  top: NodeId,
+  depth: Int,
+) {
+  require files.is_home(home), has_path(files.nodes, home, names, depth, top)
+  claim every id: NodeId {
+    every count in 0..=names.size {
+      if files.links.top(id) == top and has_path(files.nodes, home, names, count, id) {
+        depth <= count and reached(files.nodes, top, names, depth, count) == id
+      }
+    }
+  } by {
+    passes_top(files, home, names, count, id)
+    prove every other in 0..=count {
+      if has_path(files.nodes, home, names, other, top) { other == depth }
+    } by {
+      has_one_depth(files.nodes, home, names, other, depth, top)
+    }
+  }
+}
+
+// Nothing in a loss is on the path unless its folder was noted, and its name is the next one.
+proof fn enters_from_folder(
+  search: Search,
+  files: Tree,
+  home: NodeId,
+  root: NodeId,
+  folder: NodeId,
+) {
+  require files.is_detached(root), files.nodes[root].parent == folder
+  require search.is_true(files, home), search.has_passed(files, home, files.links.top(folder))
+  claim every id: NodeId {
+    every count in 0..=search.names.size {
+      if files.links.top(id) == root and has_path(files.nodes, home, search.names, count, id) {
+        search.depths.get(folder) is some(depth) and files.nodes[root].name == search.names[depth]
+      }
+    }
+  } by {
+    passes_top(files, home, search.names, count, id)
+    prove every other in 0..=count {
+      if has_path(files.nodes, home, search.names, other, root) {
+        search.depths.get(folder) == other - 1
+      }
+    } by {
+      has_one_depth(
+        files.nodes,
+        home,
+        search.names,
+        other - 1,
+        search.depths.get(folder) else 0,
+        folder,
+      )
+    }
+  }
+}
