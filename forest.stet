@@ -185,6 +185,17 @@ pub proof fn contains_parent(forest: Forest, outer: u32, id: u32) {
   if id != outer and forest.parent(id) is some(parent) { contains_parent(forest, outer, parent) }
 }
 
+pub proof fn siblings_are_apart(forest: Forest, one: u32, other: u32, id: u32) {
+  decreases forest.rank(id)
+  claim if forest.parent(one) == forest.parent(other)
+      and forest.contains(one, id)
+      and forest.contains(other, id) {
+    one == other
+  }
+
+  if forest.parent(id) is some(parent) { siblings_are_apart(forest, one, other, parent) }
+}
+
 pub proof fn outer_has_child(forest: Forest, outer: u32, id: u32) {
   decreases forest.rank(id)
   claim if forest.contains(outer, id) and outer != id {

@@ -26,7 +26,7 @@ internal fn Search.new(files: Tree, home: NodeId, path: Str) -> Search fails Pro
   }
 
   tree.check_names(path)
-  var search = Search { names: path.split('/').filter(name => not name.is_empty()), depths: Map() }
+  var search = Search { names: tree.split_names(path), depths: Map() }
   _ = search.descend(files, home, 0, proof_only(home))
   search
 }

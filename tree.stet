@@ -351,6 +351,12 @@ fn Tree.walk(self, top: NodeId, path: Str) -> NodeId fails Problem {
   id
 }
 
+pub fn split_names(path: Str) -> List<Str> {
+  claim result == names_in(path)
+
+  path.split('/').filter(name => not name.is_empty())
+}
+
 // As names, . and .. would mean something else to any program that a file is handed on to.
 pub fn check_names(path: Str) fails Problem {
   claim fails == has_dots(path)

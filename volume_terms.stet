@@ -90,13 +90,13 @@ spec fn Volume.remembers(self, before: Volume, node: NodeId) -> Bool {
 // A loss may have left a list, but none that remains has changed, and no id has been used again.
 spec fn Volume.keeps_listed_work(self, before: Volume) -> Bool { @keeps_other_losses(before, none) }
 
-// The same, but for one loss.
-spec fn Volume.keeps_other_losses(self, before: Volume, but_for: Int?) -> Bool {
+// The same, but for the loss with this node.
+spec fn Volume.keeps_other_losses(self, before: Volume, but_for: NodeId?) -> Bool {
   @baskets.last_id >= before.baskets.last_id and every seat: Size {
     every id: LossId {
       if id <= before.baskets.last_id
-          and id != but_for
-          and @baskets.find(seat, id) is some(tombstone) {
+          and @baskets.find(seat, id) is some(tombstone)
+          and tombstone.node != but_for {
         before.baskets.find(seat, id) == tombstone
           and @has_same_work(before, tombstone.node)
           and @remembers(before, tombstone.node)

@@ -11,6 +11,7 @@ part volume_terms, proofs/volume, laws
 
 import ./baskets { Baskets, Tombstone }
 import ./blocks { BlockStore }
+import ./forest
 import ./problem { counter_is_full }
 import ./search { Search }
 import ./tree { NodeId, Spot, Tree }
@@ -70,7 +71,14 @@ pub type Volume { disk: BlockStore, tree: Tree, baskets: Baskets, homes: Map<Tex
   claim @disk.free_count + tree.file_total(@tree.nodes, :blocks) == @disk.block_count
   claim @disk.free_count + tree.live_blocks(@tree.nodes) + @baskets.blocks == @disk.block_count
   // Whatever stays on a list stays as it was, byte for byte, unless a part of it is taken back.
-  claim every method except [restore_part, take_out] { @keeps_listed_work(old self) }
+  // The last three are laws that call `restore_part`.
+  claim every method except [
+    restore_part,
+    take_out,
+    make,
+    listed_work_comes_back,
+    what_is_seen_comes_back,
+  ] { @keeps_listed_work(old self) }
   claim every method { @keeps_seats(old self) }
 
 // Makes an empty volume. Its blocks are held in memory.
@@ -600,6 +608,7 @@ pub fn Volume.restore(edit self, student: Str, id: LossId) -> Text fails Problem
   home = @home(seat)
   tombstone = @baskets.remove(seat, id) else fail :not_restorable
   @tree.put_back(home, tombstone.node, id)
+  proof other_losses_are_untouched(old self, self, home, tombstone.node)
   @tree.path_of(tombstone.node)
 }
 
@@ -630,7 +639,7 @@ pub fn Volume.restore_part(edit self, student: Str, id: LossId, inner: Str) -> T
     @baskets.differs_only_at(old @baskets, seat, id)
   }
 
-  claim @keeps_other_losses(old self, id)
+  claim @keeps_other_losses(old self, (old self).lost_node(student, id))
 
   seat = @seat_of(student)
   root = @root_of(seat, id)
@@ -649,10 +658,11 @@ fn Volume.take_out(edit self, seat: Size, id: LossId, root: NodeId, node: NodeId
   claim tree.is_node(@tree.nodes, node) and @tree.links.top(node) == @home(seat)
   claim @has_same_work(old self, node) and @keeps_live_work(old self, [])
   claim @keeps_the_rest(old self, seat, id, node)
-  claim @baskets.differs_only_at(old @baskets, seat, id) and @keeps_other_losses(old self, id)
+  claim @baskets.differs_only_at(old @baskets, seat, id) and @keeps_other_losses(old self, root)
 
   proof tree.totals_above_are_larger(@tree, node)
   home = @home(seat)
   @baskets.lighten(seat, id, @tree.nodes[node].blocks)
   @tree.take_back(home, root, node, id)
+  proof other_losses_are_untouched(old self, self, home, root)
 }

@@ -202,3 +202,59 @@ proof fn path_goes_on(files: Tree, start: NodeId, path: [u8], id: NodeId) {
     path_joined(files.nodes, start, path, files.nodes[id].name)
   }
 }
+
+// A node has one path from `start`, so the path of a folder that it's in is the start of its own.
+pub proof fn outer_path_is_a_prefix(files: Tree, start: NodeId, outer_path: [u8], path: [u8]) {
+  claim if node_at(files.nodes, start, outer_path) is some(outer)
+      and node_at(files.nodes, start, path) is some(id)
+      and files.links.contains(outer, id) {
+    names_in(outer_path).is_prefix_of(names_in(path))
+  }
+
+  empty_names_are_skipped(files.nodes, start, outer_path.parts('/'))
+  empty_names_are_skipped(files.nodes, start, path.parts('/'))
+  outer_names_are_a_prefix(files, start, names_in(outer_path), names_in(path))
+}
+
+proof fn empty_names_are_skipped(nodes: [Node], start: NodeId, names: [[u8]]) {
+  decreases names.size
+  claim follow(nodes, start, names.filter(name => not name.is_empty()))
+    == follow(nodes, start, names)
+
+  if names.size > 0 {
+    prove names == [names[0]] + names[1..]
+    filter_join([names[0]], names[1..], name => not name.is_empty())
+    follow_joined(
+      nodes,
+      start,
+      [names[0]].filter(name => not name.is_empty()),
+      names[1..].filter(name => not name.is_empty()),
+    )
+    empty_names_are_skipped(nodes, child_of(nodes, start, names[0]) else start, names[1..])
+    empty_names_are_skipped(nodes, start, names[1..])
+  }
+}
+
+proof fn outer_names_are_a_prefix(files: Tree, start: NodeId, outer_names: [[u8]], names: [[u8]]) {
+  require every name in outer_names { not name.is_empty() }
+  require every name in names { not name.is_empty() }
+  decreases outer_names.size
+  claim if follow(files.nodes, start, outer_names) is some(outer)
+      and follow(files.nodes, start, names) is some(id)
+      and files.links.contains(outer, id) {
+    outer_names.is_prefix_of(names)
+  }
+
+  if outer_names.size > 0
+      and child_of(files.nodes, start, outer_names[0]) is some(next)
+      and follow(files.nodes, start, outer_names) is some(outer)
+      and follow(files.nodes, start, names) is some(id) {
+    follow_goes_down(files, next, outer_names[1..])
+    forest.contains_is_transitive(files.links, next, outer, id)
+    if names.size > 0 and child_of(files.nodes, start, names[0]) is some(other) {
+      follow_goes_down(files, other, names[1..])
+      forest.siblings_are_apart(files.links, next, other, id)
+      outer_names_are_a_prefix(files, next, outer_names[1..], names[1..])
+    }
+  }
+}
