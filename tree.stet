@@ -572,8 +572,6 @@ internal fn Tree.take_back(edit self, home: NodeId, root: NodeId, id: NodeId, nu
   }
 
   @detach(id, root)
-  spec apart = self
-  prove apart.has_same_under(old self, id)
   @put_back(home, id, number)
 }
 

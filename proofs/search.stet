@@ -34,7 +34,6 @@ proof fn joined_names_lead_there(nodes: [Node], top: NodeId, names: [[u8]], firs
       names[end - 1],
     )
     tree.path_joined(nodes, top, names[first..end - 1].join("/"), names[end - 1])
-    prove names[first..end][..end - first - 1] == names[first..end - 1]
   }
 }
 
@@ -61,8 +60,6 @@ proof fn passes_top(files: Tree, home: NodeId, names: [[u8]], count: Int, id: No
 
   if count > 0 and files.links.parent(id) is some(folder) {
     passes_top(files, home, names, count - 1, folder)
-  } else {
-    prove reached(files.nodes, id, names, count, count) == id
   }
 }
 

@@ -212,7 +212,7 @@ pub proof fn outer_path_is_a_prefix(files: Tree, start: NodeId, outer_path: [u8]
   }
 
   empty_names_are_skipped(files.nodes, start, outer_path.parts('/'))
-  empty_names_are_skipped(files.nodes, start, path.parts('/'))
+  empty_names_are_skipped(files.nodes, start, path.parts('/'))  // The same goes for both paths.
   outer_names_are_a_prefix(files, start, names_in(outer_path), names_in(path))
 }
 
@@ -222,14 +222,6 @@ proof fn empty_names_are_skipped(nodes: [Node], start: NodeId, names: [[u8]]) {
     == follow(nodes, start, names)
 
   if names.size > 0 {
-    prove names == [names[0]] + names[1..]
-    filter_join([names[0]], names[1..], name => not name.is_empty())
-    follow_joined(
-      nodes,
-      start,
-      [names[0]].filter(name => not name.is_empty()),
-      names[1..].filter(name => not name.is_empty()),
-    )
     empty_names_are_skipped(nodes, child_of(nodes, start, names[0]) else start, names[1..])
     empty_names_are_skipped(nodes, start, names[1..])
   }
@@ -252,6 +244,7 @@ proof fn outer_names_are_a_prefix(files: Tree, start: NodeId, outer_names: [[u8]
     follow_goes_down(files, next, outer_names[1..])
     forest.contains_is_transitive(files.links, next, outer, id)
     if names.size > 0 and child_of(files.nodes, start, names[0]) is some(other) {
+      // Both first names lead to a node that holds `id`, so they're the same name.
       follow_goes_down(files, other, names[1..])
       forest.siblings_are_apart(files.links, next, other, id)
       outer_names_are_a_prefix(files, next, outer_names[1..], names[1..])
