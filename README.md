@@ -89,15 +89,21 @@ test/large.stet times these, on one core:
 These hold after any sequence of calls, on a volume of any shape.
 
 **Listed work comes back**
-- Lose a file or a folder by deleting it, saving over it or moving over it, and let the class make any calls at all. If `losses` still lists it, `restore` accepts it, and each file in it reads byte for byte as it did, at the path that's returned (laws.stet).
+- Lose a file or a folder by deleting it, saving over it or moving over it, and let the class make any calls at all. If `losses` still lists it, `restore` accepts it. Each file in it that you haven't taken back already reads byte for byte as it did, both inside the loss and at the path that's returned (laws.stet).
 - `losses` has every loss that the student can restore and no other, newest first, each with its true kind, size, blocks, cause and time.
 - Whatever is deleted or replaced goes on its student's list, with its cause and the caller's time. It only leaves when they restore it, or when a save purges it and says so.
 - A folder is never purged while another loss remembers it. If a loss's folder is live, the loss goes back into it, wherever that has moved, and under its own name unless that's taken.
 
+**What you see in a loss is what you get back**
+- If `read_lost` gives you a file, `restore_part` accepts that file or any folder that it's in, and the file then reads the same at the path that's returned (laws.stet). Looking and finding can't change a volume, since they only borrow it.
+- `restore_part` is accepted exactly when your loss has something at that path, and that comes back with all that's in it.
+- The rest keeps its id, cause and time, and each of its files and folders keeps its name, its folder and its bytes. Its size and blocks drop by just the part's. Every other loss stays as it was, and no other call changes a listed loss.
+- `versions` has one result for each of your losses that has the path or has something at it, and no other, newest first. Each inner path leads to that file or folder, whose kind, size and blocks are true. It's only refused for an unknown student, or a path with `.` or `..`.
+
 **Live work is safe**
 - A saved file reads back as it was given.
-- Every live file and folder keeps its name, its folder and its bytes, apart from the one that a call moves, deletes or replaces. So restoring overwrites nothing. It also changes no block.
-- No student's path leads to another's work, or to discarded work, and only its owner can restore a loss.
+- Every live file and folder keeps its name, its folder and its bytes, apart from the one that a call moves, deletes or replaces. So restoring, whole or in part, overwrites nothing. It also changes no block.
+- No student's live path leads to another's work, or to discarded work. Only its owner can look in a loss, find it, restore it or take a part of it.
 - A refused call changes nothing.
 - `new`, `enroll`, `move` and `delete` are accepted exactly when they're valid. A folder never moves into itself, and only a file replaces a file.
 
@@ -110,13 +116,13 @@ These hold after any sequence of calls, on a volume of any shape.
 
 **No call panics,** unless the volume would have more than 2^32 files and folders at once, or a loss's id or the number in a restored name would reach 2^63. The proofs don't cover running out of memory, and they take Stet's own `Map` and `SortedMap` on trust.
 
-The rules are the claims in wastebasket.stet, in the terms of volume_terms.stet and tree_terms.stet. Those, laws.stet, forest.stet and proofs/ add nothing to a call's work. A helper that has a `proved require` is `internal` and not `pub`, or each program that imports the package would have to prove it again.
+The rules are the claims in wastebasket.stet, in the terms of volume_terms.stet, tree_terms.stet and the end of search.stet. Those, laws.stet, forest.stet and proofs/ add nothing to a call's work. A helper that has a `proved require` is `internal` and not `pub`, or each program that imports the package would have to prove it again.
 
 ## What's only tested
 Examples, and random steps whose results and refusals are compared with a plain model (tests/), check the rest:
-- Where a loss goes when its folder is discarded too, and the name that it gets when its own is taken.
-- What `list` returns, the path that a `Loss` shows, and the kind, size, cause and time of those in a save's `purged`.
+- Where a part goes, where a loss goes when its folder is discarded too, and the name that either gets when its own is taken.
+- What `list` and `list_lost` return, that an inner path has single slashes, the path that a `Loss` shows, and the kind, size, cause and time of those in a save's `purged`.
 - That a valid `make_folders` is accepted, and makes its folders.
 - Which `Problem` a refused call fails with.
 - That a call adds nothing but what it was asked for.
-- That every call ends. test/large.stet also checks that deleting a million files is instant, whether they're in one folder or in many, and that a very long path doesn't slow listing or purging.
+- That every call ends. test/large.stet also checks that deleting a million files is instant, whether they're in one folder or in many, that a million files in a loss don't slow finding or taking a part, and that a very long path doesn't slow listing, finding or purging.
