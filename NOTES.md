@@ -6,13 +6,15 @@ There are none.
 ## Rules that must always hold
 1. Whatever my list of losses shows comes back byte for byte, even if its folder has moved or vanished, and even if the volume is full.
 2. Restoring never overwrites or changes a live file.
-3. Whatever I delete or save over goes on my list, and stays there until I restore it or new work needs its room.
+3. Whatever I delete or save over goes on my list, and stays there until I restore it, I throw it away or new work needs its room.
 4. Purging takes the oldest item from the student whose discarded work occupies the most blocks.
 5. Discarded work never keeps me from saving, and a call that's refused changes nothing.
 6. Deleting a folder takes no longer when there's more in it.
 7. Nobody else can read, delete or restore my work, or look at, find or take what I've lost.
 8. What I see inside a loss is what I get back, byte for byte, whole or in part. Looking and finding change nothing.
 9. Taking back a part overwrites nothing and loses nothing. All the rest, and every other loss, still comes back byte for byte, and is no newer for it. A loss's contents change in no other way.
+10. What I throw away is gone for good, and just its blocks are freed.
+11. Only I can throw away a loss of mine, and doing so changes no live work.
 
 ## Other rules
 **Students and paths**
@@ -32,7 +34,7 @@ There are none.
 
 **Restoring**
 - A loss returns to the folder that it left, wherever that is now, and not to a newer folder with that folder's old name.
-- If that folder is discarded too, the loss goes to the path where the folder was. Live folders on that path are used, and missing ones are made empty. If a file has a folder's name, the folder becomes `art (restored 1)`, or the next number that no file has.
+- If that folder is discarded too, or was thrown away, the loss goes to the path where the folder was. Live folders on that path are used, and missing ones are made empty. If a file has a folder's name, the folder becomes `art (restored 1)`, or the next number that no file has.
 - A loss whose name is taken comes back as `heron (restored 7).png`, where 7 is its id, or the next number that's free.
 - A folder is never merged with another. So if restoring a file or a part has made `art` again, the old `art` comes back beside it.
 
@@ -43,3 +45,8 @@ There are none.
 - A part goes where a loss from a discarded folder goes, and a new name counts from the id of the loss that it was in. Earlier losses that remember a folder in the part follow that folder.
 - The rest keeps its id, cause, time and age, even as an empty folder. Its size and blocks drop by the part's, and the next purge goes by those.
 - Finding versions takes no longer when deleted folders hold more. Taking a part takes no longer when there's more in it, or in the rest.
+
+**Throwing away**
+- Something that was lost from a folder earlier isn't thrown away with that folder. It's still listed and found under the same path, which goes on following the folders above that remain.
+- The next purge goes by the blocks and the oldest items that are still listed.
+- Throwing away takes as long as purging that loss would, however many other losses there are, and however many of them remember its folders.
