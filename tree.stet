@@ -1,7 +1,8 @@
 // Every student's files and folders, whether live or discarded.
 //
 // A node is discarded by taking it out of its folder. Nothing under it is visited, and it keeps its
-// name and its link to that folder, so its path goes on following the folders above it.
+// name and its link to that folder, so its path goes on following the folders above it. If one of
+// those is erased, it leaves a stub, which has just its name and its own link.
 part tree_terms, proofs/tree_erasing, proofs/tree_paths, proofs/tree_totals
 
 import ./blocks { BlockStore, Chain, max_disk_size }
@@ -10,7 +11,7 @@ import ./problem { Problem, counter_is_full }
 
 pub type NodeId = u32
 
-pub type Body = file(Chain) | folder(Map<Text, NodeId>) | erased
+pub type Body = file(Chain) | folder(Map<Text, NodeId>) | stub | erased
 
 // For a folder, `size` and `blocks` are the totals of the files that are under it. They're kept up
 // to date so that deleting it doesn't have to count them. Only a home folder has no parent.
@@ -19,6 +20,7 @@ pub data Node {
   name: Text = "",
   size: Size = 0,
   blocks: Size = 0,
+  dependents: Size = 0,  // How many nodes have this one as their parent, attached or not.
   body: Body,
 }
 
@@ -79,15 +81,10 @@ fn Tree.insert(edit self, take node: Node) -> NodeId {
   id
 }
 
-// Destroys a detached node and all that's under it, and frees their blocks.
+// Destroys a detached node and all that's under it, and frees their blocks. The folders that are on
+// another detached node's path are left as stubs.
 internal fn Tree.erase(edit self, root: NodeId, edit disk: BlockStore) {
   proved require are_stored_on(@nodes, disk) and @is_detached(root)
-
-  // No other detached node remembers a folder that goes with it.
-  proved require every id: NodeId {
-    if @is_detached(id) and id != root { @former_top(id) != root }
-  }
-
   claim never panics
   claim are_stored_on(@nodes, disk) and keeps_contents(@nodes, disk, old disk)
   claim disk.block_size == old disk.block_size and disk.block_count == old disk.block_count
@@ -105,13 +102,12 @@ internal fn Tree.erase(edit self, root: NodeId, edit disk: BlockStore) {
 
   proof queue_starts(self, root)
 
-  // The end of the vacant list doubles as the queue of nodes to visit, so any depth is safe.
-  var visited = @vacant.size
-  @vacant.push(root)
-  while visited < @vacant.size {
+  // This doesn't recurse, so any depth is safe.
+  var next: NodeId? = root, waiting = List<NodeId>()
+  while next is some(id) {
     invariant are_stored_on(@nodes, disk) and keeps_contents(@nodes, disk, old disk)
     invariant is_erasing(@nodes, old @nodes, @links, root)
-    invariant is_queue(@nodes, old @nodes, @links, root, @vacant, visited)
+    invariant is_queue(@nodes, old @nodes, @links, root, queued(waiting, next))
 
     invariant disk.block_size == old disk.block_size and disk.block_count == old disk.block_count
     invariant disk.free_count + total_in(@nodes, @links, :blocks, root, @nodes.size)
@@ -121,23 +117,22 @@ internal fn Tree.erase(edit self, root: NodeId, edit disk: BlockStore) {
     invariant live_blocks(@nodes) == live_blocks(old @nodes)
     invariant file_total(@nodes, :bytes) <= max_disk_size
 
-    spec (before, queue) = (@nodes, @vacant)
-    proof queue_has_next(@nodes, old @nodes, @links, root, @vacant, visited)
-    id = @vacant[visited]
+    spec (before, queue) = (@nodes, waiting)
+    proof queue_has_next(@nodes, old @nodes, @links, root, waiting, id)
     prove @nodes[id].parent is not none
-    match replace(edit @nodes[id], Node { body: :erased }).body {
+    match destroy(edit @nodes, edit @vacant, id) {
       :file(chain) => disk.release(chain)
-      :folder(children) => push_children(edit @vacant, children)
-      :erased => panic("a node is only erased once")
+      :folder(children) => push_children(edit waiting, children)
+      :stub | :erased => panic("a node is only erased once")
     }
 
     proof total_differs_at(@nodes, @links, before, @links, id, :blocks, root, @nodes.size)
-    prove identical(@vacant, queue + children_of(before[id]))
-    proof queue_advances(@nodes, before, old @nodes, @links, root, queue, visited)
-    visited += 1
+    prove identical(waiting, queue + children_of(before[id]))
+    proof queue_advances(@nodes, before, old @nodes, @links, root, queue, id)
+    next = waiting.pop()
   }
 
-  proof queue_ends(@nodes, old @nodes, @links, root, @vacant)
+  proof queue_ends(@nodes, old @nodes, @links, root)
   proof total_of_nothing(@nodes, @links, :blocks, root, @nodes.size)
   @links = proof_only(@links.erased(root))
   proof linked_after_erasing(@nodes, @links, old @nodes, old @links, root)
@@ -146,6 +141,28 @@ internal fn Tree.erase(edit self, root: NodeId, edit disk: BlockStore) {
     (old @links).top(id) == root or @links.top(id) == (old @links).top(id)
   } by {
     forest.top_after_erasing(old @links, @links, root, id)
+  }
+}
+
+// Takes a node's body, and leaves a stub if anything depends on it.
+fn destroy(edit nodes: List<Node>, edit vacant: List<NodeId>, id: NodeId) -> Body {
+  edit node = nodes[id]
+  node.size = 0
+  node.blocks = 0
+  body = replace(edit node.body, :stub)
+  drop_stubs(edit nodes, edit vacant, id)
+  body
+}
+
+// Erases this node if it's a stub that nothing depends on, and then those above it in the same way.
+fn drop_stubs(edit nodes: List<Node>, edit vacant: List<NodeId>, lowest: NodeId) {
+  var id = lowest
+  while nodes[id].body is :stub and nodes[id].dependents == 0 {
+    parent = nodes[id].parent else panic("a home folder is never erased")
+    nodes[id] = Node { body: :erased }
+    vacant.push(id)
+    nodes[parent].dependents -= 1
+    id = parent
   }
 }
 
@@ -194,6 +211,8 @@ internal fn Tree.attach(edit self, id: NodeId, spot: Spot) {
   proof no_more_blocks_than_bytes(@nodes, @links, id, @nodes.size)
   :folder(children) = edit @nodes[spot.folder].body else panic("a spot is in a folder")
   if children.get_or_insert(spot.name, id) != id { panic("the spot is vacant") }
+  if @nodes[id].parent is some(former) { @nodes[former].dependents -= 1 }
+  @nodes[spot.folder].dependents += 1
   @nodes[id].parent = spot.folder
   @nodes[id].name = spot.name
   (size, blocks) = (@nodes[id].size, @nodes[id].blocks)
@@ -536,10 +555,12 @@ internal fn Tree.put_back(edit self, home: NodeId, id: NodeId, number: Int) {
     }
   }
 
+  former = @nodes[id].parent else panic("a home folder is never detached")
   folder = @reopen_folders(home, id)
   name = @vacant_name(folder, id, number)
   spec before = @links
   @attach(id, Spot { folder, name })
+  drop_stubs(edit @nodes, edit @vacant, former)
   prove every other: NodeId {
     if before.top(other) == id { @links.contains(id, other) }
   } by {

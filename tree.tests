@@ -71,3 +71,37 @@ test restored_name {
   "héron", 7, true        => "héron (restored 7)"
   "week 1.5", 7, false    => "week 1.5 (restored 7)"
 }
+
+fn Tree.used_count(self) -> Int { @nodes.size - @vacant.size }
+
+// Returns a tree and its home, with art/oil/heron and art/oil/wren detached, and art then erased.
+fn with_stubs(edit disk: BlockStore) -> (Tree, NodeId, NodeId, NodeId) {
+  var tree = Tree.new()
+  home = tree.new_folder()
+  for path in ["art/oil/heron", "art/oil/wren", "art/ink/owl"] { tree.make_folders(home, path) }
+  heron = tree.find(home, "art/oil/heron")
+  wren = tree.find(home, "art/oil/wren")
+  art = tree.find(home, "art")
+  for id in [heron, wren, art] { tree.detach(id) }
+  tree.erase(art, edit disk)
+  (tree, home, heron, wren)
+}
+
+test "erased folders leave stubs for just as long as a detached node's path needs them" {
+  var disk = BlockStore.new(2, 4) else panic("the shape is valid")
+  var (tree, _, heron, wren) = with_stubs(edit disk)
+  expect tree.path_of(heron) == "art/oil/heron" and tree.used_count() == 5
+  tree.erase(heron, edit disk)
+  expect tree.path_of(wren) == "art/oil/wren" and tree.used_count() == 4
+  tree.erase(wren, edit disk)
+  expect tree.used_count() == 1
+}
+
+test "putting back the last node that needs some stubs drops them" {
+  var disk = BlockStore.new(2, 4) else panic("the shape is valid")
+  var (tree, home, heron, wren) = with_stubs(edit disk)
+  tree.put_back(home, heron, 1)
+  expect tree.find(home, "art/oil/heron") == heron and tree.used_count() == 7
+  tree.put_back(home, wren, 2)
+  expect tree.find(home, "art/oil/wren") == wren and tree.used_count() == 5
+}

@@ -9,7 +9,7 @@ pub spec fn Tree.keeps_all_of(self, before: Tree) -> Bool {
       :folder(children) => @nodes[id].body is :folder(kept) and every name: Text {
         if children.has(name) { kept.get(name) == children.get(name) }
       }
-      :erased => true
+      :stub | :erased => true
     }
   }
 }
@@ -383,6 +383,7 @@ spec fn is_measured(node: Node) -> Bool {
   match node.body {
     :file(chain) => node.size == chain.size and node.blocks <= node.size
     :folder(_) => true
+    :stub => node.parent is not none and node.size == 0 and node.blocks == 0
     :erased => is_blank(node)
   }
 }

@@ -9,31 +9,27 @@ spec fn is_erasing(nodes: [Node], before: [Node], links: Forest, root: NodeId) -
   }
 }
 
-// The ids from `visited` on are the nodes that are next to go: the root, and then each one whose
-// folder has gone.
+spec fn queued(waiting: [NodeId], next: NodeId?) -> [NodeId] {
+  if next is some(id) { waiting + [id] } else { waiting }
+}
+
+// The ids are the nodes that are next to go: the root, and then each one whose folder has gone.
 spec fn is_queue(
   nodes: [Node],
   before: [Node],
   links: Forest,
   root: NodeId,
   ids: [NodeId],
-  visited: Int,
 ) -> Bool {
   opaque
 
-  claim if result { 0 <= visited <= ids.size }
-  claim if result and visited < ids.size { is_node(nodes, ids[visited]) }
-
-  0 <= visited <= ids.size
-    and has_no_repeats(ids)
-    and (every i, id in ids { id < nodes.size and is_node(nodes, id) == (i >= visited) })
-    and (every id in ids {
-      if is_node(before, id) { is_due(nodes, links, root, id) }
+  has_no_repeats(ids)
+    and (every id in ids { is_node(nodes, id) and is_due(nodes, links, root, id) })
+    and (every id: NodeId {
+      if is_node(nodes, id) and is_due(nodes, links, root, id) { ids.has(id) }
     })
     and (every id: NodeId {
-      if is_node(before, id) and (is_due(nodes, links, root, id) or not is_node(nodes, id)) {
-        ids.has(id)
-      }
+      if is_node(before, id) and not is_node(nodes, id) { is_due(nodes, links, root, id) }
     })
 }
 
@@ -44,14 +40,7 @@ spec fn is_due(nodes: [Node], links: Forest, root: NodeId, id: NodeId) -> Bool {
 
 proof fn queue_starts(files: Tree, root: NodeId) {
   require files.is_detached(root)
-  claim is_queue(
-    files.nodes,
-    files.nodes,
-    files.links,
-    root,
-    files.vacant + [root],
-    files.vacant.size,
-  )
+  claim is_queue(files.nodes, files.nodes, files.links, root, [root])
 }
 
 spec fn children_of(node: Node) -> [NodeId] {
@@ -77,20 +66,20 @@ proof fn queue_advances(
   links: Forest,
   root: NodeId,
   ids: [NodeId],
-  visited: Int,
+  id: NodeId,
 ) {
   require are_linked(before, links),
     links.parent(root) is none,
     is_erasing(nodes, before, links, root)
-  require is_queue(nodes, before, links, root, ids, visited), visited < ids.size
+  require is_queue(nodes, before, links, root, ids + [id])
   require after.size == nodes.size,
-    every id: NodeId {
-      is_node(after, id) == (is_node(nodes, id) and id != ids[visited])
+    every other: NodeId {
+      is_node(after, other) == (is_node(nodes, other) and other != id)
     }
 
-  claim is_queue(after, before, links, root, ids + children_of(nodes[ids[visited]]), visited + 1)
+  claim is_queue(after, before, links, root, ids + children_of(nodes[id]))
 
-  id = ids[visited]
+  queue_has_next(nodes, before, links, root, ids, id)
   children_are_linked(before, links, id)
 
   // Its children only fall due now that it has gone, so none of them is in the queue yet.
@@ -105,21 +94,14 @@ proof fn queue_has_next(
   links: Forest,
   root: NodeId,
   ids: [NodeId],
-  visited: Int,
+  id: NodeId,
 ) {
-  require links.parent(root) is none, is_erasing(nodes, before, links, root)
-  require is_queue(nodes, before, links, root, ids, visited), visited < ids.size
-  claim links.top(ids[visited]) == root
+  require links.parent(root) is none, is_queue(nodes, before, links, root, ids + [id])
+  claim is_node(nodes, id) and links.top(id) == root
 }
 
-proof fn queue_ends(nodes: [Node], before: [Node], links: Forest, root: NodeId, ids: [NodeId]) {
-  require is_erasing(nodes, before, links, root),
-    is_queue(nodes, before, links, root, ids, ids.size)
-  require every node in before {
-    if node.body is :erased { is_blank(node) }
-  }
-
-  claim are_vacant(nodes, ids)
+proof fn queue_ends(nodes: [Node], before: [Node], links: Forest, root: NodeId) {
+  require is_queue(nodes, before, links, root, [])
   claim every id: NodeId {
     if links.top(id) == root { not is_node(nodes, id) }
   }
