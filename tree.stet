@@ -20,18 +20,19 @@ pub data Node {
   name: Text = "",
   size: Size = 0,
   blocks: Size = 0,
-  dependents: Size = 0,  // How many nodes have this one as their parent, attached or not.
   body: Body,
 }
 
 // A name in a folder, which may or may not be taken.
 pub data Spot { folder: NodeId, name: Str }
 
-// `vacant` lists the nodes that were erased, whose ids can be used again. `links` tells the proofs
-// which nodes are attached to their parents.
+// `vacant` lists the nodes that were erased, whose ids can be used again. `dependents` says how
+// many nodes have each one as their parent, attached or not. It's kept apart, since larger nodes
+// would slow every path. `links` tells the proofs which nodes are attached to their parents.
 pub type Tree {
   pub readonly nodes: List<Node> = [],
   vacant: List<NodeId> = [],
+  dependents: List<Size> = [],
   pub readonly links: ProofOnly<Forest> = proof_only(Forest.new()),
 }
   claim @nodes.size <= 1 << 32 and are_vacant(@nodes, @vacant)
@@ -76,7 +77,13 @@ fn Tree.insert(edit self, take node: Node) -> NodeId {
   }
 
   id = @vacant.pop() else u32.of(@nodes.size) else counter_is_full()
-  if id < @nodes.size { @nodes[id] = node } else { @nodes.push(node) }
+  if id < @nodes.size {
+    @nodes[id] = node
+  } else {
+    @nodes.push(node)
+    @dependents.push(0)
+  }
+
   proof totals_after_inserting(@nodes, old @nodes, @links, id)
   id
 }
@@ -120,7 +127,7 @@ internal fn Tree.erase(edit self, root: NodeId, edit disk: BlockStore) {
     spec (before, queue) = (@nodes, waiting)
     proof queue_has_next(@nodes, old @nodes, @links, root, waiting, id)
     prove @nodes[id].parent is not none
-    match destroy(edit @nodes, edit @vacant, id) {
+    match destroy(edit @nodes, edit @vacant, edit @dependents, id) {
       :file(chain) => disk.release(chain)
       :folder(children) => push_children(edit waiting, children)
       :stub | :erased => panic("a node is only erased once")
@@ -145,23 +152,33 @@ internal fn Tree.erase(edit self, root: NodeId, edit disk: BlockStore) {
 }
 
 // Takes a node's body, and leaves a stub if anything depends on it.
-fn destroy(edit nodes: List<Node>, edit vacant: List<NodeId>, id: NodeId) -> Body {
+fn destroy(
+  edit nodes: List<Node>,
+  edit vacant: List<NodeId>,
+  edit dependents: List<Size>,
+  id: NodeId,
+) -> Body {
   edit node = nodes[id]
   node.size = 0
   node.blocks = 0
   body = replace(edit node.body, :stub)
-  drop_stubs(edit nodes, edit vacant, id)
+  drop_stubs(edit nodes, edit vacant, edit dependents, id)
   body
 }
 
 // Erases this node if it's a stub that nothing depends on, and then those above it in the same way.
-fn drop_stubs(edit nodes: List<Node>, edit vacant: List<NodeId>, lowest: NodeId) {
+fn drop_stubs(
+  edit nodes: List<Node>,
+  edit vacant: List<NodeId>,
+  edit dependents: List<Size>,
+  lowest: NodeId,
+) {
   var id = lowest
-  while nodes[id].body is :stub and nodes[id].dependents == 0 {
+  while nodes[id].body is :stub and dependents[id] == 0 {
     parent = nodes[id].parent else panic("a home folder is never erased")
     nodes[id] = Node { body: :erased }
     vacant.push(id)
-    nodes[parent].dependents -= 1
+    dependents[parent] -= 1
     id = parent
   }
 }
@@ -211,8 +228,8 @@ internal fn Tree.attach(edit self, id: NodeId, spot: Spot) {
   proof no_more_blocks_than_bytes(@nodes, @links, id, @nodes.size)
   :folder(children) = edit @nodes[spot.folder].body else panic("a spot is in a folder")
   if children.get_or_insert(spot.name, id) != id { panic("the spot is vacant") }
-  if @nodes[id].parent is some(former) { @nodes[former].dependents -= 1 }
-  @nodes[spot.folder].dependents += 1
+  if @nodes[id].parent is some(former) { @dependents[former] -= 1 }
+  @dependents[spot.folder] += 1
   @nodes[id].parent = spot.folder
   @nodes[id].name = spot.name
   (size, blocks) = (@nodes[id].size, @nodes[id].blocks)
@@ -560,7 +577,7 @@ internal fn Tree.put_back(edit self, home: NodeId, id: NodeId, number: Int) {
   name = @vacant_name(folder, id, number)
   spec before = @links
   @attach(id, Spot { folder, name })
-  drop_stubs(edit @nodes, edit @vacant, former)
+  drop_stubs(edit @nodes, edit @vacant, edit @dependents, former)
   prove every other: NodeId {
     if before.top(other) == id { @links.contains(id, other) }
   } by {
