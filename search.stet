@@ -2,14 +2,16 @@
 //
 // The search follows the path down from a home folder, and notes each folder that it passes. A loss
 // only needs a look if it left one of those, and then the path is followed on down inside it. So no
-// loss's own path is built, and nothing is visited in a loss but what's on the path.
+// loss's own path is built, and nothing is visited in a loss but what's on the path. No folder
+// lists a stub, so those are reached from below, by the losses that need them.
 part proofs/search
 
 import ./problem { Problem }
 import ./tree { Node, NodeId, Spot, Tree }
 
 // `depths` has the folders that have been passed, each with the number of names that lead to it.
-pub type Search { pub readonly names: List<Str>, depths: Map<NodeId, Size> }
+// `judged` has the stubs that have been looked at. Those that are on the path are in `depths` too.
+pub type Search { pub readonly names: List<Str>, depths: Map<NodeId, Size>, judged: Set<NodeId> }
 
 // A node that has the path, and the path to it from the top of its loss.
 pub data Found { node: NodeId, inner: Text }
@@ -26,13 +28,13 @@ internal fn Search.new(files: Tree, home: NodeId, path: Str) -> Search fails Pro
   }
 
   tree.check_names(path)
-  var search = Search { names: tree.split_names(path), depths: Map() }
+  var search = Search { names: tree.split_names(path), depths: Map(), judged: Set() }
   _ = search.descend(files, home, 0, proof_only(home))
   search
 }
 
-// Returns what has the path in the loss whose node is `root`. The folder that a loss remembers is
-// live or in a newer loss, so a student's losses have to be visited newest first.
+// Returns what has the path in the loss whose node is `root`. Past any stubs, the folder above a
+// loss is live or in a newer loss, so a student's losses have to be visited newest first.
 internal fn Search.visit(edit self, files: Tree, root: NodeId, home: ProofOnly<NodeId>) -> Found? {
   proved require files.is_detached(root) and @is_true(files, home)
   proved require files.former_top(root) is some(top) and @has_passed(files, home, top)
@@ -45,12 +47,39 @@ internal fn Search.visit(edit self, files: Tree, root: NodeId, home: ProofOnly<N
   claim if result is some(found) { tree.node_at(files.nodes, root, found.inner) == found.node }
 
   folder = files.nodes[root].parent else panic("a home folder is never detached")
+  @pass_stubs(files, folder)
   proof enters_from_folder(self, files, home, root, folder)
-  depth = try @depths.get(folder)
-  if files.nodes[root].name != @names[depth] { return none }
-  node = try @descend(files, root, depth + 1, home)
-  proof joined_names_lead_there(files.nodes, root, @names, depth + 1, @names.size)
-  Found { node, inner: @names[depth + 1..].join("/") }
+  depth = try @depth_of(files, root)
+  node = try @descend(files, root, depth, home)
+  proof joined_names_lead_there(files.nodes, root, @names, depth, @names.size)
+  Found { node, inner: @names[depth..].join("/") }
+}
+
+// Returns how many names lead to a node, if its parent has been passed and it has the next name.
+fn Search.depth_of(self, files: Tree, id: NodeId) -> Size? {
+  depth = try @depths.get(try files.nodes[id].parent)
+  if files.nodes[id].name == @names[depth] { depth + 1 } else { none }
+}
+
+// If a loss's folder is a stub, notes whether it's on the path, by way of the stubs above it.
+fn Search.pass_stubs(edit self, files: Tree, folder: NodeId) {
+  var stubs = List<NodeId>(), id = folder
+  while files.nodes[id].body is :stub and not @judged.has(id) {
+    // The lower half are too deep to be on the path. Stopping here keeps a short search from
+    // climbing a long way, and judging that many keeps each loss from making the same climb.
+    if stubs.size == 2 * @names.size {
+      @judged.extend(stubs[..@names.size])
+      return
+    }
+
+    stubs.push(id)
+    id = files.nodes[id].parent else panic("a home folder is never erased")
+  }
+
+  for stub in reverse stubs {
+    if @depth_of(files, stub) is some(depth) and depth < @names.size { @depths[stub] = depth }
+    @judged.add(stub)
+  }
 }
 
 // Follows the rest of the path from a node that its first `depth` names lead to.
