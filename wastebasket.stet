@@ -666,3 +666,13 @@ fn Volume.take_out(edit self, seat: Size, id: LossId, root: NodeId, node: NodeId
   @tree.take_back(home, root, node, id)
   proof other_losses_are_untouched(old self, self, home, root)
 }
+
+// Destroys a loss, with all that's still in it, and frees its blocks. This can't be undone. The
+// result is the loss as `losses` showed it. What was lost from a folder earlier is its own loss,
+// and stays listed under the same path.
+pub fn Volume.throw_away(edit self, student: Str, id: LossId) -> ignorable Loss fails Problem {
+  tombstone = @baskets.remove(@seat_of(student), id) else fail :not_restorable
+  loss = describe(@tree, student, id, tombstone)
+  @tree.erase(tombstone.node, edit @disk)
+  loss
+}

@@ -1,9 +1,9 @@
 // Looking inside a loss, finding a path's versions, and taking back a part.
 import wastebasket { Entry, Loss, LossId, Version, Volume }
 
-const monday = Moment.from_seconds(1_799_020_800)
+pub const monday = Moment.from_seconds(1_799_020_800)
 
-fn classroom() -> Volume {
+pub fn classroom() -> Volume {
   var volume = Volume.new(10, block_size: 4)
   volume.enroll("ann")
   volume.enroll("bo")
@@ -11,7 +11,7 @@ fn classroom() -> Volume {
 }
 
 // Ann's art has 15 bytes in 5 blocks.
-fn with_art() -> Volume {
+pub fn with_art() -> Volume {
   var volume = classroom()
   volume.make_folders("ann", "art/studies")
   volume.write("ann", "art/heron.png", "heron", monday)
@@ -21,13 +21,13 @@ fn with_art() -> Volume {
 }
 
 // Her art is loss 1.
-fn with_lost_art() -> Volume {
+pub fn with_lost_art() -> Volume {
   var volume = with_art()
   volume.delete("ann", "art", monday)
   volume
 }
 
-fn names(entries: [Entry]) -> List<Text> { entries.map(entry => entry.name) }
+pub fn names(entries: [Entry]) -> List<Text> { entries.map(entry => entry.name) }
 
 test "a deleted folder can be listed and read where it lies" {
   volume = with_lost_art()
@@ -62,7 +62,7 @@ test "an earlier loss is its own, and isn't inside the folder that it left" {
 }
 
 // Returns loss 1 as Ann's list shows it, when this much of her art is left.
-fn lost_art(size: Size, blocks: Size) -> Loss {
+pub fn lost_art(size: Size, blocks: Size) -> Loss {
   Loss {
     id: 1,
     student: "ann",
