@@ -1,3 +1,5 @@
+import random
+
 const monday = Moment.from_seconds(1_799_020_800)
 
 // Returns a volume with blocks of 4 bytes, where Ann and Bo each have a folder called art.
@@ -309,4 +311,32 @@ test "one student's long folder name doesn't multiply the cost of another's save
   listed = volume.losses("bo").sum(loss => loss.path.size)
   purged = volume.paint("ann", "heron", 1).sum(path => path.size)
   expect max(listed, purged) <= 51 * 4096
+}
+
+test "nothing is kept of a folder that was thrown away, but what a listed loss needs" (seed: u32) {
+  var rng = random.new(seed), volume = classroom(8)
+  for _ in 0..200 {
+    folder = List.filled_by(rng.between(1, 4), _ => ["art", "oil"][rng.below(2)]).join("/")
+    id = rng.choice(volume.losses("ann"))?.id else 0
+    {
+      match rng.below(8) {
+        0..=2 => {
+          volume.make_folders("ann", folder)
+          volume.scrap("ann", "{folder}/draft", 1)
+        }
+        3 | 4 => { volume.delete("ann", folder, monday) }
+        5 | 6 => { volume.throw_away("ann", id) }
+        else => {
+          _ = volume.restore_part("ann", id, ["", "oil"][rng.below(2)])
+        }
+      }
+    } catch problem {
+      expect problem is :missing | :not_a_folder | :not_restorable | :no_room(_)
+    }
+
+    nodes = volume.tree.nodes
+    for at, node in nodes {
+      if node.body is :stub { expect nodes.any(other => other.parent == u32(at)) }
+    }
+  }
 }

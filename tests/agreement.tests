@@ -63,7 +63,7 @@ fn take_step(edit volume: Volume, edit model: Model, edit rng: Rng, student: Tex
     return
   }
 
-  succeeded = match rng.below(25) {
+  succeeded = match rng.below(27) {
     0..=3 =>
       agree(() => volume.make_folders(student, path), () => model.make_folders(student, path))
     4..=11 => {
@@ -84,6 +84,7 @@ fn take_step(edit volume: Volume, edit model: Model, edit rng: Rng, student: Tex
       () => volume.restore_part(student, id, inner),
       () => model.restore_part(student, id, inner),
     )
+    24 | 25 => agree(() => volume.throw_away(student, id), () => model.throw_away(student, id))
     else => agree(() => volume.enroll(student), () => model.enroll(student))
   }
 

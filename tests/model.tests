@@ -20,6 +20,7 @@ pub data Model {
   block_size: Int,
   live: List<Item> = [],
   discarded: List<Discarded> = [],
+  thrown_away: List<Discarded> = [],  // These only say where an earlier loss's folder was.
   item_count: Int = 0,
   loss_count: Int = 0,
 }
@@ -181,7 +182,7 @@ pub fn Model.path_of(self, loss: Discarded) -> List<Text> {
     return parent.path + loss.items[0].path
   }
 
-  for outer in @discarded {
+  for outer in @discarded + @thrown_away {
     parent = outer.items.first_where(item => item.identity == loss.parent) else continue
     return parent_of(@path_of(outer)) + parent.path + loss.items[0].path
   }
@@ -286,6 +287,13 @@ pub fn Model.restore_part(edit self, student: Str, id: Int, text: Str) -> Text f
   items = inside.lift(path)
   @discarded[at].items.retain(item => not items.any(taken => taken.identity == item.identity))
   @put_back(items, remembered, id)
+}
+
+pub fn Model.throw_away(edit self, student: Str, id: Int) -> Loss fails Problem {
+  at = @position_of(student, id)
+  loss = @describe(@discarded[at])
+  @thrown_away.push(@discarded.remove(at))
+  loss
 }
 
 fn Model.put_back(edit self, items: [Item], remembered: [Text], id: Int) -> Text {
