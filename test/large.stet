@@ -156,6 +156,65 @@ fn many_losses_on_a_long_path() {
   check(elapsed < 10s, "a long path doesn't slow each loss")
 }
 
+// A glance at the earlier losses for each folder would be 10^10 steps.
+fn throwing_away_folders() {
+  var volume = volume_for_ann(1_000_000, 16)
+  volume.make_folders("ann", "art")
+  for n in 0..1_000_000 { volume.write("ann", "art/{n}", "hi", now) }
+  id = volume.delete("ann", "art", now)
+  timed("throw away a folder of 1,000,000 files", () => { volume.throw_away("ann", id) })
+  check(volume.free_blocks() == 1_000_000, "throwing away frees every block")
+
+  volume.make_folders("ann", "a")
+  for _ in 0..=100_000 { volume.write("ann", "a/wren", "brown", now) }
+  for _ in 1..100_000 {
+    volume.make_folders("ann", "b")
+    volume.move("ann", "a", "b/a", now)
+    volume.delete("ann", "b/a", now)
+    volume.move("ann", "b", "a", now)
+  }
+
+  last = volume.delete("ann", "a", now)
+  elapsed = timed("throw away 100,000 folders that are each above 100,000 earlier losses", () => {
+    for n in 0..100_000 { volume.throw_away("ann", last - n) }
+  })
+
+  check(elapsed < 20s, "other losses don't slow throwing one away")
+  check(volume.versions("ann", "{"a/".repeat(100_000)}wren").size == 100_000, "they're all kept")
+}
+
+// Climbing through those folders for each search, or for each loss, would be 10^9 steps or more.
+fn losses_under_folders_that_were_thrown_away() {
+  var volume = volume_for_ann(10_000, 16)
+  for n in 0..10_000 {
+    volume.make_folders("ann", "art/{n}")
+    volume.write("ann", "art/{n}/wren", "brown", now)
+    volume.delete("ann", "art/{n}/wren", now)
+  }
+
+  folder = "a/".repeat(1_000_000)
+  volume.make_folders("ann", folder)
+  volume.move("ann", "art", "{folder}art", now)
+  id = volume.delete("ann", "a", now)
+  timed("throw away a path of 1,000,000 folders", () => { volume.throw_away("ann", id) })
+  elapsed = timed("search the 10,000 losses under it", () => {
+    check(volume.versions("ann", "{folder}art/7/wren").size == 1, "one is found")
+    check(volume.versions("ann", "a/".repeat(400_000)).is_empty(), "a folder isn't")
+  })
+
+  check(elapsed < 10s, "a long path doesn't slow each loss")
+  for n in 2..=10_000 { volume.throw_away("ann", n) }
+  timed("search for a short path 100,000 times, with one of them left", () => {
+    deadline = Clock.monotonic() + 10s
+    for _ in 0..100_000 {
+      check(volume.versions("ann", "a/wren").is_empty(), "nothing is found")
+      check(Clock.monotonic() < deadline, "what was thrown away doesn't slow finding")
+    }
+  })
+
+  check(volume.restore("ann", 1) == "{folder}art/0/wren", "it comes back")
+}
+
 fn many_versions() {
   var volume = volume_for_ann(500_001, 16)
   timed("save over one file 1,000,000 times, purging half", () => {
@@ -219,6 +278,8 @@ fn main() {
   deep_tree()
   versions_on_a_long_path()
   many_losses_on_a_long_path()
+  throwing_away_folders()
+  losses_under_folders_that_were_thrown_away()
   many_versions()
   many_students()
   large_paintings()
