@@ -47,7 +47,7 @@ internal fn Search.visit(edit self, files: Tree, root: NodeId, home: ProofOnly<N
   claim if result is some(found) { tree.node_at(files.nodes, root, found.inner) == found.node }
 
   folder = files.nodes[root].parent else panic("a home folder is never detached")
-  @pass_stubs(files, folder)
+  @pass_stubs(files, folder, home)
   proof enters_from_folder(self, files, home, root, folder)
   depth = try @depth_of(files, root)
   node = try @descend(files, root, depth, home)
@@ -62,12 +62,21 @@ fn Search.depth_of(self, files: Tree, id: NodeId) -> Size? {
 }
 
 // If a loss's folder is a stub, notes whether it's on the path, by way of the stubs above it.
-fn Search.pass_stubs(edit self, files: Tree, folder: NodeId) {
+fn Search.pass_stubs(edit self, files: Tree, folder: NodeId, home: ProofOnly<NodeId>) {
+  proved require tree.is_folder_in(files.nodes, files.anchor(folder)) and @is_true(files, home)
+  proved require @has_passed(files, home, files.links.top(files.anchor(folder)))
+  claim never panics
+  claim @is_true(files, home) and @has_all_of(old self) and @has_judged(files, home, folder)
+
   var stubs = List<NodeId>(), id = folder
   while files.nodes[id].body is :stub and not @judged.has(id) {
+    invariant identical(self, old self) and files.anchor(id) == files.anchor(folder)
+    invariant leads_up(files.nodes, folder, stubs, id)
+
     // The lower half are too deep to be on the path. Stopping here keeps a short search from
     // climbing a long way, and judging that many keeps each loss from making the same climb.
     if stubs.size == 2 * @names.size {
+      proof lower_stubs_are_too_deep(files.nodes, home, @names, folder, stubs, id)
       @judged.extend(stubs[..@names.size])
       return
     }
@@ -76,7 +85,11 @@ fn Search.pass_stubs(edit self, files: Tree, folder: NodeId) {
     id = files.nodes[id].parent else panic("a home folder is never erased")
   }
 
-  for stub in reverse stubs {
+  for at, stub in reverse stubs {
+    invariant @is_true(files, home) and @has_all_of(old self)
+    invariant @has_judged(files, home, if at < stubs.size { stubs[at] } else { id })
+
+    proof follows_its_parent(self, files, home, stub)
     if @depth_of(files, stub) is some(depth) and depth < @names.size { @depths[stub] = depth }
     @judged.add(stub)
   }
@@ -138,15 +151,25 @@ pub spec fn Search.finds(self, files: Tree, home: NodeId, id: NodeId) -> Bool {
   has_path(files.nodes, home, @names, @names.size, id)
 }
 
-// Each folder that has been noted is on the path, at that depth.
+// Each folder that has been noted is on the path, at that depth, and no stub was misjudged.
 pub spec fn Search.is_true(self, files: Tree, home: NodeId) -> Bool {
   files.is_home(home)
     and (every name in @names { not name.is_empty() and not name.has('/') })
+    and (every id: NodeId {
+      if @judged.has(id) { @has_judged(files, home, id) }
+    })
     and every id: NodeId {
       if @depths.get(id) is some(depth) {
         depth < @names.size and has_path(files.nodes, home, @names, depth, id)
       }
     }
+}
+
+// If this folder or stub is on the path, it has been noted.
+pub spec fn Search.has_judged(self, files: Tree, home: NodeId, id: NodeId) -> Bool {
+  every depth in 0..@names.size {
+    if has_path(files.nodes, home, @names, depth, id) { @depths.has(id) }
+  }
 }
 
 // Each folder that's on the path, in this home or loss, has been noted.

@@ -3,7 +3,7 @@
 // A node is discarded by taking it out of its folder. Nothing under it is visited, and it keeps its
 // name and its link to that folder, so its path goes on following the folders above it. If one of
 // those is erased, it leaves a stub, which has just its name and its own link.
-part tree_terms, proofs/tree_erasing, proofs/tree_paths, proofs/tree_totals
+part tree_terms, proofs/tree_erasing, proofs/tree_paths, proofs/tree_stubs, proofs/tree_totals
 
 import ./blocks { BlockStore, Chain, max_disk_size }
 import ./forest { Forest }
@@ -28,16 +28,20 @@ pub data Spot { folder: NodeId, name: Str }
 
 // `vacant` lists the nodes that were erased, whose ids can be used again. `dependents` says how
 // many nodes have each one as their parent, attached or not. It's kept apart, since larger nodes
-// would slow every path. `links` tells the proofs which nodes are attached to their parents.
+// would slow every path. `links` tells the proofs which nodes are attached to their parents, and
+// `anchors` which folder is the nearest above each stub.
 pub type Tree {
   pub readonly nodes: List<Node> = [],
   vacant: List<NodeId> = [],
   dependents: List<Size> = [],
   pub readonly links: ProofOnly<Forest> = proof_only(Forest.new()),
+  pub readonly anchors: ProofOnly<List<NodeId>> = proof_only(List<NodeId>()),
 }
   claim @nodes.size <= 1 << 32 and are_vacant(@nodes, @vacant)
   claim are_linked(@nodes, @links)
   claim have_parents(@nodes)
+  claim are_counted(@nodes, @dependents)
+  claim are_anchored(@nodes, @anchors)
   claim have_true_totals(@nodes, @links)
   claim every node in @nodes { is_measured(node) }
   claim file_total(@nodes, :bytes) <= max_disk_size
@@ -84,6 +88,7 @@ fn Tree.insert(edit self, take node: Node) -> NodeId {
     @dependents.push(0)
   }
 
+  proof counts_after_inserting(@nodes, @dependents, old @nodes, old @dependents, id)
   proof totals_after_inserting(@nodes, old @nodes, @links, id)
   id
 }
@@ -91,7 +96,7 @@ fn Tree.insert(edit self, take node: Node) -> NodeId {
 // Destroys a detached node and all that's under it, and frees their blocks. The folders that are on
 // another detached node's path are left as stubs.
 internal fn Tree.erase(edit self, root: NodeId, edit disk: BlockStore) {
-  proved require are_stored_on(@nodes, disk) and @is_detached(root)
+  proved require are_stored_on(@nodes, disk) and @is_detached(root) and @former_top(root) != root
   claim never panics
   claim are_stored_on(@nodes, disk) and keeps_contents(@nodes, disk, old disk)
   claim disk.block_size == old disk.block_size and disk.block_count == old disk.block_count
@@ -103,7 +108,18 @@ internal fn Tree.erase(edit self, root: NodeId, edit disk: BlockStore) {
     if (old @links).top(id) == root {
       not is_node(@nodes, id)
     } else {
-      is_untouched(@nodes, old @nodes, id) and @links.top(id) == (old @links).top(id)
+      (is_untouched(@nodes, old @nodes, id)
+          or (is_stub(old @nodes, id) and not is_in_use(@nodes, id)))
+        and @links.top(id) == (old @links).top(id)
+    }
+  }
+
+  // What remembered one of its folders keeps its path, which now goes by the folder above the root.
+  claim keeps_paths(@nodes, old @nodes)
+  claim every id: NodeId {
+    if @is_detached(id) {
+      @former_top(id)
+        == (old self).former_top(if (old self).former_top(id) == root { root } else { id })
     }
   }
 
@@ -113,6 +129,8 @@ internal fn Tree.erase(edit self, root: NodeId, edit disk: BlockStore) {
   var next: NodeId? = root, waiting = List<NodeId>()
   while next is some(id) {
     invariant are_stored_on(@nodes, disk) and keeps_contents(@nodes, disk, old disk)
+    invariant is_tidy(@nodes, @vacant, @dependents) and keeps_paths(@nodes, old @nodes)
+    invariant next is not none or waiting.is_empty()
     invariant is_erasing(@nodes, old @nodes, @links, root)
     invariant is_queue(@nodes, old @nodes, @links, root, queued(waiting, next))
 
@@ -141,6 +159,8 @@ internal fn Tree.erase(edit self, root: NodeId, edit disk: BlockStore) {
 
   proof queue_ends(@nodes, old @nodes, @links, root)
   proof total_of_nothing(@nodes, @links, :blocks, root, @nodes.size)
+  @anchors = proof_only((old self).anchors_without(root))
+  proof anchored_after_erasing(@nodes, old self, root)
   @links = proof_only(@links.erased(root))
   proof linked_after_erasing(@nodes, @links, old @nodes, old @links, root)
   proof totals_after_erasing(@nodes, @links, old @nodes, old @links, root)
@@ -158,10 +178,20 @@ fn destroy(
   edit dependents: List<Size>,
   id: NodeId,
 ) -> Body {
+  proved require is_tidy(nodes, vacant, dependents)
+  proved require is_node(nodes, id) and nodes[id].parent is not none
+  claim never panics
+  claim is_tidy(nodes, vacant, dependents) and keeps_paths(nodes, old nodes)
+  claim identical(result, (old nodes)[id].body) and not is_node(nodes, id)
+  claim only_drops_stubs(nodes, old nodes, id) and live_blocks(nodes) == live_blocks(old nodes)
+  claim file_total(nodes, :blocks) == file_total(old nodes, :blocks) - (old nodes)[id].own(:blocks)
+  claim file_total(nodes, :bytes) <= file_total(old nodes, :bytes)
+
   edit node = nodes[id]
   node.size = 0
   node.blocks = 0
   body = replace(edit node.body, :stub)
+  proof counts_after_relinking(nodes, dependents, old nodes, dependents, id)
   drop_stubs(edit nodes, edit vacant, edit dependents, id)
   body
 }
@@ -173,12 +203,23 @@ fn drop_stubs(
   edit dependents: List<Size>,
   lowest: NodeId,
 ) {
+  proved require is_tidy(nodes, vacant, dependents) and lowest < nodes.size
+  claim never panics
+  claim is_tidy(nodes, vacant, dependents) and only_drops_stubs(nodes, old nodes, none)
+  claim have_same_totals(nodes, old nodes)
+
   var id = lowest
   while nodes[id].body is :stub and dependents[id] == 0 {
+    invariant is_tidy(nodes, vacant, dependents) and only_drops_stubs(nodes, old nodes, none)
+    invariant have_same_totals(nodes, old nodes) and id < nodes.size
+
+    spec (before, counts) = (nodes, dependents)
+    proof parents_are_counted(nodes, dependents)
     parent = nodes[id].parent else panic("a home folder is never erased")
     nodes[id] = Node { body: :erased }
     vacant.push(id)
     dependents[parent] -= 1
+    proof counts_after_relinking(nodes, dependents, before, counts, id)
     id = parent
   }
 }
@@ -225,6 +266,7 @@ internal fn Tree.attach(edit self, id: NodeId, spot: Spot) {
 
   proof folder_leads_up(self, spot.folder, none)
   proof totals_fit_the_disk(self)
+  proof parents_are_counted(@nodes, @dependents)
   proof no_more_blocks_than_bytes(@nodes, @links, id, @nodes.size)
   :folder(children) = edit @nodes[spot.folder].body else panic("a spot is in a folder")
   if children.get_or_insert(spot.name, id) != id { panic("the spot is vacant") }
@@ -235,6 +277,7 @@ internal fn Tree.attach(edit self, id: NodeId, spot: Spot) {
   (size, blocks) = (@nodes[id].size, @nodes[id].blocks)
   add_to_totals(edit @nodes, spot.folder, none, size, blocks, @links)
   @links = proof_only(@links.attached(id, spot.folder))
+  proof counts_after_relinking(@nodes, @dependents, old @nodes, old @dependents, id)
   proof totals_after_attaching(@nodes, @links, old @nodes, old @links, id, spot.folder)
   prove every other: NodeId {
     @links.top(other)
@@ -260,6 +303,7 @@ internal fn Tree.detach(edit self, id: NodeId, root: NodeId? = none) {
   (size, blocks) = (@nodes[id].size, @nodes[id].blocks)
   add_to_totals(edit @nodes, folder, root, -size, -blocks, @links)
   @links = proof_only(@links.detached(id))
+  proof counts_after_relinking(@nodes, @dependents, old @nodes, @dependents, id)
   proof totals_after_detaching(@nodes, @links, old @nodes, old @links, id, folder)
   prove every other: NodeId {
     @links.top(other) == if (old @links).contains(id, other) { id } else { (old @links).top(other) }
@@ -450,10 +494,10 @@ fn Tree.open_folder(edit self, spot: Spot) -> NodeId? {
 
 // Returns the nodes from just below a home folder down to this one.
 fn Tree.lineage(self, id: NodeId) -> List<NodeId> {
-  proved require is_node(@nodes, id)
+  proved require is_in_use(@nodes, id)
   claim never panics
   claim if @is_live(id) { leads_down(@links, @links.top(id), result, id) }
-  claim every step in result { is_node(@nodes, step) and @nodes[step].parent is not none }
+  claim every step in result { is_in_use(@nodes, step) and @nodes[step].parent is not none }
   claim if @is_live(id) {
     every outer: NodeId {
       @links.contains(outer, id) == (result.has(outer) or outer == @links.top(id))
@@ -462,7 +506,7 @@ fn Tree.lineage(self, id: NodeId) -> List<NodeId> {
 
   var ids = List<NodeId>(), at = id
   while @nodes[at].parent is some(parent) {
-    invariant is_node(@nodes, at) and if ids.is_empty() { at == id } else { ids[0] == id }
+    invariant is_in_use(@nodes, at) and if ids.is_empty() { at == id } else { ids[0] == id }
     invariant if @is_live(id) {
       @links.top(at) == @links.top(id) and every outer: NodeId {
         @links.contains(outer, id) == (ids.has(outer) or @links.contains(outer, at))
@@ -516,7 +560,7 @@ internal fn Tree.shortened_path_of(self, id: NodeId, limit: Size) -> Text {
   // A character has at most 4 bytes, so a name that's cut here is still too long to be shown whole.
   var names = List<Str>(), size = -1, at = id
   while size <= limit and @nodes[at].parent is some(parent) {
-    invariant is_node(@nodes, at)
+    invariant is_in_use(@nodes, at)
 
     name = @nodes[at].name.last_bytes(limit + 4)
     names.push(name)
@@ -546,10 +590,10 @@ internal fn Tree.put_back(edit self, home: NodeId, id: NodeId, number: Int) {
   claim @keeps_all_of(old self) and has_same_files(@nodes, old @nodes)
   claim live_blocks(@nodes) == live_blocks(old @nodes) + (old @nodes)[id].blocks
 
-  claim @has_same_under(old self, id)
+  claim @has_same_under(old self, id) and @keeps_anchors(old self, id)
 
   // If its folder is still live, it goes there, and under its own name unless that's taken.
-  claim if (old self).former_top(id) == home and (old @nodes)[id].parent is some(folder) {
+  claim if (old @nodes)[id].parent is some(folder) and (old @links).top(folder) == home {
     @links.parent(id) == folder
       and if child_of(old @nodes, folder, (old @nodes)[id].name) is none {
         @nodes[id].name == (old @nodes)[id].name
@@ -577,7 +621,7 @@ internal fn Tree.put_back(edit self, home: NodeId, id: NodeId, number: Int) {
   name = @vacant_name(folder, id, number)
   spec before = @links
   @attach(id, Spot { folder, name })
-  drop_stubs(edit @nodes, edit @vacant, edit @dependents, former)
+  @let_go_of(former)
   prove every other: NodeId {
     if before.top(other) == id { @links.contains(id, other) }
   } by {
@@ -585,11 +629,23 @@ internal fn Tree.put_back(edit self, home: NodeId, id: NodeId, number: Int) {
   }
 }
 
+// Drops the stubs that were only kept for a node which has left this one.
+fn Tree.let_go_of(edit self, former: NodeId) {
+  proved require former < @nodes.size
+  claim never panics
+  claim identical(@links, old @links) and identical(@anchors, old @anchors)
+  claim only_drops_stubs(@nodes, old @nodes, none) and have_same_totals(@nodes, old @nodes)
+
+  drop_stubs(edit @nodes, edit @vacant, edit @dependents, former)
+  proof dropping_keeps_the_tree(@nodes, old self)
+}
+
 // Takes a node from under the detached node `root`, and puts it back as if it had been discarded.
 internal fn Tree.take_back(edit self, home: NodeId, root: NodeId, id: NodeId, number: Int) {
   proved require @is_home(home) and @is_under(id, root) and id != root
   claim never panics except [counter_is_full]
   claim has_same_files(@nodes, old @nodes) and @has_same_under(old self, id)
+  claim @keeps_anchors(old self, id)
   claim live_blocks(@nodes) == live_blocks(old @nodes) + (old @nodes)[id].blocks
   claim @nodes[root].size == (old @nodes)[root].size - (old @nodes)[id].size
   claim @nodes[root].blocks == (old @nodes)[root].blocks - (old @nodes)[id].blocks
@@ -618,7 +674,7 @@ fn Tree.reopen_folders(edit self, home: NodeId, id: NodeId) -> NodeId {
   proved require @is_home(home) and @is_detached(id)
   claim @only_adds_folders(old self, home)
   claim is_folder_in(@nodes, result) and @links.top(result) == home
-  claim if (old self).former_top(id) == home {
+  claim if (old @nodes)[id].parent is some(former) and (old @links).top(former) == home {
     identical(self, old self) and @nodes[id].parent == result
   }
 

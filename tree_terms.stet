@@ -59,6 +59,15 @@ pub spec fn has_same_files(nodes: [Node], before: [Node]) -> Bool {
 }
 
 pub spec fn is_node(nodes: [Node], id: NodeId) -> Bool {
+  id < nodes.size and nodes[id].body is not :erased and nodes[id].body is not :stub
+}
+
+pub spec fn is_stub(nodes: [Node], id: NodeId) -> Bool {
+  id < nodes.size and nodes[id].body is :stub
+}
+
+// It's a file, a folder or a stub.
+pub spec fn is_in_use(nodes: [Node], id: NodeId) -> Bool {
   id < nodes.size and nodes[id].body is not :erased
 }
 
@@ -140,9 +149,45 @@ pub spec fn Tree.is_under(self, id: NodeId, root: NodeId?) -> Bool {
   if root is some(top) { @is_detached(top) and @links.top(id) == top } else { @is_live(id) }
 }
 
-// The home or the detached node that now holds the folder which this node remembers.
+// A stub's anchor is the nearest folder above it, and a folder is its own.
+spec fn anchor_of(nodes: [Node], anchors: [NodeId], id: NodeId) -> NodeId {
+  if is_stub(nodes, id) and id < anchors.size { anchors[id] } else { id }
+}
+
+pub spec fn Tree.anchor(self, id: NodeId) -> NodeId { anchor_of(@nodes, @anchors, id) }
+
+spec fn are_anchored(nodes: [Node], anchors: [NodeId]) -> Bool {
+  every id: NodeId {
+    if is_stub(nodes, id) {
+      id < anchors.size
+        and is_folder_in(nodes, anchors[id])
+        and nodes[id].parent is some(parent)
+        and anchors[id] == anchor_of(nodes, anchors, parent)
+    }
+  }
+}
+
+pub spec fn Tree.has_same_stubs(self, before: Tree) -> Bool {
+  identical(@anchors, before.anchors)
+    and every id: NodeId { is_stub(@nodes, id) == is_stub(before.nodes, id) }
+}
+
+// Each node but this one has the same nearest folder above it.
+pub spec fn Tree.keeps_anchors(self, before: Tree, but_for: NodeId) -> Bool {
+  every id: NodeId {
+    if id != but_for and is_node(before.nodes, id) and before.nodes[id].parent is some(parent) {
+      @anchor(parent) == before.anchor(parent)
+    }
+  }
+}
+
+// The home or the detached node that now holds the nearest folder above this node.
 pub spec fn Tree.former_top(self, id: NodeId) -> NodeId? {
-  if id < @nodes.size and @nodes[id].parent is some(parent) { @links.top(parent) } else { none }
+  if id < @nodes.size and @nodes[id].parent is some(parent) {
+    @links.top(@anchor(parent))
+  } else {
+    none
+  }
 }
 
 // A node is attached just where a folder has it, under its own name.
@@ -163,11 +208,36 @@ spec fn are_linked(nodes: [Node], links: Forest) -> Bool {
     }
 }
 
-// A folder outlives the nodes that remember it.
+// A folder, or else its stub, outlives the nodes that remember it.
 spec fn have_parents(nodes: [Node]) -> Bool {
   every node in nodes {
     if node.parent is some(parent) {
-      node.body is not :erased and is_folder_in(nodes, parent) and is_name(node.name)
+      node.body is not :erased
+        and (is_folder_in(nodes, parent) or is_stub(nodes, parent))
+        and is_name(node.name)
+    }
+  }
+}
+
+spec fn dependents_of(nodes: [Node], id: NodeId) -> Int { nodes.count(node => node.parent == id) }
+
+spec fn are_counted(nodes: [Node], dependents: [Size]) -> Bool {
+  opaque
+
+  claim if result { dependents.size == nodes.size }
+
+  dependents.size == nodes.size and every id: NodeId {
+    if id < nodes.size { dependents[id] == dependents_of(nodes, id) }
+  }
+}
+
+// Each node and stub that's left has the name and the parent that it had, and so the same path.
+pub spec fn keeps_paths(nodes: [Node], before: [Node]) -> Bool {
+  every id: NodeId {
+    if is_in_use(nodes, id) {
+      is_in_use(before, id)
+        and nodes[id].parent == before[id].parent
+        and nodes[id].name == before[id].name
     }
   }
 }
@@ -218,6 +288,7 @@ pub spec fn Tree.has_one_more(self, before: Tree, id: NodeId) -> Bool {
     and is_node(@nodes, id)
     and @nodes[id].parent is none
     and identical(@links, before.links)
+    and @has_same_stubs(before)
     and live_blocks(@nodes) == live_blocks(before.nodes) + @nodes[id].blocks
     and file_total(@nodes, :blocks) == file_total(before.nodes, :blocks) + @nodes[id].blocks
     and file_total(@nodes, :bytes) == file_total(before.nodes, :bytes) + @nodes[id].size
@@ -235,6 +306,7 @@ pub spec fn Tree.has_same_but_for(
   child: NodeId?,
 ) -> Bool {
   @nodes.size == before.nodes.size
+    and @has_same_stubs(before)
     and is_folder_in(@nodes, folder)
     and id < @nodes.size
     and @nodes[id].size == before.nodes[id].size
@@ -273,6 +345,7 @@ pub spec fn Tree.is_after_detaching(self, before: Tree, id: NodeId) -> Bool {
 // and all that's outside it is just as it was.
 pub spec fn Tree.changes_only(self, before: Tree, home: NodeId) -> Bool {
   has_same_files(@nodes, before.nodes)
+    and @has_same_stubs(before)
     and live_blocks(@nodes) == live_blocks(before.nodes)
     and every id: NodeId {
       @is_detached(id) == before.is_detached(id)

@@ -301,7 +301,7 @@ fn Volume.add_file(edit self, spot: Spot, contents: [u8]) {
 }
 
 // Destroys one loss for good. Any other loss that remembered a folder in it was an older one of the
-// same student's, and was purged first, which is how this proves what `erase` requires.
+// same student's, and was purged first.
 fn Volume.purge(edit self) -> Loss {
   proved require @baskets.blocks > 0
   claim never panics
@@ -309,6 +309,9 @@ fn Volume.purge(edit self) -> Loss {
   claim @only_purged(old self) and lacks_only(@baskets, old @baskets, [result])
   claim is_fair_purge(old @baskets, result, @baskets, @homes)
   claim @disk.free_count == old @disk.free_count + result.blocks
+  claim every node: NodeId {
+    if @tree.is_detached(node) { @tree.former_top(node) == (old @tree).former_top(node) }
+  }
 
   victim = @baskets.remove_victim()
   loss = describe(@tree, @homes.key_at(victim.seat), victim.id, victim.tombstone)

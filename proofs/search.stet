@@ -96,7 +96,7 @@ proof fn enters_from_folder(
   folder: NodeId,
 ) {
   require files.is_detached(root), files.nodes[root].parent == folder
-  require search.is_true(files, home), search.has_passed(files, home, files.links.top(folder))
+  require search.is_true(files, home), search.has_judged(files, home, folder)
   claim every id: NodeId {
     every count in 0..=search.names.size {
       if files.links.top(id) == root and has_path(files.nodes, home, search.names, count, id) {
@@ -119,5 +119,73 @@ proof fn enters_from_folder(
         folder,
       )
     }
+  }
+}
+
+// The stubs start at `folder`, each one's parent is the next, and the last one's is `end`.
+spec fn leads_up(nodes: [Node], folder: NodeId, stubs: [NodeId], end: NodeId) -> Bool {
+  (if stubs.is_empty() { end } else { stubs[0] }) == folder and every i, stub in stubs {
+    tree.is_stub(nodes, stub)
+      and nodes[stub].parent == if i + 1 < stubs.size { stubs[i + 1] } else { end }
+  }
+}
+
+// A stub's path has a name for it, and one for each stub above it.
+proof fn stub_is_deep(
+  nodes: [Node],
+  home: NodeId,
+  names: [[u8]],
+  folder: NodeId,
+  stubs: [NodeId],
+  end: NodeId,
+  at: Int,
+  depth: Int,
+) {
+  require leads_up(nodes, folder, stubs, end), not tree.is_stub(nodes, home), 0 <= at < stubs.size
+  decreases stubs.size - at
+  claim if has_path(nodes, home, names, depth, stubs[at]) { depth >= stubs.size - at }
+
+  if at + 1 < stubs.size {
+    stub_is_deep(nodes, home, names, folder, stubs, end, at + 1, depth - 1)
+  }
+}
+
+proof fn lower_stubs_are_too_deep(
+  nodes: [Node],
+  home: NodeId,
+  names: [[u8]],
+  folder: NodeId,
+  stubs: [NodeId],
+  end: NodeId,
+) {
+  require leads_up(nodes, folder, stubs, end),
+    not tree.is_stub(nodes, home),
+    stubs.size == 2 * names.size
+  claim every at in 0..names.size {
+    every depth in 0..names.size { not has_path(nodes, home, names, depth, stubs[at]) }
+  } by {
+    stub_is_deep(nodes, home, names, folder, stubs, end, at, depth)
+  }
+}
+
+// A node is only on the path just below where its parent was noted.
+proof fn follows_its_parent(search: Search, files: Tree, home: NodeId, id: NodeId) {
+  require search.is_true(files, home), id < files.nodes.size
+  claim every depth in 0..=search.names.size {
+    if files.nodes[id].parent is some(folder)
+        and search.has_judged(files, home, folder)
+        and has_path(files.nodes, home, search.names, depth, id) {
+      search.depths.get(folder) == depth - 1
+    }
+  } by {
+    parent = files.nodes[id].parent else id
+    has_one_depth(
+      files.nodes,
+      home,
+      search.names,
+      depth - 1,
+      search.depths.get(parent) else 0,
+      parent,
+    )
   }
 }

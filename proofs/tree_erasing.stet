@@ -1,11 +1,12 @@
 // Why `Tree.erase` visits each node under its root once, and no other.
 part of tree
 
-// Only nodes of this tree have been erased so far.
+// Only nodes of this tree have gone so far, and stubs.
 spec fn is_erasing(nodes: [Node], before: [Node], links: Forest, root: NodeId) -> Bool {
   nodes.size == before.size and every id: NodeId {
     is_untouched(nodes, before, id)
-      or (links.top(id) == root and id < nodes.size and is_blank(nodes[id]))
+      or (links.top(id) == root and id < nodes.size and not is_node(nodes, id))
+      or (is_stub(before, id) and is_blank(nodes[id]))
   }
 }
 

@@ -184,8 +184,12 @@ proof fn totals_after_erasing(
     links.is_erased(old_links, root)
   require is_erasing(nodes, before, old_links, root),
     every id: NodeId {
-      if old_links.top(id) == root and id < nodes.size { is_blank(nodes[id]) }
+      if old_links.top(id) == root and id < nodes.size {
+        not is_node(nodes, id) and nodes[id].size == 0 and nodes[id].blocks == 0
+      }
     }
+
+  require every node in before { is_measured(node) }
 
   claim have_true_totals(nodes, links)
 
