@@ -118,6 +118,7 @@ internal fn Baskets.remove(edit self, seat: Size, id: LossId) -> Tombstone? {
   claim never panics
   claim @seat_count() == (old self).seat_count()
     and @blocks == old @blocks - (result?.blocks else 0)
+  claim @weight(seat) == (old self).weight(seat) - (result?.blocks else 0)
   claim result == (old self).find(seat, id) and not @has(seat, id)
   claim @differs_only_at(old self, seat, id)
   claim if result is some(tombstone) { @moves_only(old self, tombstone.node, none) }

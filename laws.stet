@@ -10,6 +10,7 @@ type Call =
   | delete(Text, Text, Moment)
   | restore(Text, LossId)
   | restore_part(Text, LossId, Text)
+  | throw_away(Text, LossId)
 
 fn Volume.make(edit self, call: Call) fails Problem {
   claim if succeeds and call is :restore_part(student, id, inner) {
@@ -30,6 +31,7 @@ fn Volume.make(edit self, call: Call) fails Problem {
     :delete(student, path, now) => { @delete(student, path, now) }
     :restore(student, id) => { _ = @restore(student, id) }
     :restore_part(student, id, inner) => { _ = @restore_part(student, id, inner) }
+    :throw_away(student, id) => { @throw_away(student, id) }
   }
 }
 
@@ -125,6 +127,28 @@ fn Volume.what_is_seen_comes_back(
   restored = @restore_part(student, id, part) catch _ { return false }
   proof restored_work_reads_the_same(old self, self, student, node, restored, inner)
   (@read(student, "{restored}/{inner}") catch _ { return false }) == contents
+}
+
+// A student throws a loss away, and then the class does anything at all. Their list never has that
+// id again, so they can't restore it, look in it, take from it or find it.
+fn what_is_thrown_away_stays_gone(
+  edit volume: Volume,
+  student: Str,
+  id: LossId,
+  later: [Call],
+) -> Bool {
+  claim result
+
+  volume.throw_away(student, id) catch _ { return true }
+  for call in later {
+    invariant volume.homes.has(student) and id <= volume.baskets.last_id
+    invariant not volume.is_listed(student, id)
+
+    volume.make(call) catch _ {}
+  }
+
+  losses = volume.losses(student) catch _ { return false }
+  not losses.any(loss => loss.id == id)
 }
 
 // No path of one student's leads to anything that a path of another's does, or to discarded work.

@@ -674,6 +674,34 @@ fn Volume.take_out(edit self, seat: Size, id: LossId, root: NodeId, node: NodeId
 // result is the loss as `losses` showed it. What was lost from a folder earlier is its own loss,
 // and stays listed under the same path.
 pub fn Volume.throw_away(edit self, student: Str, id: LossId) -> ignorable Loss fails Problem {
+  claim never panics
+  claim if fails { identical(self, old self) }
+  claim succeeds == (old self).is_listed(student, id)
+  claim if succeeds {
+    result.id == id and result.student == student and (old self).is_true(result)
+  }
+
+  // It's gone with all that was in it, and just its blocks are freed.
+  claim not @is_listed(student, id) and if succeeds { id <= @baskets.last_id }
+  claim every node: NodeId {
+    tree.is_node(@tree.nodes, node)
+      == (tree.is_node(old @tree.nodes, node)
+        and (old @tree).links.top(node) != (old self).lost_node(student, id))
+  }
+
+  claim if succeeds { @disk.free_count == old @disk.free_count + result.blocks }
+  claim if succeeds and @homes.position(student) is some(seat) {
+    @baskets.weight(seat) == (old @baskets).weight(seat) - result.blocks
+  }
+
+  // Live work stays, and so does every other loss, with its whole path.
+  claim @only_purged(old self) and @keeps_live_work(old self, [])
+  claim if @homes.position(student) is some(seat) {
+    @baskets.differs_only_at(old @baskets, seat, id)
+  }
+
+  claim tree.keeps_paths(@tree.nodes, old @tree.nodes)
+
   tombstone = @baskets.remove(@seat_of(student), id) else fail :not_restorable
   loss = describe(@tree, student, id, tombstone)
   @tree.erase(tombstone.node, edit @disk)
