@@ -1,5 +1,5 @@
 # wastebasket
-A simulated classroom volume, held in memory, that keeps deleted and overwritten work in otherwise free blocks. Students list their losses and restore them, even after the folder has moved or vanished. They can also find the versions of a path, look inside a loss, and take back just a part of it. When a save needs room, the student whose discarded work occupies the most blocks loses their oldest item.
+A simulated classroom volume, held in memory, that keeps deleted and overwritten work in otherwise free blocks. Students list their losses and restore them, even after the folder has moved or vanished. They can also find the versions of a path, look inside a loss, take back just a part of it, or throw it away for good. When a save needs room, the student whose discarded work occupies the most blocks loses their oldest item.
 
 Add it to a Stet project with `stet add path/to/this/folder school/wastebasket`, and then:
 
@@ -64,6 +64,7 @@ That prints `Loss 2 has a finished heron`, `art/heron.png`, `Loss 1 has a sketch
 | `read_lost(student, id, inner)`, `list_lost(student, id, inner)` | Read and list inside a loss. The inner path starts at the loss, and an empty one means the loss itself. |
 | `restore(student, id)` | Brings a loss back and returns its path. It needs no room. |
 | `restore_part(student, id, inner)` | Does that for just one file or folder in a loss. The rest stays listed, and is no newer. |
+| `throw_away(student, id)` | Destroys a loss with all that's still in it, frees its blocks, and returns it as it was listed. **This can't be undone.** What was lost from a folder earlier is its own loss, and stays. |
 | `free_blocks()`, `discarded_blocks(student)` | Say how the blocks are used. |
 
 A refused call fails with a `Problem`, but a volume that the machine has no memory for ends the program. The package takes your word for who the student is. A save's `purged` has other students' paths, so tell each owner of theirs, and don't show them all to whoever saved. NOTES.md has the finer rules.
@@ -72,6 +73,8 @@ A refused call fails with a `Problem`, but a volume that the machine has no memo
 A file is a chain of blocks, as in FAT. Deleting unhooks one node from its folder and adds a fixed-size tombstone, and each folder keeps its total of blocks, so nothing under it is visited. The node keeps its link to its parent, which is how it follows a move. A tournament over the students finds the next to lose an item.
 
 Taking a part unhooks it from its loss in the same way, and then restores it. Finding versions follows the path down from the home folder and on into each loss that left a folder on it, so it glances at each of the student's losses, and visits nothing in them that's off the path.
+
+A folder can be thrown away while an earlier loss remembers it. Each folder on that loss's path then leaves a stub, which has only its name and its link to its parent, and takes no blocks. The links to each node are counted, so a stub goes with the last loss that needs it, and nothing has to look for those losses. Finding versions climbs through stubs from below, and never further than twice the number of names in the path.
 
 test/large.stet times these, on one core:
 
@@ -82,6 +85,7 @@ test/large.stet times these, on one core:
 | Finding, reading and taking back one of those files, once it's deleted | 1.5 µs |
 | Finding 500,000 versions of one file | 70 ms |
 | Purging the million files, inside the save that needs its room | 30 ms |
+| Throwing them away instead | 30 ms |
 | Purging from 100,000 students in one save | 35 ms |
 | Saving 8 GiB of paintings on a 1 GiB volume | 1.7 s |
 
@@ -91,7 +95,7 @@ These hold after any sequence of calls, on a volume of any shape.
 **Listed work comes back**
 - Lose a file or a folder by deleting it, saving over it or moving over it, and let the class make any calls at all. If `losses` still lists it, `restore` accepts it. Each file in it that you haven't taken back already reads byte for byte as it did, both inside the loss and at the path that's returned (laws.stet).
 - `losses` has every loss that the student can restore and no other, newest first, each with its true kind, size, blocks, cause and time.
-- Whatever is deleted or replaced goes on its student's list, with its cause and the caller's time. It only leaves when they restore it, or when a save purges it and says so.
+- Whatever is deleted or replaced goes on its student's list, with its cause and the caller's time. It only leaves when they restore it or throw it away, or when a save purges it and says so.
 - A folder is never purged while another loss remembers it. If a loss's folder is live, the loss goes back into it, wherever that has moved, and under its own name unless that's taken.
 
 **What you see in a loss is what you get back**
@@ -99,6 +103,12 @@ These hold after any sequence of calls, on a volume of any shape.
 - `restore_part` is accepted exactly when your loss has something at that path, and that comes back with all that's in it.
 - The rest keeps its id, cause and time, and each of its files and folders keeps its name, its folder and its bytes. Its size and blocks drop by just the part's. Every other loss stays as it was, and no other call changes a listed loss.
 - `versions` has one result for each of your losses that has the path or has something at it, and no other, newest first. Each inner path leads to that file or folder, whose kind, size and blocks are true. It's only refused for an unknown student, or a path with `.` or `..`.
+
+**What you throw away is gone for good**
+- `throw_away` is accepted exactly when the loss is on your list, and returns its true kind, size, blocks, cause and time.
+- Whatever calls follow, your list never has that id again (laws.stet), so you can't restore it, look in it, take from it or find it.
+- The files and folders that are still in it are destroyed, and no others. The free blocks rise by just its blocks, and your discarded blocks drop by as many.
+- Every other loss stays listed with its bytes, and each folder on its path keeps its name and its parent, even one that was thrown away.
 
 **Live work is safe**
 - A saved file reads back as it was given.
@@ -120,9 +130,9 @@ The rules are the claims in wastebasket.stet, in the terms of volume_terms.stet,
 
 ## What's only tested
 Examples, and random steps whose results and refusals are compared with a plain model (tests/), check the rest:
-- Where a part goes, where a loss goes when its folder is discarded too, and the name that either gets when its own is taken.
+- Where a part goes, where a loss goes when its folder is discarded too or was thrown away, and the name that either gets when its own is taken.
 - What `list` and `list_lost` return, that an inner path has single slashes, the path that a `Loss` shows, and the kind, size, cause and time of those in a save's `purged`.
 - That a valid `make_folders` is accepted, and makes its folders.
 - Which `Problem` a refused call fails with.
-- That a call adds nothing but what it was asked for.
-- That every call ends. test/large.stet also checks that deleting a million files is instant, whether they're in one folder or in many, that a million files in a loss don't slow finding or taking a part, and that a very long path doesn't slow listing, finding or purging.
+- That a call adds nothing but what it was asked for, and that no stub outlasts the losses that need it.
+- That every call ends. test/large.stet also checks that deleting a million files is instant, whether they're in one folder or in many, that a million files in a loss don't slow finding or taking a part, that a very long path doesn't slow listing, finding or purging, and that other losses don't slow throwing one away.
