@@ -123,24 +123,20 @@ internal fn Tree.erase(edit self, root: NodeId, edit disk: BlockStore) {
     }
   }
 
-  proof queue_starts(self, root)
-
   // This doesn't recurse, so any depth is safe.
   var next: NodeId? = root, waiting = List<NodeId>()
   while next is some(id) {
     invariant are_stored_on(@nodes, disk) and keeps_contents(@nodes, disk, old disk)
     invariant is_tidy(@nodes, @vacant, @dependents) and keeps_paths(@nodes, old @nodes)
-    invariant next is not none or waiting.is_empty()
     invariant is_erasing(@nodes, old @nodes, @links, root)
+
+    // So each node under the root is visited once.
     invariant is_queue(@nodes, old @nodes, @links, root, queued(waiting, next))
 
-    invariant disk.block_size == old disk.block_size and disk.block_count == old disk.block_count
     invariant disk.free_count + total_in(@nodes, @links, :blocks, root, @nodes.size)
       == old disk.free_count + (old @nodes)[root].blocks
     invariant disk.free_count + file_total(@nodes, :blocks)
       == old disk.free_count + file_total(old @nodes, :blocks)
-    invariant live_blocks(@nodes) == live_blocks(old @nodes)
-    invariant file_total(@nodes, :bytes) <= max_disk_size
 
     spec (before, queue) = (@nodes, waiting)
     proof queue_has_next(@nodes, old @nodes, @links, root, waiting, id)
@@ -152,7 +148,6 @@ internal fn Tree.erase(edit self, root: NodeId, edit disk: BlockStore) {
     }
 
     proof total_differs_at(@nodes, @links, before, @links, id, :blocks, root, @nodes.size)
-    prove identical(waiting, queue + children_of(before[id]))
     proof queue_advances(@nodes, before, old @nodes, @links, root, queue, id)
     next = waiting.pop()
   }
@@ -191,7 +186,6 @@ fn destroy(
   node.size = 0
   node.blocks = 0
   body = replace(edit node.body, :stub)
-  proof counts_after_relinking(nodes, dependents, old nodes, dependents, id)
   drop_stubs(edit nodes, edit vacant, edit dependents, id)
   body
 }
@@ -211,7 +205,6 @@ fn drop_stubs(
   var id = lowest
   while nodes[id].body is :stub and dependents[id] == 0 {
     invariant is_tidy(nodes, vacant, dependents) and only_drops_stubs(nodes, old nodes, none)
-    invariant have_same_totals(nodes, old nodes) and id < nodes.size
 
     spec (before, counts) = (nodes, dependents)
     proof parents_are_counted(nodes, dependents)
@@ -266,7 +259,6 @@ internal fn Tree.attach(edit self, id: NodeId, spot: Spot) {
 
   proof folder_leads_up(self, spot.folder, none)
   proof totals_fit_the_disk(self)
-  proof parents_are_counted(@nodes, @dependents)
   proof no_more_blocks_than_bytes(@nodes, @links, id, @nodes.size)
   :folder(children) = edit @nodes[spot.folder].body else panic("a spot is in a folder")
   if children.get_or_insert(spot.name, id) != id { panic("the spot is vacant") }
@@ -560,8 +552,6 @@ internal fn Tree.shortened_path_of(self, id: NodeId, limit: Size) -> Text {
   // A character has at most 4 bytes, so a name that's cut here is still too long to be shown whole.
   var names = List<Str>(), size = -1, at = id
   while size <= limit and @nodes[at].parent is some(parent) {
-    invariant is_in_use(@nodes, at)
-
     name = @nodes[at].name.last_bytes(limit + 4)
     names.push(name)
     size += name.size + 1

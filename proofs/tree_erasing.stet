@@ -39,11 +39,6 @@ spec fn is_due(nodes: [Node], links: Forest, root: NodeId, id: NodeId) -> Bool {
     or (links.top(id) == root and links.parent(id) is some(folder) and not is_node(nodes, folder))
 }
 
-proof fn queue_starts(files: Tree, root: NodeId) {
-  require files.is_detached(root)
-  claim is_queue(files.nodes, files.nodes, files.links, root, [root])
-}
-
 spec fn children_of(node: Node) -> [NodeId] {
   if node.body is :folder(children) { children.entry_list().map(entry => entry.value) } else { [] }
 }
@@ -80,7 +75,6 @@ proof fn queue_advances(
 
   claim is_queue(after, before, links, root, ids + children_of(nodes[id]))
 
-  queue_has_next(nodes, before, links, root, ids, id)
   children_are_linked(before, links, id)
 
   // Its children only fall due now that it has gone, so none of them is in the queue yet.

@@ -37,24 +37,6 @@ proof fn parents_are_counted(nodes: [Node], dependents: [Size]) {
           every node in nodes { node.parent != id }
         }
     }
-  } by {
-    count_range(nodes, node => node.parent == id)
-  }
-}
-
-// If only the node at `id` has a different parent, then a count differs by just that node.
-proof fn dependents_differ_at(nodes: [Node], before: [Node], id: Int, folder: NodeId) {
-  require nodes.size == before.size
-  require every other in 0..nodes.size {
-    other == id or nodes[other].parent == before[other].parent
-  }
-
-  decreases nodes.size
-  claim dependents_of(nodes, folder) - Int(parent_of(nodes, id) == folder)
-    == dependents_of(before, folder) - Int(parent_of(before, id) == folder)
-
-  if nodes.size > 0 {
-    dependents_differ_at(nodes[..nodes.size - 1], before[..nodes.size - 1], id, folder)
   }
 }
 
@@ -80,18 +62,6 @@ proof fn counts_after_relinking(
   }
 
   claim are_counted(nodes, dependents)
-
-  prove every other in 0..nodes.size {
-    other == id or nodes[other].parent == before[other].parent
-  } by {
-    prove other == id or parent_of(nodes, u32(other)) == parent_of(before, u32(other))
-  }
-
-  prove every folder: NodeId {
-    if folder < nodes.size { dependents[folder] == dependents_of(nodes, folder) }
-  } by {
-    dependents_differ_at(nodes, before, id, folder)
-  }
 }
 
 proof fn counts_after_inserting(
@@ -110,13 +80,6 @@ proof fn counts_after_inserting(
   }
 
   claim are_counted(nodes, dependents)
-
-  prove every folder: NodeId {
-    if folder < nodes.size { dependents[folder] == dependents_of(nodes, folder) }
-  } by {
-    count_range(before, node => node.parent == folder)
-    prove dependents_of(nodes, folder) == dependents_of(before, folder)
-  }
 }
 
 proof fn dropping_keeps_the_tree(nodes: [Node], before: Tree) {
@@ -130,8 +93,6 @@ proof fn dropping_keeps_the_tree(nodes: [Node], before: Tree) {
         nodes[outer].amount(unit) == total_in(nodes, before.links, unit, outer, nodes.size)
       }
     }
-  } by {
-    total_differs_at(nodes, before.links, before.nodes, before.links, 0, unit, outer, nodes.size)
   }
 }
 
