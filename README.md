@@ -93,38 +93,40 @@ test/large.stet times these, on one core:
 These hold after any sequence of calls, on a volume of any shape.
 
 **Listed work comes back**
-- Lose a file or a folder by deleting it, saving over it or moving over it, and let the class make any calls at all. If `losses` still lists it, `restore` accepts it. Each file in it that you haven't taken back already reads byte for byte as it did, both inside the loss and at the path that's returned (laws.stet).
+- If `losses` still lists something that you deleted, saved over or moved over, `restore` accepts it, whatever the class has done since. Each file that's still in it reads byte for byte as it did, both inside the loss and at the path that's returned (laws.stet).
 - `losses` has every loss that the student can restore and no other, newest first, each with its true kind, size, blocks, cause and time.
 - Whatever is deleted or replaced goes on its student's list, with its cause and the caller's time. It only leaves when they restore it or throw it away, or when a save purges it and says so.
-- A folder is never purged while another loss remembers it. If a loss's folder is live, the loss goes back into it, wherever that has moved, and under its own name unless that's taken.
+- A deleted folder is never purged before something that was lost from it earlier.
+- If a loss's folder is live, the loss goes back into it, wherever that has moved, and under its own name unless that's taken.
 
 **What you see in a loss is what you get back**
 - If `read_lost` gives you a file, `restore_part` accepts that file or any folder that it's in, and the file then reads the same at the path that's returned (laws.stet). Looking and finding can't change a volume, since they only borrow it.
 - `restore_part` is accepted exactly when your loss has something at that path, and that comes back with all that's in it.
-- The rest keeps its id, cause and time, and each of its files and folders keeps its name, its folder and its bytes. Its size and blocks drop by just the part's. Every other loss stays as it was, and no other call changes a listed loss.
-- `versions` has one result for each of your losses that has the path or has something at it, and no other, newest first. Each inner path leads to that file or folder, whose kind, size and blocks are true. It's only refused for an unknown student, or a path with `.` or `..`.
+- When you take a part, the rest of the loss keeps its id, cause and time, and each of its files and folders keeps its name, its folder and its bytes. Its size and blocks drop by just the part's. Nothing else changes what's in a listed loss.
+- `versions` has one result for each of your losses that was at the path or holds something that was, and no other, newest first. Each inner path leads to that file or folder, whose kind, size and blocks are true. It's only refused for an unknown student, or a path with `.` or `..`.
 
 **What you throw away is gone for good**
 - `throw_away` is accepted exactly when the loss is on your list, and returns its true kind, size, blocks, cause and time.
 - Whatever calls follow, your list never has that id again (laws.stet), so you can't restore it, look in it, take from it or find it.
 - The files and folders that are still in it are destroyed, and no others. The free blocks rise by just its blocks, and your discarded blocks drop by as many.
-- Every other loss stays listed with its bytes, and each folder on its path keeps its name and its parent, even one that was thrown away.
+- Every other loss stays listed, with its bytes and its path, even if its folder is what you threw away. That later calls leave a thrown-away folder's name in that path is only tested, and `versions` relies on it.
 
 **Live work is safe**
 - A saved file reads back as it was given.
 - Every live file and folder keeps its name, its folder and its bytes, apart from the one that a call moves, deletes or replaces. So restoring, whole or in part, overwrites nothing. It also changes no block.
-- No student's live path leads to another's work, or to discarded work. Only its owner can look in a loss, find it, restore it or take a part of it.
+- Nobody else can read, save over, move or delete your files, and no live path leads to discarded work. Only you can look in your losses, find them, restore them or take a part. That `list` and `make_folders` keep to your own home is only tested.
 - A refused call changes nothing.
-- `new`, `enroll`, `move` and `delete` are accepted exactly when they're valid. A folder never moves into itself, and only a file replaces a file.
+- `delete` is accepted exactly when something other than your home is at the path. `move` needs that too, and the folder that it goes into has to exist. It's then only refused if a folder would go into itself, replace something or be replaced.
+- `enroll` is only refused for a student who's already enrolled, and `new` for a shape that no volume can have.
 
 **Room is shared fairly**
-- Each item that a save purges is, at its turn, the oldest of the student whose discarded work occupies the most blocks. A tie goes against the oldest item. The save's result lists just those, in order.
+- Each item that a save purges is, at its turn, the oldest of the student whose discarded work occupies the most blocks. Oldest means discarded first, whatever time the caller gave. If students tie, the oldest of all their items goes. The save's result lists just what was purged, in order.
 - A save purges nothing if it fits in the free blocks, and otherwise stops as soon as it does. No other call purges.
 - A save to a path that can hold a file is accepted exactly when live work leaves room for it, not counting the version that it replaces.
 - The counts behind all that are true. A loss's blocks are those of the files in it, purging it frees just those, and every block is free, live or discarded. `free_blocks` and `discarded_blocks` return those counts.
 - However long a loss's path is, a `Loss` holds at most 4096 bytes of it.
 
-**No call panics,** unless the volume would have more than 2^32 files and folders at once, or a loss's id or the number in a restored name would reach 2^63. The proofs don't cover running out of memory, and they take Stet's own `Map` and `SortedMap` on trust.
+**No call panics,** except to say that the volume has run out of numbers. That's meant to take over 2^32 files and folders at once, live or lost, or a loss's id or a restored name's number reaching 2^63, but it isn't proved that it can't happen sooner. The proofs don't cover running out of memory, and they take Stet's own `Map` and `SortedMap` on trust.
 
 The rules are the claims in wastebasket.stet, in the terms of volume_terms.stet, tree_terms.stet and the end of search.stet. Those, laws.stet, forest.stet and proofs/ add nothing to a call's work. A helper that has a `proved require` is `internal` and not `pub`, or each program that imports the package would have to prove it again.
 
