@@ -116,7 +116,7 @@ These hold after any sequence of calls, on a volume of any shape.
 - Every live file and folder keeps its name, its folder and its bytes, apart from the one that a call moves, deletes or replaces. So restoring, whole or in part, overwrites nothing. It also changes no block.
 - Nobody else can read, save over, move or delete your files, and no live path leads to discarded work. Only you can look in your losses, find them, restore them or take a part. That `list` and `make_folders` keep to your own home is only tested.
 - A refused call changes nothing.
-- `delete` is accepted exactly when something other than your home is at the path. `move` needs that too, and the folder that it goes into has to exist. It's then only refused if a folder would go into itself, replace something or be replaced.
+- `delete` is accepted exactly when something other than your home is at the path. `move` needs that too, and a new path with no `.` or `..`, whose folder exists. It's then only refused if a folder would go into itself, replace something or be replaced.
 - `enroll` is only refused for a student who's already enrolled, and `new` for a shape that no volume can have.
 
 **Room is shared fairly**

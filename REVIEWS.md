@@ -4,10 +4,10 @@
 **No bug found.**
 
 ### What I tried
-All of it ran in a separate program that added the package with `stet add`. That program passes `stet release`, and the README's two examples print what it says.
+I called the package from a separate program, which added it with `stet add`. That program passes `stet release`, and the README's two examples print what it says.
 - **Random calls against a second model,** written for this review: 4,000 volumes, 1,000,000 changing calls and 6,200,000 looks. Every result and refusal agreed. They mixed moving, deleting, restoring, taking parts and throwing away, with up to 9 students, many ties, volumes of 0 to 300 blocks and a clock that jumped about.
 - **Odd input,** in those runs: other students' ids, the largest and smallest ids, an empty student name, names such as `...`, `…`, NUL and `a (restored 1)`, and paths on each side of 4096 bytes. Also the edges of `Volume.new`.
-- **Size:** moving a folder of 500,000 files, throwing away or restoring 300,000 losses, 100,000 tied students, and test/large.stet. None took as much as a second.
+- **Size:** moving a folder of 500,000 files, throwing away or restoring 300,000 losses, and 100,000 tied students. None took as much as a second, nor did any step of test/large.stet.
 - **Slips planted in a scratch copy.** Three kinds passed every proof, though the tests caught each: giving up at the 1,001st loss, `list` and `make_folders` using another student's home, and a restore renaming a thrown-away folder that another loss remembers. So README.md called too much proved.
 
 ### For the owner to decide
