@@ -234,9 +234,12 @@ test "only a file can replace a file" {
   expect volume.move("ann", "art", "note", monday) fails :already_exists
 }
 
-// Saves a file of that many blocks, and returns the paths of the losses that this purged.
+// Saves a file of that many blocks, in another color than any that it replaces. Returns the paths
+// of the losses that this purged.
 fn Volume.paint(edit self, student: Str, path: Str, blocks: Size) -> ignorable List<Text> {
-  @write(student, path, List.filled(4 * blocks, u8(7)), monday).purged.map(loss => loss.path)
+  previous = @read(student, path) catch :missing { [] }
+  color = (previous.first() else 0) +% 1
+  @write(student, path, List.filled(4 * blocks, color), monday).purged.map(loss => loss.path)
 }
 
 fn Volume.scrap(edit self, student: Str, path: Str, blocks: Size) {
@@ -270,6 +273,7 @@ test "one student's churn doesn't push out another's small loss" {
   var volume = classroom(20)
   id = volume.lose("bo", "art/wren")
   for _ in 0..500 { volume.paint("ann", "mural", 5) }
+  expect volume.losses("ann")[0].id == 500
   expect volume.restore("bo", id) == "art/wren" and volume.text("bo", "art/wren") == "art/wren"
   expect volume.tree.nodes.size <= 9
 }

@@ -47,9 +47,9 @@ fn main() {
   volume.move("Ann", "art", "spring", monday + 26h)
   show_blocks(volume)
 
-  Console.print("Wednesday: Bo saves his mural five times. Ann's losses are older, but smaller.")
-  for _ in 0..5 {
-    paint(edit volume, "Bo", "mural.png", "a mural", 5, monday + 48h)
+  Console.print("Wednesday: Bo repaints his mural five times. Ann's losses are older, but smaller.")
+  for coat in 1..=5 {
+    paint(edit volume, "Bo", "mural.png", "a mural, with coat {coat}", 5, monday + 48h)
   }
 
   show_blocks(volume)

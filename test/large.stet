@@ -122,7 +122,7 @@ fn deep_tree() {
 fn versions_on_a_long_path() {
   var volume = volume_for_ann(10_001, 16)
   volume.make_folders("ann", "art")
-  for _ in 0..=10_000 { volume.write("ann", "art/wren", "brown", now) }
+  for n in 0..=10_000 { volume.write("ann", "art/wren", "{n}", now) }
   folder = "a/".repeat(1_000_000)
   volume.make_folders("ann", folder)
   volume.move("ann", "art", "{folder}art", now)
@@ -141,12 +141,13 @@ fn versions_on_a_long_path() {
 fn many_losses_on_a_long_path() {
   var volume = volume_for_ann(10_000, 16)
   volume.make_folders("ann", "art")
-  for _ in 0..10_000 { volume.write("ann", "art/wren", "brown", now) }
+  for n in 0..10_000 { volume.write("ann", "art/wren", "{n}", now) }
   folder = "a/".repeat(1_000_000)
   volume.make_folders("ann", folder)
   volume.move("ann", "art", "{folder}art", now)
   elapsed = timed("list and purge 10,000 losses that are 1,000,000 folders deep", () => {
     losses = volume.losses("ann")
+    check(losses.size == 9999, "they're all listed")
     check(losses.all(loss => loss.path.ends_with("/a/art/wren")), "a path's end is shown")
     purged = volume.write("ann", "mural", List.filled(16 * 9999, u8(1)), now).purged
     check(purged == losses.reversed(), "they're all purged")
@@ -166,7 +167,7 @@ fn throwing_away_folders() {
   check(volume.free_blocks() == 1_000_000, "throwing away frees every block")
 
   volume.make_folders("ann", "a")
-  for _ in 0..=100_000 { volume.write("ann", "a/wren", "brown", now) }
+  for n in 0..=100_000 { volume.write("ann", "a/wren", "{n}", now) }
   for _ in 1..100_000 {
     volume.make_folders("ann", "b")
     volume.move("ann", "a", "b/a", now)
