@@ -153,8 +153,15 @@ pub fn Volume.write(
   claim never panics except [counter_is_full]
   claim if fails { identical(self, old self) }
 
+  // Saving what a file already has changes nothing. It replaces nothing, and needs no blocks.
+  spec is_unchanged = (old self).contents_at(student, path) == contents
+  claim if is_unchanged { identical(self, old self) }
+  claim if is_unchanged and (old self).can_hold_file(student, path) {
+    succeeds and result.replaced is none and result.purged.is_empty()
+  }
+
   // The file reads back, and the only live file that goes is the one that it replaces.
-  spec previous_node = (old self).node_at(student, path)
+  spec previous_node = if is_unchanged { none } else { (old self).node_at(student, path) }
   claim if succeeds { @contents_at(student, path) == contents }
   claim @keeps_live_work(old self, [previous_node])
   claim if succeeds { (result.replaced is none) == (previous_node is none) }
@@ -168,7 +175,7 @@ pub fn Volume.write(
   }
 
   // Discarded work never keeps a file from being saved.
-  spec needed_blocks = contents.size.ceil_div(old @disk.block_size)
+  spec needed_blocks = if is_unchanged { 0 } else { contents.size.ceil_div(old @disk.block_size) }
   claim succeeds
     == ((old self).can_hold_file(student, path)
       and needed_blocks <= (old self).room_for(previous_node))

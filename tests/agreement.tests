@@ -67,7 +67,7 @@ fn take_step(edit volume: Volume, edit model: Model, edit rng: Rng, student: Tex
     0..=3 =>
       agree(() => volume.make_folders(student, path), () => model.make_folders(student, path))
     4..=11 => {
-      contents = rng.bytes(rng.below(5 * model.block_size))
+      contents = random_contents(model, edit rng, student, path)
       agree(
         () => volume.write(student, path, contents, now),
         () => model.write(student, path, contents, now),
@@ -110,6 +110,21 @@ fn agree<T: Owned + Equal>(
   expected = outcome(plain)
   expect outcome(real) == expected
   expected is :returned(_)
+}
+
+// Now and then they're what the file already has, or differ from that by one byte.
+fn random_contents(model: Model, edit rng: Rng, student: Text, path: Str) -> List<u8> {
+  fresh = rng.bytes(rng.below(5 * model.block_size))
+  var contents = model.read(student, path) catch _ { return fresh }
+  match rng.below(8) {
+    0 => {}
+    1 => contents.push(0)
+    2 => { _ = contents.pop() }
+    3 if not contents.is_empty() => contents[rng.below(contents.size)] ^= 1
+    else => return fresh
+  }
+
+  contents
 }
 
 // Starts from something live or lost.

@@ -236,6 +236,7 @@ pub fn Model.write(edit self, student: Str, text: Str, contents: [u8], now: Mome
     fails Problem {
   path = @parse_spot(student, text)
   if @is_folder(path) { fail :not_a_file }
+  if @item(path)?.contents == contents { return Saved {} }
   needed = contents.size.ceil_div(@block_size)
   available = @block_count - @blocks_of(@live.filter(item => item.path != path))
   if needed > available { fail :no_room(Shortage { needed, available }) }
