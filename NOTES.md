@@ -15,6 +15,7 @@ There are none.
 9. Taking back a part overwrites nothing and loses nothing. All the rest, and every other loss, still comes back byte for byte, and is no newer for it. A loss's contents change in no other way.
 10. What I throw away is gone for good, and just its blocks are freed.
 11. Only I can throw away a loss of mine, and doing so changes no live work.
+12. Saving a file unchanged changes nothing. If I change even one byte, the version that I saved over goes on my list.
 
 ## Other rules
 **Students and paths**
@@ -26,6 +27,7 @@ There are none.
 
 **Room**
 - Only a file's contents take blocks, so restoring never needs room. Nothing limits the number of empty files, folders or losses, and a student whose losses are all empty never has one purged.
+- An unchanged save doesn't count as saving over anything, and is accepted even on a full volume. Only the live file at its path is compared. Moving a file over an equal one still makes a loss.
 - A save may purge the version that it replaces. That's discarded first, and then counts like any other discarded work.
 - An empty loss is purged when it's the oldest, though that frees nothing. A folder is purged with all that's still in it.
 - Of the students who tie for the most discarded blocks, the one whose oldest item is the oldest loses it.

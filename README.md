@@ -55,7 +55,7 @@ That prints `Loss 2 has a finished heron`, `art/heron.png`, `Loss 1 has a sketch
 |-|-|
 | `enroll(student)` | Gives a student a home folder, where all their paths start. |
 | `make_folders(student, path)` | Makes a folder, and any that are missing above it. |
-| `write(student, path, contents, now)` | Saves a whole file, and discards the previous version. The result says what was purged. |
+| `write(student, path, contents, now)` | Saves a whole file, and discards the previous version. The result says what was purged. If the file already has those bytes, nothing changes. |
 | `read(student, path)`, `list(student, path)` | Return a file's bytes, or a folder's entries by name. |
 | `move(student, path, to, now)` | Moves or renames. A file may replace a file, which is then discarded. |
 | `delete(student, path, now)` | Discards a file or a whole folder, as one loss. |
@@ -113,6 +113,7 @@ These hold after any sequence of calls, on a volume of any shape.
 
 **Live work is safe**
 - A saved file reads back as it was given.
+- Saving the bytes that a file already has is accepted, changes nothing, and reports nothing replaced or purged. If even one byte differs, the previous version becomes a loss.
 - Every live file and folder keeps its name, its folder and its bytes, apart from the one that a call moves, deletes or replaces. So restoring, whole or in part, overwrites nothing. It also changes no block.
 - Nobody else can read, save over, move or delete your files, and no live path leads to discarded work. Only you can look in your losses, find them, restore them or take a part. That `list` and `make_folders` keep to your own home is only tested.
 - A refused call changes nothing.

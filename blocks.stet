@@ -165,6 +165,32 @@ internal fn BlockStore.load(self, chain: Chain) -> List<u8> {
   contents
 }
 
+// Whether a chain has just these contents. They're compared where they lie, with no copy.
+internal fn BlockStore.holds(self, chain: Chain, contents: [u8]) -> Bool {
+  proved require @contents_of(chain) is not none
+  claim never panics
+  claim result == (@contents_of(chain) == contents)
+
+  if chain.size != contents.size { return false }
+  spec file = @stored.get(chain.first) else Stored { chain, blocks: [], contents: [] }
+  spec var done = 0
+  var at = 0, block = chain.first
+  while at < chain.size {
+    invariant 0 <= done and at == min(done * @block_size, chain.size)
+    invariant chain.size == 0 or contents[..at] == file.contents[..at]
+    invariant at == chain.size or (done < file.blocks.size and block == file.blocks[done])
+
+    start = Int(block) * @block_size
+    size = min(@block_size, chain.size - at)
+    if @bytes[start..start + size] != contents[at..at + size] { return false }
+    at += size
+    block = @next[block]
+    spec done += 1
+  }
+
+  true
+}
+
 // Frees a chain's blocks, and no others.
 internal fn BlockStore.release(edit self, chain: Chain) {
   proved require @contents_of(chain) is not none

@@ -28,6 +28,18 @@ test "scattered free blocks hold one large file" {
   expect disk.load(large) == "wxyz".bytes and disk.load(middle) == "bb".bytes
 }
 
+test "a chain holds its own contents, and none that differ by a byte" {
+  var disk = new_store(3, 4)
+  contents = List.filled_by(each(0, 1, 4, 5, 12), at => u8(at + 1))
+  chain = disk.store(contents)
+  expect disk.holds(chain, contents) and not disk.holds(chain, contents + [0])
+  for at in 0..contents.size {
+    var changed = copy contents
+    changed[at] = 0
+    expect not disk.holds(chain, changed) and not disk.holds(chain, contents[..at])
+  }
+}
+
 type Step = store(u8) | release(u8)
 
 test "no chain disturbs another, and no block is lost" (steps: List<Step>, seed: u32) {

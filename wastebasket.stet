@@ -142,7 +142,8 @@ pub fn Volume.make_folders(edit self, student: Str, path: Str) fails Problem {
 
 // Saves a whole file in a folder that exists. It's only refused for room if live work leaves too
 // little. A file that it replaces is discarded first, and then discarded work is purged until the
-// new file fits. On a nearly full volume, that can include the file that was just replaced.
+// new file fits. On a nearly full volume, that can include the file that was just replaced. Saving
+// the bytes that the file already has changes nothing.
 pub fn Volume.write(
   edit self,
   student: Str,
@@ -216,7 +217,12 @@ pub fn Volume.write(
   previous = @tree.at(spot)
   var available = @disk.free_count + @baskets.blocks
   if previous is some(id) {
-    if @tree.is_folder(id) { fail :not_a_file }
+    :file(chain) = @tree.nodes[id].body else fail :not_a_file
+    if @disk.holds(chain, contents) {
+      proof purging_nothing_is_fair(@baskets, @homes)
+      return Saved {}
+    }
+
     available += @tree.nodes[id].blocks
   }
 

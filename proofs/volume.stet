@@ -77,6 +77,13 @@ proof fn saving_keeps_work(
   listed_work_is_kept(before, vacated, after)
 }
 
+proof fn purging_nothing_is_fair(lists: Baskets, homes: Map<Text, NodeId>) {
+  claim purges_fairly(lists, [], lists, homes)
+
+  history = History { states: [lists] }
+  prove history.shows(lists, [], lists, homes)
+}
+
 proof fn lost_work_reads_the_same(
   before: Volume,
   after: Volume,
