@@ -199,13 +199,15 @@ spec fn Volume.has_work_at(self, student: Str, path: [u8]) -> Bool {
   @is_spot(student, path) and @node_at(student, path) is not none
 }
 
-// Nothing goes into itself, and only a file takes another's place, which has to be a file's.
+// Nothing goes into itself, and only a file takes another's place, which has to be a file's. Only a
+// folder goes to a path that ends in a slash.
 spec fn Volume.can_move(self, student: Str, path: [u8], to: [u8]) -> Bool {
   @has_work_at(student, path)
     and @is_spot(student, to)
     and @node_at(student, path) is some(moved)
     and @node_at(student, tree.folder_path_of(to)) is some(folder)
     and not @tree.links.contains(moved, folder)
+    and (tree.is_folder_in(@tree.nodes, moved) or to.last() != '/')
     and if @node_at(student, to) is some(other) and other != moved {
       not tree.is_folder_in(@tree.nodes, moved) and not tree.is_folder_in(@tree.nodes, other)
     }
@@ -213,6 +215,7 @@ spec fn Volume.can_move(self, student: Str, path: [u8], to: [u8]) -> Bool {
 
 spec fn Volume.can_hold_file(self, student: Str, path: [u8]) -> Bool {
   @is_spot(student, path)
+    and path.last() != '/'
     and not (@node_at(student, path) is some(node) and tree.is_folder_in(@tree.nodes, node))
 }
 

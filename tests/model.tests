@@ -236,6 +236,7 @@ pub fn Model.write(edit self, student: Str, text: Str, contents: [u8], now: Mome
     fails Problem {
   path = @parse_spot(student, text)
   if @is_folder(path) { fail :not_a_file }
+  if text.ends_with("/") { fail :not_a_folder }
   if @item(path)?.contents == contents { return Saved {} }
   needed = contents.size.ceil_div(@block_size)
   available = @block_count - @blocks_of(@live.filter(item => item.path != path))
@@ -260,6 +261,7 @@ pub fn Model.move(edit self, student: Str, text: Str, to_text: Str, now: Moment)
   path = @parse_spot(student, text)
   _ = @existing(path)
   to = @parse_spot(student, to_text)
+  if @is_file(path) and to_text.ends_with("/") and not @is_folder(to) { fail :not_a_folder }
   if to == path { return none }
   if to.starts_with(path) { fail :into_itself }
   var replaced: Int? = none
