@@ -16,14 +16,15 @@ There are none.
 10. What I throw away is gone for good, and just its blocks are freed.
 11. Only I can throw away a loss of mine, and doing so changes no live work.
 12. Saving a file unchanged changes nothing. If I change even one byte, the version that I saved over goes on my list.
+13. A file is never saved or moved to a path that ends in a slash.
 
 ## Other rules
 **Students and paths**
 - Students share no folders. Each has a home folder that only they can reach, and all of them share the blocks, with no quota on live work.
 - A home folder can't be moved or deleted.
-- Names are compared byte for byte. Extra slashes are ignored, and `.` and `..` are refused.
+- Names are compared byte for byte. Extra slashes are ignored, except at the end of a file's new path, and `.` and `..` are refused.
 - Names and paths have no limit, but a loss shows at most 4096 bytes of its path. A longer one is shown as `…` and its end. Restoring and finding use the whole path.
-- A call with several faults is refused for the first: the student, then a loss's id, then each path in turn, then what's at it, and room last.
+- A call with several faults is refused for the first: the student, then a loss's id, then each path in turn, then what's at it, then a slash that ends a file's new path, and room last.
 
 **Room**
 - Only a file's contents take blocks, so restoring never needs room. Nothing limits the number of empty files, folders or losses, and a student whose losses are all empty never has one purged.

@@ -67,6 +67,8 @@ That prints `Loss 2 has a finished heron`, `art/heron.png`, `Loss 1 has a sketch
 | `throw_away(student, id)` | Destroys a loss with all that's still in it, frees its blocks, and returns it as it was listed. **This can't be undone.** What was lost from a folder earlier is its own loss, and stays. |
 | `free_blocks()`, `discarded_blocks(student)` | Say how the blocks are used. |
 
+Extra slashes in a path are ignored, except that a file can't be saved or moved to one that ends in a slash. To move `heron` into the folder `birds`, move it to `birds/heron`.
+
 A refused call fails with a `Problem`, but a volume that the machine has no memory for ends the program. The package takes your word for who the student is. A save's `purged` has other students' paths, so tell each owner of theirs, and don't show them all to whoever saved. NOTES.md has the finer rules.
 
 ## How it works
@@ -116,8 +118,9 @@ These hold after any sequence of calls, on a volume of any shape.
 - Saving the bytes that a file already has is accepted, changes nothing, and reports nothing replaced or purged. If even one byte differs, the previous version becomes a loss.
 - Every live file and folder keeps its name, its folder and its bytes, apart from the one that a call moves, deletes or replaces. So restoring, whole or in part, overwrites nothing. It also changes no block.
 - Nobody else can read, save over, move or delete your files, and no live path leads to discarded work. Only you can look in your losses, find them, restore them or take a part. That `list` and `make_folders` keep to your own home is only tested.
+- A file is never saved or moved to a path that ends in a slash.
 - A refused call changes nothing.
-- `delete` is accepted exactly when something other than your home is at the path. `move` needs that too, and a new path with no `.` or `..`, whose folder exists. It's then only refused if a folder would go into itself, replace something or be replaced.
+- `delete` is accepted exactly when something other than your home is at the path. `move` needs that too, and a new path with no `.` or `..`, whose folder exists. It's then only refused if a file's new path ends in a slash, or if a folder would go into itself, replace something or be replaced.
 - `enroll` is only refused for a student who's already enrolled, and `new` for a shape that no volume can have.
 
 **Room is shared fairly**

@@ -1,7 +1,8 @@
 // A simulated classroom volume that keeps deleted and overwritten work in otherwise free blocks.
 //
 // Each student has a home folder, and their paths start there, as in "art/heron.png". Extra slashes
-// are ignored, so "" and "/" both name the home folder. A call that fails changes nothing.
+// are ignored, so "" and "/" both name the home folder, but a file can't be saved or moved to a
+// path that ends in one. A call that fails changes nothing.
 //
 // A call that can discard something takes the time, which is only kept to be shown with the loss.
 
@@ -215,10 +216,12 @@ pub fn Volume.write(
   seat = @seat_of(student)
   spot = @tree.locate(@home(seat), path)
   previous = @tree.at(spot)
+  if previous is some(id) and @tree.is_folder(id) { fail :not_a_file }
+  if path.ends_with("/") { fail :not_a_folder }
+
   var available = @disk.free_count + @baskets.blocks
   if previous is some(id) {
-    :file(chain) = @tree.nodes[id].body else fail :not_a_file
-    if @disk.holds(chain, contents) {
+    if @tree.nodes[id].body is :file(chain) and @disk.holds(chain, contents) {
       proof purging_nothing_is_fair(@baskets, @homes)
       return Saved {}
     }
@@ -400,10 +403,13 @@ pub fn Volume.move(edit self, student: Str, path: Str, to: Str, now: Moment) -> 
   id = @tree.at(@tree.locate(@home(seat), path)) else fail :missing
   target = @tree.locate(@home(seat), to)
   if @tree.is_within(target.folder, id) { fail :into_itself }
-  if @tree.at(target) is some(occupant) {
-    if occupant == id { return none }
-    if @tree.is_folder(id) or @tree.is_folder(occupant) { fail :already_exists }
+  occupant = @tree.at(target)
+  if occupant is some(other) and other != id {
+    if @tree.is_folder(id) or @tree.is_folder(other) { fail :already_exists }
   }
+
+  if to.ends_with("/") and not @tree.is_folder(id) { fail :not_a_folder }
+  if occupant == id { return none }
 
   replaced = @vacate(seat, target, now)
   spec vacated = self
