@@ -71,6 +71,13 @@ Extra slashes in a path are ignored, except that a file can't be saved or moved 
 
 A refused call fails with a `Problem`, but a volume that the machine has no memory for ends the program. The package takes your word for who the student is. A save's `purged` has other students' paths, so tell each owner of theirs, and don't show them all to whoever saved. NOTES.md has the finer rules.
 
+## Limits
+**`versions` can miss a file's drafts.** A draft keeps its own name and follows its folder, since which file it belongs to would be a guess.
+- Save `heron` twice, and rename it to `egret`. Then `egret` has no versions, and the draft is found only under `heron`.
+- Save `art/heron` twice, delete `art`, take back `heron`, and restore the rest, which becomes `art (restored 2)`. Then `art/heron` has no versions, and the draft is found only under `art (restored 2)/heron`.
+
+The list from `losses` still has such drafts, and they can be read and restored like any other loss.
+
 ## How it works
 A file is a chain of blocks, as in FAT. Deleting unhooks one node from its folder and adds a fixed-size tombstone, and each folder keeps its total of blocks, so nothing under it is visited. The node keeps its link to its parent, which is how it follows a move. A tournament over the students finds the next to lose an item.
 

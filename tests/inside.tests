@@ -200,6 +200,27 @@ test "a path's versions are found in losses and inside them, and follow a move" 
   expect places(volume, "art") == [(2, "")]
 }
 
+test "a draft follows its folder, and not the file that was taken back from it" {
+  var volume = classroom()
+  volume.make_folders("ann", "art")
+  for text in ["one", "two"] { volume.write("ann", "art/heron", text, monday) }
+  volume.delete("ann", "art", monday)
+  expect volume.restore_part("ann", 2, "heron") == "art/heron"
+  expect volume.restore("ann", 2) == "art (restored 2)"
+  expect places(volume, "art/heron").is_empty()
+  expect places(volume, "art (restored 2)/heron") == [(1, "")]
+  expect volume.losses("ann").map(loss => loss.path) == ["art (restored 2)/heron"]
+  expect volume.read_lost("ann", 1) == "one".bytes
+}
+
+test "a draft keeps its name when its file is renamed" {
+  var volume = classroom()
+  for text in ["one", "two"] { volume.write("ann", "heron", text, monday) }
+  volume.move("ann", "heron", "egret", monday)
+  expect places(volume, "egret").is_empty() and places(volume, "heron") == [(1, "")]
+  expect volume.losses("ann").map(loss => loss.path) == ["heron"]
+}
+
 test "a version has its own totals, and an inner path with single slashes" {
   volume = with_lost_art()
   expect volume.versions("ann", "art/studies")
