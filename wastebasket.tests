@@ -317,6 +317,16 @@ test "one student's long folder name doesn't multiply the cost of another's save
   expect max(listed, purged) <= 51 * 4096
 }
 
+test "a save shows at most 256 bytes of each purged path, though a list shows more" {
+  var volume = classroom(10)
+  names = ["a".repeat(256), "b".repeat(257), "é".repeat(200)]
+  for name in names { volume.scrap("ann", name, 1) }
+  expect volume.losses("ann").map(loss => loss.path) == names.reversed()
+  purged = volume.write("bo", "mural", "m".repeat(40), monday).purged
+  expect purged.map(loss => (loss.id, loss.path))
+    == [(1, names[0]), (2, "…{"b".repeat(253)}"), (3, "…{"é".repeat(126)}")]
+}
+
 test "nothing is kept of a folder that was thrown away, but what a listed loss needs" (seed: u32) {
   var rng = random.new(seed), volume = classroom(8)
   for _ in 0..200 {

@@ -157,6 +157,30 @@ fn many_losses_on_a_long_path() {
   check(elapsed < 10s, "a long path doesn't slow each loss")
 }
 
+// Showing as much of each path as a list does would take over 4 GB.
+fn empty_losses_on_a_long_path() {
+  var volume = volume_for_ann(10, 4)
+  volume.enroll("bo")
+  volume.make_folders("ann", "art")
+  for n in 0..=1_000_000 {
+    volume.write("ann", "art/x", "x".repeat(if n < 1_000_000 { 0 } else { 40 }), now)
+    volume.delete("ann", "art/x", now)
+  }
+
+  folder = "a/".repeat(2045)
+  volume.make_folders("ann", folder)
+  volume.move("ann", "art", "{folder}art", now)
+  elapsed = timed("purge 1,000,001 losses that are 2,045 folders deep, to save 1 byte", () => {
+    purged = volume.write("bo", "dot", ".", now).purged
+    check(purged.size == 1_000_001, "they're all purged")
+    for loss in purged {
+      check(loss.path.size == 256 and loss.path.ends_with("a/art/x"), "a path's end is shown")
+    }
+  })
+
+  check(elapsed < 3s, "a classmate's long path doesn't slow a save")
+}
+
 // A glance at the earlier losses for each folder would be 10^10 steps.
 fn throwing_away_folders() {
   var volume = volume_for_ann(1_000_000, 16)
@@ -279,6 +303,7 @@ fn main() {
   deep_tree()
   versions_on_a_long_path()
   many_losses_on_a_long_path()
+  empty_losses_on_a_long_path()
   throwing_away_folders()
   losses_under_folders_that_were_thrown_away()
   many_versions()
