@@ -198,6 +198,11 @@ pub fn Volume.write(
       == old @disk.free_count + result.purged.sum(loss => loss.blocks) - needed_blocks
   }
 
+  // However long a classmate's paths are, each adds little to the result.
+  claim if succeeds {
+    every loss in result.purged { loss.path.size <= 256 }
+  }
+
   // Nothing is purged while there's room, and nothing is ever purged silently.
   claim if contents.size <= old @disk.free_count * @disk.block_size {
     @baskets.has_all_of(old @baskets)

@@ -6,12 +6,14 @@ import ./model { Model, joined }
 const students: List<Text> = ["ann", "bo", "cy", "di"]
 
 // A run uses the names of one row. They're so few that they often collide, even with a name that a
-// restore would choose. The last row's make paths on each side of the longest that a loss shows.
+// restore would choose. The last two rows' make paths on each side of the longest that a save's
+// result shows, and that a list does.
 const name_sets: List<List<Text>> = [
   ["a", "b", "a (restored 1)"],
   ["v1.2", "v1.2 (restored 1)", "v1 (restored 2).2"],
   [".a", "a.", "é.b.c"],
   ["...", "a", "A"],
+  ["a", "é".repeat(127), "🎨".repeat(65)],
   ["a", "é".repeat(2047), "🎨".repeat(1025)],
 ]
 

@@ -143,11 +143,11 @@ pub fn Model.versions(self, student: Str, text: Str) -> List<Version> fails Prob
   versions
 }
 
-fn Model.describe(self, loss: Discarded) -> Loss {
+fn Model.describe(self, loss: Discarded, path_limit: Int = 4096) -> Loss {
   Loss {
     id: loss.id,
     student: loss.student,
-    path: shown(joined(@path_of(loss))),
+    path: shown(joined(@path_of(loss)), path_limit),
     kind: kind_of(loss.items[0]),
     size: size_of(loss.items),
     blocks: @blocks_of(loss.items),
@@ -156,10 +156,10 @@ fn Model.describe(self, loss: Discarded) -> Loss {
   }
 }
 
-// A path of over 4096 bytes keeps as many of its last characters as fit after "…".
-fn shown(path: Str) -> Text {
-  if path.size <= 4096 { return path }
-  var start = path.size - (4096 - "…".size)
+// A path of over `limit` bytes keeps as many of its last characters as fit after "…".
+fn shown(path: Str, limit: Int) -> Text {
+  if path.size <= limit { return path }
+  var start = path.size - (limit - "…".size)
   while path.bytes[start..].utf8() is none { start += 1 }
   "…{path[start..]}"
 }
@@ -248,7 +248,7 @@ pub fn Model.write(edit self, student: Str, text: Str, contents: [u8], now: Mome
     most = @discarded.map(loss => @weight(loss.student)).max()
     oldest = @discarded.find_where(loss => @weight(loss.student) == most)
       else panic("something is discarded")
-    saved.purged.push(@describe(@discarded[oldest]))
+    saved.purged.push(@describe(@discarded[oldest], path_limit: 256))
     @discarded.remove(oldest)
   }
 
