@@ -23,7 +23,7 @@ There are none.
 - Students share no folders. Each has a home folder that only they can reach, and all of them share the blocks, with no quota on live work.
 - A home folder can't be moved or deleted.
 - Names are compared byte for byte. Extra slashes are ignored, except at the end of a file's new path, and `.` and `..` are refused.
-- Names and paths have no limit, but a loss shows at most 4096 bytes of its path. A longer one is shown as `…` and its end. Restoring and finding use the whole path.
+- Names and paths have no limit, but a loss shows at most 4096 bytes of its path, or 256 in a save's result. A longer one is shown as `…` and as much of its end as fits, splitting no character. Restoring and finding use the whole path.
 - A call with several faults is refused for the first: the student, then a loss's id, then each path in turn, then what's at it, then a slash that ends a file's new path, and room last.
 
 **Room**

@@ -59,7 +59,7 @@ That prints `Loss 2 has a finished heron`, `art/heron.png`, `Loss 1 has a sketch
 | `read(student, path)`, `list(student, path)` | Return a file's bytes, or a folder's entries by name. |
 | `move(student, path, to, now)` | Moves or renames. A file may replace a file, which is then discarded. |
 | `delete(student, path, now)` | Discards a file or a whole folder, as one loss. |
-| `losses(student)` | Lists what can be restored, newest first. A path of over 4096 bytes is shown as `…` and its end, here and in `purged`. |
+| `losses(student)` | Lists what can be restored, newest first. A path of over 4096 bytes is shown as `…` and its end. In a save's `purged`, that limit is 256 bytes. |
 | `versions(student, path)` | Lists each kept file or folder that was at a path, newest loss first, with its loss and its inner path. |
 | `read_lost(student, id, inner)`, `list_lost(student, id, inner)` | Read and list inside a loss. The inner path starts at the loss, and an empty one means the loss itself. |
 | `restore(student, id)` | Brings a loss back and returns its path. It needs no room. |
@@ -96,6 +96,7 @@ test/large.stet times these, on one core:
 | Purging the million files, inside the save that needs its room | 30 ms |
 | Throwing them away instead | 30 ms |
 | Purging from 100,000 students in one save | 35 ms |
+| Purging 1,000,000 losses that are 2,045 folders deep, in one save | 1.1 s |
 | Saving 8 GiB of paintings on a 1 GiB volume | 1.7 s |
 
 ## What's proved
@@ -135,7 +136,7 @@ These hold after any sequence of calls, on a volume of any shape.
 - A save purges nothing if it fits in the free blocks, and otherwise stops as soon as it does. No other call purges.
 - A save to a path that can hold a file is accepted exactly when live work leaves room for it, not counting the version that it replaces.
 - The counts behind all that are true. A loss's blocks are those of the files in it, purging it frees just those, and every block is free, live or discarded. `free_blocks` and `discarded_blocks` return those counts.
-- However long a loss's path is, a `Loss` holds at most 4096 bytes of it.
+- However long a loss's path is, a `Loss` holds at most 4096 bytes of it, and one in a save's `purged` at most 256.
 
 **No call panics,** except to say that the volume has run out of numbers. That's meant to take over 2^32 files and folders at once, live or lost, or a loss's id or a restored name's number reaching 2^63, but it isn't proved that it can't happen sooner. The proofs don't cover running out of memory, and they take Stet's own `Map` and `SortedMap` on trust.
 

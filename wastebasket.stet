@@ -32,6 +32,9 @@ pub data Entry { name: Text, kind: Kind, size: Size, blocks: Size }
 pub const max_shown_path_size = 4096
 pub type ShownPath = Text where it.size <= max_shown_path_size
 
+// One save can purge any number of a classmate's losses, so its result shows less of each path.
+const max_purged_path_size = 256
+
 // Something that a student discarded. A folder is one loss, with all that was in it.
 pub data Loss {
   id: LossId,
@@ -49,7 +52,8 @@ pub data Loss {
 pub data Version { loss: Loss, inner: Text, kind: Kind, size: Size, blocks: Size }
 
 // What a save cost. `replaced` is the loss that the previous version became, and `purged` has the
-// losses, of any student, that were destroyed to make room, in the order that they went.
+// losses, of any student, that were destroyed to make room, in the order that they went. Each of
+// those shows at most 256 bytes of its path.
 pub data Saved { replaced: LossId? = none, purged: List<Loss> = [] }
 
 // A student's position in `homes` is their seat.
@@ -287,6 +291,7 @@ fn Volume.make_room(edit self, needed: Size) -> List<Loss> {
   claim @disk.free_count == old @disk.free_count + result.sum(loss => loss.blocks)
   claim purges_fairly(old @baskets, result, @baskets, @homes)
   claim if result.last() is some(loss) { @disk.free_count - loss.blocks < needed }
+  claim every loss in result { loss.path.size <= max_purged_path_size }
 
   var purged = List<Loss>()
   spec var history = History { states: [@baskets] }
@@ -296,6 +301,7 @@ fn Volume.make_room(edit self, needed: Size) -> List<Loss> {
     invariant @only_purged(old self) and @keeps_listed_work(old self)
     invariant @disk.free_count == old @disk.free_count + purged.sum(loss => loss.blocks)
     invariant history.shows(old @baskets, purged, @baskets, @homes)
+    invariant every loss in purged { loss.path.size <= max_purged_path_size }
 
     purged.push(@purge())
     spec history = History { states: history.states + [@baskets] }
@@ -329,13 +335,15 @@ fn Volume.purge(edit self) -> Loss {
   claim @baskets.blocks == old @baskets.blocks - result.blocks
   claim @only_purged(old self) and lacks_only(@baskets, old @baskets, [result])
   claim is_fair_purge(old @baskets, result, @baskets, @homes)
+  claim result.path.size <= max_purged_path_size
   claim @disk.free_count == old @disk.free_count + result.blocks
   claim every node: NodeId {
     if @tree.is_detached(node) { @tree.former_top(node) == (old @tree).former_top(node) }
   }
 
   victim = @baskets.remove_victim()
-  loss = describe(@tree, @homes.key_at(victim.seat), victim.id, victim.tombstone)
+  student = @homes.key_at(victim.seat)
+  loss = describe(@tree, student, victim.id, victim.tombstone, max_purged_path_size)
   @tree.erase(victim.tombstone.node, edit @disk)
   loss
 }
@@ -505,15 +513,22 @@ pub fn Volume.losses(self, student: Str) -> List<Loss> fails Problem {
   losses
 }
 
-fn describe(files: Tree, student: Str, id: LossId, tombstone: Tombstone) -> Loss {
-  proved require files.is_detached(tombstone.node)
+fn describe(
+  files: Tree,
+  student: Str,
+  id: LossId,
+  tombstone: Tombstone,
+  path_limit: Size = max_shown_path_size,
+) -> Loss {
+  proved require files.is_detached(tombstone.node) and 3 <= path_limit <= max_shown_path_size
   claim result.id == id and result.student == student and shows(result, tombstone, files)
+  claim result.path.size <= path_limit
   claim never panics
 
   Loss {
     id,
     student,
-    path: files.shortened_path_of(tombstone.node, max_shown_path_size),
+    path: files.shortened_path_of(tombstone.node, path_limit),
     kind: kind_of(files, tombstone.node),
     size: files.nodes[tombstone.node].size,
     blocks: tombstone.blocks,

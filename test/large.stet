@@ -1,5 +1,5 @@
 // Runs far more than a classroom's work through the built package, and prints how long it takes.
-import wastebasket { Volume }
+import wastebasket { Loss, Volume }
 
 const now = Moment.epoch()
 
@@ -150,7 +150,8 @@ fn many_losses_on_a_long_path() {
     check(losses.size == 9999, "they're all listed")
     check(losses.all(loss => loss.path.ends_with("/a/art/wren")), "a path's end is shown")
     purged = volume.write("ann", "mural", List.filled(16 * 9999, u8(1)), now).purged
-    check(purged == losses.reversed(), "they're all purged")
+    shortened = losses.map(loss => Loss { ..loss, path: "…{loss.path.last_bytes(253)}" })
+    check(purged == shortened.reversed(), "they're all purged")
   })
 
   // Walking each whole path, only to cut it, would be 2 * 10^10 steps.
@@ -170,15 +171,16 @@ fn empty_losses_on_a_long_path() {
   folder = "a/".repeat(2045)
   volume.make_folders("ann", folder)
   volume.move("ann", "art", "{folder}art", now)
+  var purged = List<Loss>()
   elapsed = timed("purge 1,000,001 losses that are 2,045 folders deep, to save 1 byte", () => {
     purged = volume.write("bo", "dot", ".", now).purged
-    check(purged.size == 1_000_001, "they're all purged")
-    for loss in purged {
-      check(loss.path.size == 256 and loss.path.ends_with("a/art/x"), "a path's end is shown")
-    }
   })
 
   check(elapsed < 3s, "a classmate's long path doesn't slow a save")
+  check(purged.size == 1_000_001, "they're all purged")
+  for loss in purged {
+    check(loss.path.size == 256 and loss.path.ends_with("a/art/x"), "a path's end is shown")
+  }
 }
 
 // A glance at the earlier losses for each folder would be 10^10 steps.
