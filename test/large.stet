@@ -262,6 +262,25 @@ fn many_versions() {
   })
 }
 
+// Trying the other losses' names too would be 2 * 10^8 steps.
+fn drafts_whose_new_names_are_taken() {
+  var volume = volume_for_ann(100_000, 4)
+  for n in 1..=20_000 { volume.write("ann", "h (restored {n}).png", "", now) }
+  volume.write("ann", "h (restored 2-2).png", "", now)
+  for n in 1..=20_001 { volume.write("ann", "h.png", "{n}", now) }
+  var paths = List<Text>()
+  elapsed = timed("restore 20,000 drafts whose new names are taken", () => {
+    for id in 1..=20_000 { paths.push(volume.restore("ann", id)) }
+  })
+
+  check(elapsed < 1s, "the other losses' names don't slow restoring")
+  for id in 1..=20_000 {
+    path = paths[id - 1]
+    check(path == "h (restored {id}-{if id == 2 { 3 } else { 2 }}).png", "a name has its own id")
+    check(volume.read("ann", path) == "{id}".bytes, "a draft comes back")
+  }
+}
+
 fn many_students() {
   var volume = Volume.new(100_000, 16)
   for n in 0..100_000 {
@@ -309,6 +328,7 @@ fn main() {
   throwing_away_folders()
   losses_under_folders_that_were_thrown_away()
   many_versions()
+  drafts_whose_new_names_are_taken()
   many_students()
   large_paintings()
 }
