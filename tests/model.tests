@@ -305,10 +305,11 @@ fn Model.put_back(edit self, items: [Item], remembered: [Text], id: Int) -> Text
     is_last = depth == remembered.size - 1
     is_file = is_last and kind_of(items[0]) == :file
     stem_size = if is_file { stem_size_of(name) } else { name.size }
-    var number = if is_last { id } else { 1 }
+    var number = 1
     path.push(name)
     while @is_file(path) or (is_last and @is_folder(path)) {
-      path[depth] = "{name[..stem_size]} (restored {number}){name[stem_size..]}"
+      label = if not is_last { "{number}" } else if number == 1 { "{id}" } else { "{id}-{number}" }
+      path[depth] = "{name[..stem_size]} (restored {label}){name[stem_size..]}"
       number += 1
     }
 
