@@ -38,14 +38,14 @@ There are none.
 **Restoring**
 - A loss returns to the folder that it left, wherever that is now, and not to a newer folder with that folder's old name.
 - If that folder is discarded too, or was thrown away, the loss goes to the path where the folder was. Live folders on that path are used, and missing ones are made empty. If a file has a folder's name, the folder becomes `art (restored 1)`, or the next number that no file has.
-- A loss whose name is taken comes back as `heron (restored 7).png`, where 7 is its id, or the next number that's free.
+- A loss whose name is taken comes back as `heron (restored 7).png`, where 7 is its id, or else as the first that's free of `heron (restored 7-2).png`, `heron (restored 7-3).png` and so on.
 - A folder is never merged with another. So if restoring a file or a part has made `art` again, the old `art` comes back beside it.
 
 **Looking, finding and taking a part**
 - An inner path starts at the loss, and an empty one means the loss itself. It's refused for the reasons that a live path is.
 - Something that was lost from a folder before that folder was deleted is its own loss, and isn't inside it.
 - A path's versions are the student's losses whose own path it is, and their deleted folders that have something at it, newest loss first. Paths follow folders that have moved. Live work isn't included, and the path needn't exist now.
-- A part goes where a loss from a discarded folder goes, and a new name counts from the id of the loss that it was in. Earlier losses that remember a folder in the part follow that folder.
+- A part goes where a loss from a discarded folder goes, and a new name has the id of the loss that it was in. Earlier losses that remember a folder in the part follow that folder.
 - The rest keeps its id, cause, time and age, even as an empty folder. Its size and blocks drop by the part's, and the next purge goes by those.
 - Finding versions takes no longer when deleted folders hold more. Taking a part takes no longer when there's more in it, or in the rest.
 

@@ -78,6 +78,8 @@ A refused call fails with a `Problem`, but a volume that the machine has no memo
 
 The list from `losses` still has such drafts, and they can be read and restored like any other loss.
 
+**Making a missing folder again can be slow.** If a file has taken the name of a folder on the way to a loss, the folder becomes `art (restored 1)`, or the next number that no file has, so that its files come back together. Each restore counts from 1, which is slow where thousands of files have those names. A loss's own new name always has its id, as in `h (restored 7).png` and then `h (restored 7-2).png`, so other losses' names don't slow that.
+
 ## How it works
 A file is a chain of blocks, as in FAT. Deleting unhooks one node from its folder and adds a fixed-size tombstone, and each folder keeps its total of blocks, so nothing under it is visited. The node keeps its link to its parent, which is how it follows a move. A tournament over the students finds the next to lose an item.
 
@@ -149,4 +151,4 @@ Examples, and random steps whose results and refusals are compared with a plain 
 - That a valid `make_folders` is accepted, and makes its folders.
 - Which `Problem` a refused call fails with.
 - That a call adds nothing but what it was asked for, and that no stub outlasts the losses that need it.
-- That every call ends. test/large.stet also checks that deleting a million files is instant, whether they're in one folder or in many, that a million files in a loss don't slow finding or taking a part, that a very long path doesn't slow listing, finding or purging, and that other losses don't slow throwing one away.
+- That every call ends. test/large.stet also checks that deleting a million files is instant, whether they're in one folder or in many, that a million files in a loss don't slow finding or taking a part, that a very long path doesn't slow listing, finding or purging, that other losses don't slow throwing one away, and that files with other losses' new names don't slow restoring one.

@@ -572,8 +572,8 @@ internal fn Tree.is_within(self, id: NodeId, outer: NodeId) -> Bool {
 }
 
 // Attaches a detached node at its remembered path, or as near as it can without replacing anything.
-// If its own name is taken, the new name has `number` in it. Counting from a number that differs
-// for each loss keeps this quick when many versions of one file are restored.
+// If its own name is taken, the new name has `number` in it. That differs for each loss, which
+// keeps this quick when many versions of one file are restored.
 internal fn Tree.put_back(edit self, home: NodeId, id: NodeId, number: Int) {
   proved require @is_home(home) and @is_detached(id)
   claim never panics except [counter_is_full]
@@ -690,10 +690,10 @@ fn Tree.vacant_name(self, folder: NodeId, id: NodeId, number: Int) -> Text {
   claim if child_of(@nodes, folder, @nodes[id].name) is none { result == @nodes[id].name }
 
   original = @nodes[id].name
-  var name = copy original, next = number
+  var name = copy original, attempt = 1
   while @at(Spot { folder, name }) is not none {
-    name = restored_name(original, next, is_file: not @is_folder(id))
-    next = next.checked_add(1) else counter_is_full()
+    name = restored_name(original, number, is_file: not @is_folder(id), attempt: attempt)
+    attempt = attempt.checked_add(1) else counter_is_full()
   }
 
   name
@@ -721,14 +721,17 @@ fn Tree.reopen_folder(edit self, folder: NodeId, original: Str) -> NodeId {
   }
 }
 
-// A file keeps its extension, so that it still opens in the same program.
-fn restored_name(name: Str, number: Int, is_file: Bool = true) -> Text {
+// Returns a name such as "heron (restored 7).png", or "heron (restored 7-2).png" at the second
+// attempt. A file keeps its extension, so that it still opens in the same program.
+fn restored_name(name: Str, number: Int, is_file: Bool = true, attempt: Int = 1) -> Text {
   claim if is_name(name) { is_name(result) }
 
-  match name.cut_last('.') {
-    (stem, some(extension)) if is_file and not stem.is_empty() => {
-      "{stem} (restored {number}).{extension}"
-    }
-    else => "{name} (restored {number})"
+  stem = match name.cut_last('.') {
+    (before, some(_)) if is_file and not before.is_empty() => before
+    else => name
   }
+
+  extension = name[stem.size..]
+  if attempt == 1 { return "{stem} (restored {number}){extension}" }
+  "{stem} (restored {number}-{attempt}){extension}"
 }

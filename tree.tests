@@ -66,10 +66,12 @@ test "a path is only shortened if it doesn't fit, and never inside a character" 
 }
 
 test restored_name {
-  "heron.v2.png", 7, true => "heron.v2 (restored 7).png"
-  ".palette", 7, true     => ".palette (restored 7)"
-  "héron", 7, true        => "héron (restored 7)"
-  "week 1.5", 7, false    => "week 1.5 (restored 7)"
+  "heron.v2.png", 7, true, 1 => "heron.v2 (restored 7).png"
+  "heron.v2.png", 7, true, 2 => "heron.v2 (restored 7-2).png"
+  ".palette", 7, true, 1     => ".palette (restored 7)"
+  "héron", 7, true, 1        => "héron (restored 7)"
+  "week 1.5", 7, false, 1    => "week 1.5 (restored 7)"
+  "week 1.5", 7, false, 10   => "week 1.5 (restored 7-10)"
 }
 
 fn Tree.used_count(self) -> Int { @nodes.size - @vacant.size }

@@ -171,10 +171,10 @@ test "a restored file goes beside the live ones that have its names" {
   id = volume.lose("ann", "a.png")
   volume.write("ann", "a.png", "new", monday)
   volume.write("ann", "a (restored 1).png", "mine", monday)
-  expect volume.restore("ann", id) == "a (restored 2).png"
-  expect volume.names("ann", "") == ["a (restored 1).png", "a (restored 2).png", "a.png", "art"]
+  expect volume.restore("ann", id) == "a (restored 1-2).png"
+  expect volume.names("ann", "") == ["a (restored 1).png", "a (restored 1-2).png", "a.png", "art"]
   expect volume.text("ann", "a.png") == "new" and volume.text("ann", "a (restored 1).png") == "mine"
-  expect volume.text("ann", "a (restored 2).png") == "a.png"
+  expect volume.text("ann", "a (restored 1-2).png") == "a.png"
 }
 
 test "files stay together when a file has taken their folder's name" {

@@ -118,7 +118,7 @@ test "a part goes beside a live file with its name, and an emptied folder stays 
   expect volume.losses("ann") == [lost_art(0, 0)] and volume.list_lost("ann", 1).is_empty()
 }
 
-test "a part's new name counts from its loss's id, and a folder isn't merged" {
+test "a part's new name has its loss's id, and a folder isn't merged" {
   var volume = with_art()
   volume.delete("ann", "art/heron.png", monday)
   volume.delete("ann", "art", monday)
