@@ -212,6 +212,8 @@ fn drop_stubs(
     nodes[id] = Node { body: :erased }
     vacant.push(id)
     dependents[parent] -= 1
+
+    // Just one link has gone, so the counts are true again.
     proof counts_after_relinking(nodes, dependents, before, counts, id)
     id = parent
   }

@@ -501,8 +501,10 @@ pub fn Volume.losses(self, student: Str) -> List<Loss> fails Problem {
     invariant losses.size + _rest.entries().size == entries.size
     invariant identical(_rest.entries(), entries[..entries.size - losses.size])
 
-    // The losses so far are the newest entries, in reverse, and each is truly described.
+    // The losses so far are the newest entries, in reverse.
     invariant every i, loss in losses { loss.id == entries[entries.size - 1 - i].key }
+
+    // Each is truly described.
     invariant every loss in losses { loss.student == student and @is_true(loss) }
 
     losses.push(describe(@tree, student, entry.key, entry.value))
