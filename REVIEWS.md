@@ -43,3 +43,5 @@ These are in addition to the eight above. Each follows README.md or NOTES.md, bu
 13. **Moving a file to `birds/` renames it, if there's no such folder.** Ann moves `heron` and then `wren` to `birds/`. Both are accepted, where Linux refuses them. She's left with one file called `birds`, and her heron is a loss by that name.
 14. **One student can still make another's save costly.** On 10 blocks, Ann saves an empty `art/x` 1,000,000 times, then saves 40 bytes there and deletes them. She moves `art` 2,045 folders deep. Bo's 1-byte save then takes 10 s and 4.4 GB, and returns all those paths. With a short path, it takes 0.13 s and 240 MB.
 15. **Restoring is quadratic if the new names are taken,** as they could be in work copied from another volume. With live files `h (restored 1).png` to `h (restored N).png`, restoring N drafts of `h.png` took 2.7 s for 10,000, and 12 s for 20,000.
+
+The owner has since decided five of these. Items 10, 13, 14 and 15 are mended. Item 12 stays, and README.md gives it as a limit, with the renaming in item 7.
