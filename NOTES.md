@@ -4,19 +4,16 @@
 There are none.
 
 ## Rules that must always hold
-1. Whatever my list of losses shows comes back byte for byte, even if its folder has moved or vanished, and even if the volume is full.
-2. Restoring never overwrites or changes a live file.
-3. Whatever I delete or save over goes on my list, and stays there until I restore it, I throw it away or new work needs its room.
+1. Whatever my list of losses shows, and whatever I see inside a loss, comes back byte for byte, whole or in part, even if its folder has moved or vanished, and even if the volume is full. Looking and finding change nothing. A loss's contents only change when I take back a part, and then the rest, like every other loss, still comes back and is no newer.
+2. Restoring, whole or in part, never overwrites or changes a live file.
+3. Whatever I delete, or save over with even one changed byte, goes on my list. It stays there until I restore it, I throw it away or new work needs its room. Saving a file unchanged changes nothing.
 4. Purging takes the oldest item from the student whose discarded work occupies the most blocks.
-5. Discarded work never keeps me from saving, and a call that's refused changes nothing.
-6. Deleting a folder takes no longer when there's more in it.
-7. Nobody else can read, delete or restore my work, or look at, find or take what I've lost.
-8. What I see inside a loss is what I get back, byte for byte, whole or in part. Looking and finding change nothing.
-9. Taking back a part overwrites nothing and loses nothing. All the rest, and every other loss, still comes back byte for byte, and is no newer for it. A loss's contents change in no other way.
-10. What I throw away is gone for good, and just its blocks are freed.
-11. Only I can throw away a loss of mine, and doing so changes no live work.
-12. Saving a file unchanged changes nothing. If I change even one byte, the version that I saved over goes on my list.
-13. A file is never saved or moved to a path that ends in a slash.
+5. Discarded work never keeps me from saving.
+6. A call that's refused changes nothing.
+7. Deleting a folder takes no longer when there's more in it.
+8. Nobody else can read or delete my work, or look at, find, restore, take from or throw away what I've lost.
+9. What I throw away is gone for good. Just its blocks are freed, and no live work changes.
+10. A file is never saved or moved to a path that ends in a slash.
 
 ## Other rules
 **Students and paths**
