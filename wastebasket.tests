@@ -1,33 +1,16 @@
 import random
-
-const monday = Moment.from_seconds(1_799_020_800)
-
-// Returns a volume with blocks of 4 bytes, where Ann and Bo each have a folder called art.
-fn classroom(block_count: Int) -> Volume {
-  var volume = Volume.new(block_count, block_size: 4)
-  for student in ["ann", "bo"] {
-    volume.enroll(student)
-    volume.make_folders(student, "art")
-  }
-
-  volume
-}
-
-fn Volume.text(self, student: Str, path: Str) -> Text { @read(student, path).utf8_lossy() }
-
-fn Volume.names(self, student: Str, path: Str) -> List<Text> {
-  @list(student, path).map(entry => entry.name)
-}
+import ./tests/fixtures { classroom, filling, lose, monday, names, paint, paths }
 
 test "a volume of an impossible shape is refused" { expect Volume.new(-1) fails :bad_shape }
 
 test "files read back, and are listed by name with their totals" {
   var volume = classroom(8)
+  volume.make_folders("ann", "art")
   volume.write("ann", "art/wren", "brown", monday)
   volume.write("ann", "art/heron", "grey", monday)
   volume.write("ann", "a note", "", monday)
-  expect volume.text("ann", "art/wren") == "brown" and volume.free_blocks() == 5
-  expect volume.names("ann", "art") == ["heron", "wren"]
+  expect volume.read("ann", "art/wren") == "brown".bytes and volume.free_blocks() == 5
+  expect names(volume.list("ann", "art")) == ["heron", "wren"]
   expect volume.list("ann") == [
     Entry { name: "a note", kind: :file, size: 0, blocks: 0 },
     Entry { name: "art", kind: :folder, size: 9, blocks: 3 },
@@ -39,6 +22,7 @@ test "files read back, and are listed by name with their totals" {
 
 test "each student has a home of their own" {
   var volume = classroom(8)
+  for student in ["ann", "bo"] { volume.make_folders(student, "art") }
   volume.write("ann", "art/heron", "grey", monday)
   expect volume.read("bo", "art/heron") fails :missing
   expect volume.read("bo", "../ann/art/heron") fails :bad_path
@@ -48,22 +32,24 @@ test "each student has a home of their own" {
 
 test "a file that doesn't fit is refused" {
   var volume = classroom(1)
+  volume.make_folders("ann", "art")
   expect volume.write("ann", "wren", "brown", monday) fails :no_room(Shortage {
     needed: 2,
     available: 1,
   })
 
-  expect volume.names("ann", "") == ["art"]
+  expect names(volume.list("ann")) == ["art"]
 }
 
 test "a folder moves with its contents, but not into itself or over another" {
   var volume = classroom(8)
+  volume.make_folders("ann", "art")
   volume.make_folders("ann", "spring/week 1")
   volume.write("ann", "art/heron", "grey", monday)
   volume.move("ann", "art", "spring/birds", monday)
   volume.move("ann", "spring", "spring", monday)
-  expect volume.text("ann", "spring/birds/heron") == "grey"
-    and volume.names("ann", "") == ["spring"]
+  expect volume.read("ann", "spring/birds/heron") == "grey".bytes
+    and names(volume.list("ann")) == ["spring"]
   expect volume.move("ann", "spring", "spring/birds/spring", monday) fails :into_itself
   expect volume.move("ann", "spring/birds", "spring/week 1", monday) fails :already_exists
   expect volume.move("ann", "", "home", monday) fails :bad_path
@@ -71,6 +57,7 @@ test "a folder moves with its contents, but not into itself or over another" {
 
 test "a deleted folder is one loss, which keeps its blocks" {
   var volume = classroom(8)
+  volume.make_folders("ann", "art")
   volume.write("ann", "art/wren", "brown", monday)
   volume.write("ann", "art/heron", "grey", monday)
   id = volume.delete("ann", "art", monday)
@@ -94,42 +81,40 @@ test "a deleted folder is one loss, which keeps its blocks" {
 
 test "losses are listed newest first, under their folders' present names" {
   var volume = classroom(8)
+  volume.make_folders("ann", "art")
   for name in ["wren", "heron"] {
     volume.write("ann", "art/{name}", name, monday)
     volume.delete("ann", "art/{name}", monday)
   }
 
   volume.move("ann", "art", "birds", monday)
-  expect volume.losses("ann").map(loss => loss.path) == ["birds/heron", "birds/wren"]
+  expect paths(volume.losses("ann")) == ["birds/heron", "birds/wren"]
 }
 
 test "the home folder and missing files can't be deleted" {
   var volume = classroom(8)
+  volume.make_folders("ann", "art")
   expect volume.delete("ann", "/", monday) fails :bad_path
   expect volume.delete("ann", "art/wren", monday) fails :missing
 }
 
-// Saves a file whose contents are its path, and deletes it.
-fn Volume.lose(edit self, student: Str, path: Str) -> LossId {
-  @write(student, path, path, monday)
-  @delete(student, path, monday)
-}
-
 test "a folder comes back whole, even on a full volume" {
   var volume = classroom(3)
+  for student in ["ann", "bo"] { volume.make_folders(student, "art") }
   volume.make_folders("ann", "art/oil/empty")
   volume.write("ann", "art/oil/wren", "brown", monday)
   id = volume.delete("ann", "art", monday)
   volume.write("bo", "art/gull", "grey", monday)
   expect volume.free_blocks() == 0 and volume.restore("ann", id) == "art"
-  expect volume.text("ann", "art/oil/wren") == "brown"
-  expect volume.names("ann", "art/oil") == ["empty", "wren"]
+  expect volume.read("ann", "art/oil/wren") == "brown".bytes
+  expect names(volume.list("ann", "art/oil")) == ["empty", "wren"]
   expect volume.losses("ann").is_empty() and volume.discarded_blocks("ann") == 0
 }
 
 test "only its owner can restore a loss, and only once" {
   var volume = classroom(8)
-  id = volume.lose("ann", "art/wren")
+  volume.make_folders("ann", "art")
+  id = lose(edit volume, "ann", "art/wren", "brown")
   expect volume.restore("bo", id) fails :not_restorable
   expect volume.restore("ann", id) == "art/wren"
   expect volume.restore("ann", id) fails :not_restorable
@@ -137,7 +122,8 @@ test "only its owner can restore a loss, and only once" {
 
 test "a file follows its folder, and not a newcomer with the folder's old name" {
   var volume = classroom(8)
-  id = volume.lose("ann", "art/wren")
+  volume.make_folders("ann", "art")
+  id = lose(edit volume, "ann", "art/wren", "brown")
   volume.make_folders("ann", "spring")
   volume.move("ann", "art", "spring/birds", monday)
   volume.make_folders("ann", "art")
@@ -146,20 +132,22 @@ test "a file follows its folder, and not a newcomer with the folder's old name" 
 
 test "vanished folders are made again, and the rest of their contents stay restorable" {
   var volume = classroom(8)
+  volume.make_folders("ann", "art")
   volume.make_folders("ann", "art/oil")
   volume.write("ann", "art/oil/heron", "grey", monday)
-  wren = volume.lose("ann", "art/oil/wren")
+  wren = lose(edit volume, "ann", "art/oil/wren", "brown")
   art = volume.delete("ann", "art", monday)
   expect volume.restore("ann", wren) == "art/oil/wren"
-  expect volume.names("ann", "art/oil") == ["wren"]
+  expect names(volume.list("ann", "art/oil")) == ["wren"]
   expect volume.restore("ann", art) == "art (restored 2)"
-  expect volume.text("ann", "art (restored 2)/oil/heron") == "grey"
+  expect volume.read("ann", "art (restored 2)/oil/heron") == "grey".bytes
 }
 
 test "restoring in the listed order puts everything back together" {
   var volume = classroom(8)
+  volume.make_folders("ann", "art")
   volume.make_folders("ann", "art/oil")
-  _ = volume.lose("ann", "art/oil/wren")
+  lose(edit volume, "ann", "art/oil/wren", "brown")
   volume.delete("ann", "art/oil", monday)
   volume.delete("ann", "art", monday)
   losses = volume.losses("ann")
@@ -168,30 +156,33 @@ test "restoring in the listed order puts everything back together" {
 
 test "a restored file goes beside the live ones that have its names" {
   var volume = classroom(8)
-  id = volume.lose("ann", "a.png")
+  volume.make_folders("ann", "art")
+  id = lose(edit volume, "ann", "a.png", "first")
   volume.write("ann", "a.png", "new", monday)
   volume.write("ann", "a (restored 1).png", "mine", monday)
   expect volume.restore("ann", id) == "a (restored 1-2).png"
-  expect volume.names("ann", "") == ["a (restored 1).png", "a (restored 1-2).png", "a.png", "art"]
-  expect volume.text("ann", "a.png") == "new" and volume.text("ann", "a (restored 1).png") == "mine"
-  expect volume.text("ann", "a (restored 1-2).png") == "a.png"
+  expect names(volume.list("ann")) == ["a (restored 1).png", "a (restored 1-2).png", "a.png", "art"]
+  expect volume.read("ann", "a.png") == "new".bytes
+    and volume.read("ann", "a (restored 1).png") == "mine".bytes
+  expect volume.read("ann", "a (restored 1-2).png") == "first".bytes
 }
 
 test "files stay together when a file has taken their folder's name" {
   var volume = classroom(8)
-  wren = volume.lose("ann", "art/wren")
-  gull = volume.lose("ann", "art/gull")
+  volume.make_folders("ann", "art")
+  wren = lose(edit volume, "ann", "art/wren", "brown")
+  gull = lose(edit volume, "ann", "art/gull", "white")
   volume.delete("ann", "art", monday)
   volume.write("ann", "art", "note", monday)
   expect volume.restore("ann", gull) == "art (restored 1)/gull"
   expect volume.restore("ann", wren) == "art (restored 1)/wren"
-  expect volume.text("ann", "art") == "note"
+  expect volume.read("ann", "art") == "note".bytes
 }
 
 test "a dot in a folder's name doesn't start an extension" {
   var volume = classroom(8)
   volume.make_folders("ann", "v1.2")
-  wren = volume.lose("ann", "v1.2/wren")
+  wren = lose(edit volume, "ann", "v1.2/wren", "brown")
   folder = volume.delete("ann", "v1.2", monday)
   volume.write("ann", "v1.2", "note", monday)
   expect volume.restore("ann", wren) == "v1.2 (restored 1)/wren"
@@ -208,10 +199,10 @@ test "each version that's saved over can be restored" {
 
   for (id, version) in [(2, "second"), (1, "first")] {
     path = volume.restore("ann", id)
-    expect path == "a (restored {id}).png" and volume.text("ann", path) == version
+    expect path == "a (restored {id}).png" and volume.read("ann", path) == version.bytes
   }
 
-  expect volume.text("ann", "a.png") == "third"
+  expect volume.read("ann", "a.png") == "third".bytes
 }
 
 test "a file that's renamed over can be restored" {
@@ -223,38 +214,26 @@ test "a file that's renamed over can be restored" {
     == [(Cause.replaced, monday + 24h)]
   expect volume.move("ann", "a.png", "a.png", monday) is none
   path = volume.restore("ann", 1)
-  expect volume.text("ann", path) == "old" and volume.text("ann", "a.png") == "new"
+  expect volume.read("ann", path) == "old".bytes and volume.read("ann", "a.png") == "new".bytes
 }
 
 test "only a file can replace a file" {
   var volume = classroom(8)
+  volume.make_folders("ann", "art")
   volume.write("ann", "note", "hi", monday)
   expect volume.write("ann", "art", "hi", monday) fails :not_a_file
   expect volume.move("ann", "note", "art", monday) fails :already_exists
   expect volume.move("ann", "art", "note", monday) fails :already_exists
 }
 
-// Saves a file of that many blocks, in another color than any that it replaces. Returns the paths
-// of the losses that this purged.
-fn Volume.paint(edit self, student: Str, path: Str, blocks: Size) -> ignorable List<Text> {
-  previous = @read(student, path) catch :missing { [] }
-  color = (previous.first() else 0) +% 1
-  @write(student, path, List.filled(4 * blocks, color), monday).purged.map(loss => loss.path)
-}
-
-fn Volume.scrap(edit self, student: Str, path: Str, blocks: Size) {
-  @paint(student, path, blocks)
-  @delete(student, path, monday)
-}
-
 test "purging takes the heaviest student's oldest item, and stops once there's room" {
   var volume = classroom(10)
-  volume.scrap("bo", "b1", 4)
-  volume.scrap("ann", "a1", 2)
-  volume.scrap("ann", "a2", 3)
-  expect volume.paint("bo", "w", 1).is_empty()
-  expect volume.paint("bo", "x", 3) == ["a1", "b1"]
-  expect volume.paint("bo", "y", 3).is_empty()
+  lose(edit volume, "bo", "b1", filling(4))
+  lose(edit volume, "ann", "a1", filling(2))
+  lose(edit volume, "ann", "a2", filling(3))
+  expect paint(edit volume, "bo", "w", 1).is_empty()
+  expect paths(paint(edit volume, "bo", "x", 3)) == ["a1", "b1"]
+  expect paint(edit volume, "bo", "y", 3).is_empty()
   expect volume.restore("ann", 2) fails :not_restorable
   expect volume.restore("ann", 3) == "a2"
 }
@@ -262,29 +241,30 @@ test "purging takes the heaviest student's oldest item, and stops once there's r
 test "a tie goes against the oldest item, whatever the clock says" {
   (first, second) = each(("ann", "bo"), ("bo", "ann"))
   var volume = classroom(2)
-  volume.paint(first, "older", 1)
-  volume.paint(second, "newer", 1)
+  paint(edit volume, first, "older", 1)
+  paint(edit volume, second, "newer", 1)
   volume.delete(first, "older", monday + 1_000_000h)
   volume.delete(second, "newer", monday)
-  expect volume.paint("ann", "x", 1) == ["older"]
+  expect paths(paint(edit volume, "ann", "x", 1)) == ["older"]
 }
 
 test "one student's churn doesn't push out another's small loss" {
   var volume = classroom(20)
-  id = volume.lose("bo", "art/wren")
-  for _ in 0..500 { volume.paint("ann", "mural", 5) }
+  volume.make_folders("bo", "art")
+  id = lose(edit volume, "bo", "art/wren", "brown")
+  for _ in 0..500 { paint(edit volume, "ann", "mural", 5) }
   expect volume.losses("ann")[0].id == 500
-  expect volume.restore("bo", id) == "art/wren" and volume.text("bo", "art/wren") == "art/wren"
+  expect volume.restore("bo", id) == "art/wren" and volume.read("bo", "art/wren") == "brown".bytes
   expect volume.tree.nodes.size <= 9
 }
 
 test "a save that can't fit purges nothing, and keeps the previous version live" {
   var volume = classroom(6)
-  volume.scrap("bo", "old", 2)
-  volume.paint("bo", "live", 2)
-  volume.paint("ann", "mural", 1)
+  lose(edit volume, "bo", "old", filling(2))
+  paint(edit volume, "bo", "live", 2)
+  paint(edit volume, "ann", "mural", 1)
   before = copy volume
-  expect volume.paint("ann", "mural", 5) fails :no_room(Shortage { needed: 5, available: 4 })
+  expect paint(edit volume, "ann", "mural", 5) fails :no_room(Shortage { needed: 5, available: 4 })
   expect volume == before
 }
 
@@ -293,50 +273,54 @@ test "a save on a full volume says that it purged the version it replaced" {
   volume.write("ann", "a", "old", monday)
   saved = volume.write("ann", "a", "new", monday)
   expect saved.replaced == 1 and saved.purged.map(loss => loss.id) == [1]
-  expect volume.text("ann", "a") == "new" and volume.losses("ann").is_empty()
+  expect volume.read("ann", "a") == "new".bytes and volume.losses("ann").is_empty()
 }
 
 test "a folder is purged whole, and after the losses that remember it" {
   var volume = classroom(3)
-  volume.scrap("ann", "art/empty", 0)
-  volume.paint("ann", "art/wren", 1)
-  volume.paint("ann", "art/gull", 2)
+  volume.make_folders("ann", "art")
+  lose(edit volume, "ann", "art/empty", "")
+  paint(edit volume, "ann", "art/wren", 1)
+  paint(edit volume, "ann", "art/gull", 2)
   volume.delete("ann", "art", monday)
-  expect volume.paint("bo", "x", 1) == ["art/empty", "art"] and volume.free_blocks() == 2
+  expect paths(paint(edit volume, "bo", "x", 1)) == ["art/empty", "art"]
+    and volume.free_blocks() == 2
 }
 
 test "one student's long folder name doesn't multiply the cost of another's save" {
   var volume = classroom(1)
-  for _ in 0..50 { volume.scrap("bo", "art/lock", 0) }
-  volume.scrap("bo", "art/mural", 1)
+  volume.make_folders("bo", "art")
+  for _ in 0..50 { lose(edit volume, "bo", "art/lock", "") }
+  lose(edit volume, "bo", "art/mural", filling(1))
   volume.move("bo", "art", "n".repeat(100_000), monday)
 
   // Each path may be as long as Linux allows, but they can't all have a copy of that name.
   listed = volume.losses("bo").sum(loss => loss.path.size)
-  purged = volume.paint("ann", "heron", 1).sum(path => path.size)
+  purged = paint(edit volume, "ann", "heron", 1).sum(loss => loss.path.size)
   expect max(listed, purged) <= 51 * 4096
 }
 
 test "a save shows at most 256 bytes of each purged path, though a list shows more" {
   var volume = classroom(10)
-  names = ["a".repeat(256), "b".repeat(257), "é".repeat(200)]
-  for name in names { volume.scrap("ann", name, 1) }
-  expect volume.losses("ann").map(loss => loss.path) == names.reversed()
-  purged = volume.write("bo", "mural", "m".repeat(40), monday).purged
+  long_names = ["a".repeat(256), "b".repeat(257), "é".repeat(200)]
+  for name in long_names { lose(edit volume, "ann", name, filling(1)) }
+  expect paths(volume.losses("ann")) == long_names.reversed()
+  purged = paint(edit volume, "bo", "mural", 10)
   expect purged.map(loss => (loss.id, loss.path))
-    == [(1, names[0]), (2, "…{"b".repeat(253)}"), (3, "…{"é".repeat(126)}")]
+    == [(1, long_names[0]), (2, "…{"b".repeat(253)}"), (3, "…{"é".repeat(126)}")]
 }
 
 test "nothing is kept of a folder that was thrown away, but what a listed loss needs" (seed: u32) {
   var rng = random.new(seed), volume = classroom(8)
-  for _ in 0..200 {
+  volume.make_folders("ann", "art")
+  for step in 0..200 {
     folder = List.filled_by(rng.between(1, 4), _ => ["art", "oil"][rng.below(2)]).join("/")
     id = rng.choice(volume.losses("ann"))?.id else 0
     {
       match rng.below(8) {
         0..=2 => {
           volume.make_folders("ann", folder)
-          volume.scrap("ann", "{folder}/draft", 1)
+          lose(edit volume, "ann", "{folder}/draft", "{step}")
         }
         3 | 4 => { volume.delete("ann", folder, monday) }
         5 | 6 => { volume.throw_away("ann", id) }

@@ -1,33 +1,8 @@
 // Looking inside a loss, finding a path's versions, and taking back a part.
-import wastebasket { Entry, Loss, LossId, Version, Volume }
-
-pub const monday = Moment.from_seconds(1_799_020_800)
-
-pub fn classroom() -> Volume {
-  var volume = Volume.new(10, block_size: 4)
-  volume.enroll("ann")
-  volume.enroll("bo")
-  volume
+import wastebasket { Entry, Version, Volume }
+import ./fixtures {
+  classroom, ids, lost_art, monday, names, paint, paths, places, with_art, with_lost_art,
 }
-
-// Ann's art has 15 bytes in 5 blocks.
-pub fn with_art() -> Volume {
-  var volume = classroom()
-  volume.make_folders("ann", "art/studies")
-  volume.write("ann", "art/heron.png", "heron", monday)
-  volume.write("ann", "art/studies/hand.png", "hand", monday)
-  volume.write("ann", "art/studies/foot.png", "a foot", monday)
-  volume
-}
-
-// Her art is loss 1.
-pub fn with_lost_art() -> Volume {
-  var volume = with_art()
-  volume.delete("ann", "art", monday)
-  volume
-}
-
-pub fn names(entries: [Entry]) -> List<Text> { entries.map(entry => entry.name) }
 
 test "a deleted folder can be listed and read where it lies" {
   volume = with_lost_art()
@@ -61,25 +36,6 @@ test "an earlier loss is its own, and isn't inside the folder that it left" {
   expect volume.read_lost("ann", 1, "foot.png") fails :not_a_folder
 }
 
-// Returns loss 1 as Ann's list shows it, when this much of her art is left.
-pub fn lost_art(size: Size, blocks: Size) -> Loss {
-  Loss {
-    id: 1,
-    student: "ann",
-    path: "art",
-    kind: :folder,
-    size,
-    blocks,
-    cause: :deleted,
-    when: monday,
-  }
-}
-
-// Bo saves a file of that many bytes. Returns the losses that this purged.
-fn save_mural(edit volume: Volume, size: Size) -> ignorable List<Loss> {
-  volume.write("bo", "mural", List.filled(size, u8(7)), monday + 24h).purged
-}
-
 test "a refused part changes nothing" {
   var volume = with_lost_art()
   expect volume.restore_part("cy", 2, "..") fails :unknown_student
@@ -92,7 +48,7 @@ test "a refused part changes nothing" {
 
 test "a part comes back on a full volume, and the rest stays listed" {
   var volume = with_lost_art()
-  save_mural(edit volume, 20)
+  paint(edit volume, "bo", "mural", 5)
   expect volume.free_blocks() == 0
   expect volume.restore_part("ann", 1, "studies/hand.png") == "art/studies/hand.png"
   expect volume.read("ann", "art/studies/hand.png") == "hand".bytes
@@ -150,7 +106,7 @@ test "taking a part leaves the totals of the folder that its loss left" {
 // Bo's loss 2 has 4 blocks, and one block is free.
 fn with_both_losses() -> Volume {
   var volume = with_lost_art()
-  save_mural(edit volume, 16)
+  paint(edit volume, "bo", "mural", 4)
   volume.delete("bo", "mural", monday)
   volume
 }
@@ -159,20 +115,15 @@ test "the next purge goes by what's left of a loss" {
   var volume = with_both_losses()
   _ = volume.restore_part("ann", 1, "studies")
   expect volume.discarded_blocks("ann") == 2 and volume.discarded_blocks("bo") == 4
-  expect save_mural(edit volume, 8).map(loss => loss.id) == [2]
+  expect ids(paint(edit volume, "bo", "mural", 2)) == [2]
 }
 
 test "what's left of a loss is no newer, and is purged without the part" {
   var volume = with_both_losses()
   _ = volume.restore_part("ann", 1, "studies/hand.png")
-  expect save_mural(edit volume, 8) == [lost_art(11, 4)]
+  expect paint(edit volume, "bo", "mural", 2) == [lost_art(11, 4)]
   expect volume.read("ann", "art/studies/hand.png") == "hand".bytes
   expect volume.list_lost("ann", 1) fails :not_restorable
-}
-
-// Returns the loss's id and the inner path of each of Ann's versions of a path.
-fn places(volume: Volume, path: Str) -> List<(LossId, Text)> {
-  volume.versions("ann", path).map(version => (version.loss.id, version.inner))
 }
 
 test "a path's versions are found in losses and inside them, and follow a move" {
@@ -209,7 +160,7 @@ test "a draft follows its folder, and not the file that was taken back from it" 
   expect volume.restore("ann", 2) == "art (restored 2)"
   expect places(volume, "art/heron").is_empty()
   expect places(volume, "art (restored 2)/heron") == [(1, "")]
-  expect volume.losses("ann").map(loss => loss.path) == ["art (restored 2)/heron"]
+  expect paths(volume.losses("ann")) == ["art (restored 2)/heron"]
   expect volume.read_lost("ann", 1) == "one".bytes
 }
 
@@ -218,7 +169,7 @@ test "a draft keeps its name when its file is renamed" {
   for text in ["one", "two"] { volume.write("ann", "heron", text, monday) }
   volume.move("ann", "heron", "egret", monday)
   expect places(volume, "egret").is_empty() and places(volume, "heron") == [(1, "")]
-  expect volume.losses("ann").map(loss => loss.path) == ["heron"]
+  expect paths(volume.losses("ann")) == ["heron"]
 }
 
 test "a version has its own totals, and an inner path with single slashes" {

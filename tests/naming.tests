@@ -1,7 +1,7 @@
 // The name that a loss comes back under, when its own is taken.
 import random
 import wastebasket { Volume }
-import ./inside { classroom, monday }
+import ./fixtures { classroom, monday }
 
 test "a loss whose names are taken doesn't come back under another's id" {
   var volume = classroom()

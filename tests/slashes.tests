@@ -1,5 +1,5 @@
 // Paths that end in a slash.
-import ./inside { classroom, monday, names }
+import ./fixtures { classroom, monday, names }
 
 test "a file is neither saved nor moved to a path that ends in a slash" {
   var volume = classroom()

@@ -1,16 +1,7 @@
 // Throwing a loss away for good.
-import wastebasket { Loss, Volume }
-import ./inside { classroom, lost_art, monday, names, with_art, with_lost_art }
-
-fn ids(losses: [Loss]) -> List<Int> { losses.map(loss => loss.id) }
-
-fn version_ids(volume: Volume, path: Str) -> List<Int> {
-  volume.versions("ann", path).map(version => version.loss.id)
-}
-
-fn lose(edit volume: Volume, student: Str, contents: Str) {
-  volume.write(student, "draft", contents, monday)
-  volume.delete(student, "draft", monday)
+import wastebasket { Loss }
+import ./fixtures {
+  classroom, filling, ids, lose, lost_art, monday, names, paint, places, with_art, with_lost_art,
 }
 
 test "a draft is thrown away, and the other versions stay" {
@@ -31,7 +22,7 @@ test "a draft is thrown away, and the other versions stay" {
   }
 
   expect volume.free_blocks() == 7 and volume.discarded_blocks("ann") == 1
-  expect version_ids(volume, "heron.png") == [1] and volume.read_lost("ann", 1) == "one".bytes
+  expect places(volume, "heron.png") == [(1, "")] and volume.read_lost("ann", 1) == "one".bytes
   expect volume.read("ann", "heron.png") == "three".bytes
 }
 
@@ -45,7 +36,7 @@ test "a folder that's thrown away is gone for good, and so is its id" {
   expect volume.read_lost("ann", 1, "heron.png") fails :not_restorable
   expect volume.restore_part("ann", 1, "heron.png") fails :not_restorable
   expect volume.throw_away("ann", 1) fails :not_restorable
-  expect volume.write("bo", "mural", "m".repeat(40), monday).purged.is_empty()
+  expect paint(edit volume, "bo", "mural", 10).is_empty()
   expect volume.delete("bo", "mural", monday) == 2
 }
 
@@ -71,24 +62,24 @@ test "a part that was taken back stays when the rest is thrown away" {
 
 test "the next purge goes by the blocks that are left" {
   var volume = classroom()
-  lose(edit volume, "ann", "heron")
-  lose(edit volume, "ann", "a".repeat(12))
-  lose(edit volume, "bo", "b".repeat(16))
+  lose(edit volume, "ann", "draft", "heron")
+  lose(edit volume, "ann", "draft", filling(3))
+  lose(edit volume, "bo", "draft", filling(4))
   volume.throw_away("ann", 2)
   expect volume.discarded_blocks("ann") == 2 and volume.discarded_blocks("bo") == 4
-  expect ids(volume.write("bo", "mural", "m".repeat(20), monday).purged) == [3]
+  expect ids(paint(edit volume, "bo", "mural", 5)) == [3]
   path = volume.restore("ann", 1)
   expect volume.read("ann", path) == "heron".bytes
 }
 
 test "a tie goes against the oldest item that's still listed" {
   var volume = classroom()
-  lose(edit volume, "ann", "a".repeat(4))
-  lose(edit volume, "bo", "b".repeat(12))
-  lose(edit volume, "ann", "a".repeat(12))
+  lose(edit volume, "ann", "draft", filling(1))
+  lose(edit volume, "bo", "draft", filling(3))
+  lose(edit volume, "ann", "draft", filling(3))
   volume.throw_away("ann", 1)
   expect volume.discarded_blocks("ann") == 3 and volume.discarded_blocks("bo") == 3
-  expect ids(volume.write("ann", "mural", "m".repeat(20), monday).purged) == [2]
+  expect ids(paint(edit volume, "ann", "mural", 5)) == [2]
 }
 
 test "an empty folder can be thrown away" {
@@ -107,8 +98,8 @@ test "an earlier loss outlives the folder that it left, even once the volume is 
   volume.delete("ann", "art", monday)
   expect volume.throw_away("ann", 2).blocks == 3
   volume.make_folders("bo", "a/b/c/d/e")
-  volume.write("bo", "mural", "m".repeat(32), monday)
-  expect volume.losses("ann") == listed and version_ids(volume, "art/studies/foot.png") == [1]
+  paint(edit volume, "bo", "mural", 8)
+  expect volume.losses("ann") == listed and places(volume, "art/studies/foot.png") == [(1, "")]
   expect volume.versions("ann", each("art", "art/studies", "art/studies/hand.png")).is_empty()
   expect volume.restore("ann", 1) == "art/studies/foot.png"
   expect volume.read("ann", "art/studies/foot.png") == "a foot".bytes
@@ -126,7 +117,7 @@ test "an earlier loss still follows the folders above the one that was thrown aw
     if each(false, true) { volume.throw_away("ann", 3) }
   }
 
-  expect version_ids(volume, "spring/studies/foot.png") == [1]
+  expect places(volume, "spring/studies/foot.png") == [(1, "")]
   expect volume.versions("ann", "art/studies/foot.png").is_empty()
   expect volume.restore("ann", 1) == "spring/studies/foot.png"
 }

@@ -1,6 +1,6 @@
 // Saving the bytes that a file already has.
 import wastebasket { Cause, Saved }
-import ./inside { classroom, monday }
+import ./fixtures { classroom, ids, monday }
 
 test "an autosave pushes out no lost work, even on a full volume" {
   var volume = classroom()
@@ -10,7 +10,7 @@ test "an autosave pushes out no lost work, even on a full volume" {
     expect volume.write("ann", "wren", "a wren!!", monday) == Saved {}
   }
 
-  expect volume.losses("ann").map(loss => loss.id) == [1] and volume.free_blocks() == 6
+  expect ids(volume.losses("ann")) == [1] and volume.free_blocks() == 6
 
   // The last has the bytes of loss 2, but only the live file counts.
   for (id, picture) in [(2, "a wren!?"), (3, "a wren!"), (4, "a wren!!")] {
