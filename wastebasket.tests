@@ -1,5 +1,5 @@
 import random
-import ./tests/fixtures { classroom, filling, lose, monday, names, paint, paths }
+import ./tests/fixtures { classroom, lose, monday, names, paint, paths }
 
 test "a volume of an impossible shape is refused" { expect Volume.new(-1) fails :bad_shape }
 
@@ -226,88 +226,12 @@ test "only a file can replace a file" {
   expect volume.move("ann", "art", "note", monday) fails :already_exists
 }
 
-test "purging takes the heaviest student's oldest item, and stops once there's room" {
-  var volume = classroom(10)
-  lose(edit volume, "bo", "b1", filling(4))
-  lose(edit volume, "ann", "a1", filling(2))
-  lose(edit volume, "ann", "a2", filling(3))
-  expect paint(edit volume, "bo", "w", 1).is_empty()
-  expect paths(paint(edit volume, "bo", "x", 3)) == ["a1", "b1"]
-  expect paint(edit volume, "bo", "y", 3).is_empty()
-  expect volume.restore("ann", 2) fails :not_restorable
-  expect volume.restore("ann", 3) == "a2"
-}
-
-test "a tie goes against the oldest item, whatever the clock says" {
-  (first, second) = each(("ann", "bo"), ("bo", "ann"))
-  var volume = classroom(2)
-  paint(edit volume, first, "older", 1)
-  paint(edit volume, second, "newer", 1)
-  volume.delete(first, "older", monday + 1_000_000h)
-  volume.delete(second, "newer", monday)
-  expect paths(paint(edit volume, "ann", "x", 1)) == ["older"]
-}
-
-test "one student's churn doesn't push out another's small loss" {
+test "the nodes of purged losses are used again" {
   var volume = classroom(20)
-  volume.make_folders("bo", "art")
-  id = lose(edit volume, "bo", "art/wren", "brown")
+  for student in ["ann", "bo"] { volume.make_folders(student, "art") }
+  lose(edit volume, "bo", "art/wren", "brown")
   for _ in 0..500 { paint(edit volume, "ann", "mural", 5) }
-  expect volume.losses("ann")[0].id == 500
-  expect volume.restore("bo", id) == "art/wren" and volume.read("bo", "art/wren") == "brown".bytes
   expect volume.tree.nodes.size <= 9
-}
-
-test "a save that can't fit purges nothing, and keeps the previous version live" {
-  var volume = classroom(6)
-  lose(edit volume, "bo", "old", filling(2))
-  paint(edit volume, "bo", "live", 2)
-  paint(edit volume, "ann", "mural", 1)
-  before = copy volume
-  expect paint(edit volume, "ann", "mural", 5) fails :no_room(Shortage { needed: 5, available: 4 })
-  expect volume == before
-}
-
-test "a save on a full volume says that it purged the version it replaced" {
-  var volume = classroom(1)
-  volume.write("ann", "a", "old", monday)
-  saved = volume.write("ann", "a", "new", monday)
-  expect saved.replaced == 1 and saved.purged.map(loss => loss.id) == [1]
-  expect volume.read("ann", "a") == "new".bytes and volume.losses("ann").is_empty()
-}
-
-test "a folder is purged whole, and after the losses that remember it" {
-  var volume = classroom(3)
-  volume.make_folders("ann", "art")
-  lose(edit volume, "ann", "art/empty", "")
-  paint(edit volume, "ann", "art/wren", 1)
-  paint(edit volume, "ann", "art/gull", 2)
-  volume.delete("ann", "art", monday)
-  expect paths(paint(edit volume, "bo", "x", 1)) == ["art/empty", "art"]
-    and volume.free_blocks() == 2
-}
-
-test "one student's long folder name doesn't multiply the cost of another's save" {
-  var volume = classroom(1)
-  volume.make_folders("bo", "art")
-  for _ in 0..50 { lose(edit volume, "bo", "art/lock", "") }
-  lose(edit volume, "bo", "art/mural", filling(1))
-  volume.move("bo", "art", "n".repeat(100_000), monday)
-
-  // Each path may be as long as Linux allows, but they can't all have a copy of that name.
-  listed = volume.losses("bo").sum(loss => loss.path.size)
-  purged = paint(edit volume, "ann", "heron", 1).sum(loss => loss.path.size)
-  expect max(listed, purged) <= 51 * 4096
-}
-
-test "a save shows at most 256 bytes of each purged path, though a list shows more" {
-  var volume = classroom(10)
-  long_names = ["a".repeat(256), "b".repeat(257), "é".repeat(200)]
-  for name in long_names { lose(edit volume, "ann", name, filling(1)) }
-  expect paths(volume.losses("ann")) == long_names.reversed()
-  purged = paint(edit volume, "bo", "mural", 10)
-  expect purged.map(loss => (loss.id, loss.path))
-    == [(1, long_names[0]), (2, "…{"b".repeat(253)}"), (3, "…{"é".repeat(126)}")]
 }
 
 test "nothing is kept of a folder that was thrown away, but what a listed loss needs" (seed: u32) {

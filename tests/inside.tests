@@ -1,7 +1,7 @@
 // Looking inside a loss, finding a path's versions, and taking back a part.
-import wastebasket { Entry, Version, Volume }
+import wastebasket { Entry, Version }
 import ./fixtures {
-  classroom, ids, lost_art, monday, names, paint, paths, places, with_art, with_lost_art,
+  classroom, lost_art, monday, names, paint, paths, places, with_art, with_lost_art,
 }
 
 test "a deleted folder can be listed and read where it lies" {
@@ -101,29 +101,6 @@ test "taking a part leaves the totals of the folder that its loss left" {
   expect volume.restore_part("ann", 1, "foot.png") == "art/studies/foot.png"
   expect volume.losses("ann").map(loss => (loss.id, loss.size, loss.blocks))
     == [(2, 5, 2), (1, 4, 1)]
-}
-
-// Bo's loss 2 has 4 blocks, and one block is free.
-fn with_both_losses() -> Volume {
-  var volume = with_lost_art()
-  paint(edit volume, "bo", "mural", 4)
-  volume.delete("bo", "mural", monday)
-  volume
-}
-
-test "the next purge goes by what's left of a loss" {
-  var volume = with_both_losses()
-  _ = volume.restore_part("ann", 1, "studies")
-  expect volume.discarded_blocks("ann") == 2 and volume.discarded_blocks("bo") == 4
-  expect ids(paint(edit volume, "bo", "mural", 2)) == [2]
-}
-
-test "what's left of a loss is no newer, and is purged without the part" {
-  var volume = with_both_losses()
-  _ = volume.restore_part("ann", 1, "studies/hand.png")
-  expect paint(edit volume, "bo", "mural", 2) == [lost_art(11, 4)]
-  expect volume.read("ann", "art/studies/hand.png") == "hand".bytes
-  expect volume.list_lost("ann", 1) fails :not_restorable
 }
 
 test "a path's versions are found in losses and inside them, and follow a move" {

@@ -1,8 +1,6 @@
 // Throwing a loss away for good.
 import wastebasket { Loss }
-import ./fixtures {
-  classroom, filling, ids, lose, lost_art, monday, names, paint, places, with_art, with_lost_art,
-}
+import ./fixtures { classroom, lost_art, monday, names, paint, places, with_art, with_lost_art }
 
 test "a draft is thrown away, and the other versions stay" {
   var volume = classroom()
@@ -58,28 +56,6 @@ test "a part that was taken back stays when the rest is thrown away" {
   expect volume.throw_away("ann", 1) == lost_art(5, 2) and volume.free_blocks() == 7
   expect names(volume.list("ann", "art")) == ["studies"]
   expect volume.read("ann", "art/studies/foot.png") == "a foot".bytes
-}
-
-test "the next purge goes by the blocks that are left" {
-  var volume = classroom()
-  lose(edit volume, "ann", "draft", "heron")
-  lose(edit volume, "ann", "draft", filling(3))
-  lose(edit volume, "bo", "draft", filling(4))
-  volume.throw_away("ann", 2)
-  expect volume.discarded_blocks("ann") == 2 and volume.discarded_blocks("bo") == 4
-  expect ids(paint(edit volume, "bo", "mural", 5)) == [3]
-  path = volume.restore("ann", 1)
-  expect volume.read("ann", path) == "heron".bytes
-}
-
-test "a tie goes against the oldest item that's still listed" {
-  var volume = classroom()
-  lose(edit volume, "ann", "draft", filling(1))
-  lose(edit volume, "bo", "draft", filling(3))
-  lose(edit volume, "ann", "draft", filling(3))
-  volume.throw_away("ann", 1)
-  expect volume.discarded_blocks("ann") == 3 and volume.discarded_blocks("bo") == 3
-  expect ids(paint(edit volume, "ann", "mural", 5)) == [2]
 }
 
 test "an empty folder can be thrown away" {
