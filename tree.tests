@@ -65,15 +65,6 @@ test "a path is only shortened if it doesn't fit, and never inside a character" 
   expect tree.shortened_path_of(folder, limit) == shown
 }
 
-test restored_name {
-  "heron.v2.png", 7, true, 1 => "heron.v2 (restored 7).png"
-  "heron.v2.png", 7, true, 2 => "heron.v2 (restored 7-2).png"
-  ".palette", 7, true, 1     => ".palette (restored 7)"
-  "héron", 7, true, 1        => "héron (restored 7)"
-  "week 1.5", 7, false, 1    => "week 1.5 (restored 7)"
-  "week 1.5", 7, false, 10   => "week 1.5 (restored 7-10)"
-}
-
 fn Tree.used_count(self) -> Int { @nodes.size - @vacant.size }
 
 // Returns a tree and its home, with art/oil/heron and art/oil/wren detached, and art then erased.

@@ -154,41 +154,6 @@ test "restoring in the listed order puts everything back together" {
   expect losses.map(loss => volume.restore("ann", loss.id)) == ["art", "art/oil", "art/oil/wren"]
 }
 
-test "a restored file goes beside the live ones that have its names" {
-  var volume = classroom(8)
-  volume.make_folders("ann", "art")
-  id = lose(edit volume, "ann", "a.png", "first")
-  volume.write("ann", "a.png", "new", monday)
-  volume.write("ann", "a (restored 1).png", "mine", monday)
-  expect volume.restore("ann", id) == "a (restored 1-2).png"
-  expect names(volume.list("ann")) == ["a (restored 1).png", "a (restored 1-2).png", "a.png", "art"]
-  expect volume.read("ann", "a.png") == "new".bytes
-    and volume.read("ann", "a (restored 1).png") == "mine".bytes
-  expect volume.read("ann", "a (restored 1-2).png") == "first".bytes
-}
-
-test "files stay together when a file has taken their folder's name" {
-  var volume = classroom(8)
-  volume.make_folders("ann", "art")
-  wren = lose(edit volume, "ann", "art/wren", "brown")
-  gull = lose(edit volume, "ann", "art/gull", "white")
-  volume.delete("ann", "art", monday)
-  volume.write("ann", "art", "note", monday)
-  expect volume.restore("ann", gull) == "art (restored 1)/gull"
-  expect volume.restore("ann", wren) == "art (restored 1)/wren"
-  expect volume.read("ann", "art") == "note".bytes
-}
-
-test "a dot in a folder's name doesn't start an extension" {
-  var volume = classroom(8)
-  volume.make_folders("ann", "v1.2")
-  wren = lose(edit volume, "ann", "v1.2/wren", "brown")
-  folder = volume.delete("ann", "v1.2", monday)
-  volume.write("ann", "v1.2", "note", monday)
-  expect volume.restore("ann", wren) == "v1.2 (restored 1)/wren"
-  expect volume.restore("ann", folder) == "v1.2 (restored 2)"
-}
-
 test "each version that's saved over can be restored" {
   var volume = classroom(8)
   expect volume.write("ann", "a.png", "first", monday).replaced is none

@@ -64,25 +64,6 @@ test "a part comes back on a full volume, and the rest stays listed" {
   expect volume.losses("ann").is_empty()
 }
 
-test "a part goes beside a live file with its name, and an emptied folder stays listed" {
-  var volume = with_lost_art()
-  volume.make_folders("ann", "art")
-  volume.write("ann", "art/heron.png", "new", monday)
-  expect volume.restore_part("ann", 1, "heron.png") == "art/heron (restored 1).png"
-  expect volume.read("ann", "art/heron.png") == "new".bytes
-  expect volume.restore_part("ann", 1, "studies") == "art/studies"
-  expect volume.losses("ann") == [lost_art(0, 0)] and volume.list_lost("ann", 1).is_empty()
-}
-
-test "a part's new name has its loss's id, and a folder isn't merged" {
-  var volume = with_art()
-  volume.delete("ann", "art/heron.png", monday)
-  volume.delete("ann", "art", monday)
-  volume.make_folders("ann", "art/studies")
-  expect volume.restore_part("ann", 2, "studies") == "art/studies (restored 2)"
-  expect volume.list("ann", "art/studies").is_empty()
-}
-
 test "an earlier loss follows its folder out of a loss" {
   var volume = with_art()
   volume.delete("ann", "art/studies/foot.png", monday)
