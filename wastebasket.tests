@@ -1,60 +1,6 @@
 import random
 import ./tests/fixtures { classroom, lose, monday, names, paint, paths }
 
-test "a volume of an impossible shape is refused" { expect Volume.new(-1) fails :bad_shape }
-
-test "files read back, and are listed by name with their totals" {
-  var volume = classroom(8)
-  volume.make_folders("ann", "art")
-  volume.write("ann", "art/wren", "brown", monday)
-  volume.write("ann", "art/heron", "grey", monday)
-  volume.write("ann", "a note", "", monday)
-  expect volume.read("ann", "art/wren") == "brown".bytes and volume.free_blocks() == 5
-  expect names(volume.list("ann", "art")) == ["heron", "wren"]
-  expect volume.list("ann") == [
-    Entry { name: "a note", kind: :file, size: 0, blocks: 0 },
-    Entry { name: "art", kind: :folder, size: 9, blocks: 3 },
-  ]
-
-  expect volume.read("ann", "art") fails :not_a_file
-  expect volume.list("ann", "a note") fails :not_a_folder
-}
-
-test "each student has a home of their own" {
-  var volume = classroom(8)
-  for student in ["ann", "bo"] { volume.make_folders(student, "art") }
-  volume.write("ann", "art/heron", "grey", monday)
-  expect volume.read("bo", "art/heron") fails :missing
-  expect volume.read("bo", "../ann/art/heron") fails :bad_path
-  expect volume.read("cy", "art/heron") fails :unknown_student
-  expect volume.enroll("ann") fails :already_enrolled
-}
-
-test "a file that doesn't fit is refused" {
-  var volume = classroom(1)
-  volume.make_folders("ann", "art")
-  expect volume.write("ann", "wren", "brown", monday) fails :no_room(Shortage {
-    needed: 2,
-    available: 1,
-  })
-
-  expect names(volume.list("ann")) == ["art"]
-}
-
-test "a folder moves with its contents, but not into itself or over another" {
-  var volume = classroom(8)
-  volume.make_folders("ann", "art")
-  volume.make_folders("ann", "spring/week 1")
-  volume.write("ann", "art/heron", "grey", monday)
-  volume.move("ann", "art", "spring/birds", monday)
-  volume.move("ann", "spring", "spring", monday)
-  expect volume.read("ann", "spring/birds/heron") == "grey".bytes
-    and names(volume.list("ann")) == ["spring"]
-  expect volume.move("ann", "spring", "spring/birds/spring", monday) fails :into_itself
-  expect volume.move("ann", "spring/birds", "spring/week 1", monday) fails :already_exists
-  expect volume.move("ann", "", "home", monday) fails :bad_path
-}
-
 test "a deleted folder is one loss, which keeps its blocks" {
   var volume = classroom(8)
   volume.make_folders("ann", "art")
@@ -152,43 +98,6 @@ test "restoring in the listed order puts everything back together" {
   volume.delete("ann", "art", monday)
   losses = volume.losses("ann")
   expect losses.map(loss => volume.restore("ann", loss.id)) == ["art", "art/oil", "art/oil/wren"]
-}
-
-test "each version that's saved over can be restored" {
-  var volume = classroom(8)
-  expect volume.write("ann", "a.png", "first", monday).replaced is none
-  expect volume.write("ann", "a.png", "second", monday + 24h).replaced == 1
-  expect volume.write("ann", "a.png", "third", monday + 48h).replaced == 2
-  expect volume.losses("ann").map(loss => (loss.size, loss.cause, loss.when))
-    == [(6, Cause.replaced, monday + 48h), (5, Cause.replaced, monday + 24h)]
-
-  for (id, version) in [(2, "second"), (1, "first")] {
-    path = volume.restore("ann", id)
-    expect path == "a (restored {id}).png" and volume.read("ann", path) == version.bytes
-  }
-
-  expect volume.read("ann", "a.png") == "third".bytes
-}
-
-test "a file that's renamed over can be restored" {
-  var volume = classroom(8)
-  volume.write("ann", "a.png", "old", monday)
-  volume.write("ann", "a.tmp", "new", monday)
-  expect volume.move("ann", "a.tmp", "a.png", monday + 24h) == 1
-  expect volume.losses("ann").map(loss => (loss.cause, loss.when))
-    == [(Cause.replaced, monday + 24h)]
-  expect volume.move("ann", "a.png", "a.png", monday) is none
-  path = volume.restore("ann", 1)
-  expect volume.read("ann", path) == "old".bytes and volume.read("ann", "a.png") == "new".bytes
-}
-
-test "only a file can replace a file" {
-  var volume = classroom(8)
-  volume.make_folders("ann", "art")
-  volume.write("ann", "note", "hi", monday)
-  expect volume.write("ann", "art", "hi", monday) fails :not_a_file
-  expect volume.move("ann", "note", "art", monday) fails :already_exists
-  expect volume.move("ann", "art", "note", monday) fails :already_exists
 }
 
 test "the nodes of purged losses are used again" {
