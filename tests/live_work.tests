@@ -4,6 +4,15 @@ import ./fixtures { classroom, monday, names }
 
 test "a volume of an impossible shape is refused" { expect Volume.new(-1) fails :bad_shape }
 
+test "a block has 4096 bytes unless its size is given" {
+  var volume = Volume.new(10)
+  volume.enroll("ann")
+  volume.write("ann", "a", "a".repeat(4096), monday)
+  expect volume.free_blocks() == 9
+  volume.write("ann", "b", "b".repeat(4097), monday)
+  expect volume.free_blocks() == 7
+}
+
 test "files read back, and are listed by name with their totals" {
   var volume = classroom(8)
   volume.make_folders("ann", "art")
@@ -19,6 +28,15 @@ test "files read back, and are listed by name with their totals" {
 
   expect volume.read("ann", "art") fails :not_a_file
   expect volume.list("ann", "a note") fails :not_a_folder
+}
+
+test "names are compared and sorted by their bytes" {
+  var volume = classroom()
+  for name in ["b", "é", "a2", "B", "a10"] {
+    expect volume.write("ann", name, "", monday).replaced is none
+  }
+
+  expect names(volume.list("ann")) == ["B", "a10", "a2", "b", "é"]
 }
 
 test "each student has a home of their own" {

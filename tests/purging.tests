@@ -24,6 +24,24 @@ test "a tie goes against the oldest item, whatever the clock says" {
   expect paths(paint(edit volume, "ann", "x", 1)) == ["older"]
 }
 
+test "a loss that's restored and deleted again is a newer one" {
+  var volume = classroom()
+  for path in ["a", "b"] { paint(edit volume, "ann", path, 1) }
+  for path in ["a", "b"] { volume.delete("ann", path, monday) }
+  expect volume.restore("ann", 1) == "a"
+  expect volume.delete("ann", "a", monday) == 3
+  expect ids(paint(edit volume, "bo", "mural", 9)) == [2]
+  expect ids(volume.losses("ann")) == [3]
+}
+
+test "a student whose losses are all empty has none purged" {
+  var volume = classroom()
+  lose(edit volume, "ann", "e", "")
+  lose(edit volume, "bo", "mural", filling(10))
+  expect ids(paint(edit volume, "bo", "mural", 10)) == [2]
+  expect volume.restore("ann", 1) == "e"
+}
+
 test "one student's churn doesn't push out another's small loss" {
   var volume = classroom(20)
   volume.make_folders("bo", "art")

@@ -1,7 +1,7 @@
 // The names that restored work and its folders get, when their own are taken.
 import random
 import wastebasket { Volume }
-import ./fixtures { classroom, lose, lost_art, monday, names, with_art, with_lost_art }
+import ./fixtures { classroom, lose, lost_art, monday, names, paths, with_art, with_lost_art }
 
 test "a restored file goes beside the live ones that have its names" {
   var volume = classroom(8)
@@ -82,6 +82,18 @@ test "files stay together when a file has taken their folder's name" {
   expect volume.restore("ann", gull) == "art (restored 1)/gull"
   expect volume.restore("ann", wren) == "art (restored 1)/wren"
   expect volume.read("ann", "art") == "note".bytes
+}
+
+test "a folder that was thrown away is made again under the first number that no file has" {
+  var volume = classroom()
+  volume.make_folders("ann", "art")
+  lose(edit volume, "ann", "art/wren", "wren")
+  volume.delete("ann", "art", monday)
+  volume.throw_away("ann", 2)
+  for path in ["art", "art (restored 1)"] { volume.write("ann", path, "", monday) }
+  expect paths(volume.losses("ann")) == ["art/wren"]
+  expect volume.restore("ann", 1) == "art (restored 2)/wren"
+  expect volume.read("ann", "art (restored 2)/wren") == "wren".bytes
 }
 
 test "a dot in a folder's name doesn't start an extension" {

@@ -1,6 +1,6 @@
 // Saving a file, and replacing one by a save or a move.
 import wastebasket { Cause, Saved, Shortage }
-import ./fixtures { classroom, ids, monday, names }
+import ./fixtures { classroom, ids, lose, monday, names }
 
 test "a file that doesn't fit is refused" {
   var volume = classroom(1)
@@ -11,6 +11,16 @@ test "a file that doesn't fit is refused" {
   })
 
   expect names(volume.list("ann")) == ["art"]
+}
+
+test "a volume with no blocks keeps empty files, and says what any other would need" {
+  var volume = classroom(0)
+  expect lose(edit volume, "ann", "e", "") == 1
+  expect volume.restore("ann", 1) == "e"
+  (contents, needed) = each(("x", "1 block"), ("heron", "2 blocks"))
+  var message = ""
+  _ = volume.write("ann", "x", contents, monday) catch problem { message = "{problem}" }
+  expect message == "the file needs {needed}, and there's room for 0"
 }
 
 test "each version that's saved over can be restored" {

@@ -1,6 +1,8 @@
 // Throwing a loss away for good.
 import wastebasket { Loss }
-import ./fixtures { classroom, lost_art, monday, names, paint, places, with_art, with_lost_art }
+import ./fixtures {
+  classroom, lose, lost_art, monday, names, paint, places, with_art, with_lost_art,
+}
 
 test "a draft is thrown away, and the other versions stay" {
   var volume = classroom()
@@ -65,6 +67,13 @@ test "an empty folder can be thrown away" {
   expect volume.throw_away("ann", 1) == lost_art(0, 0)
   expect volume.losses("ann").is_empty() and volume.list("ann").is_empty()
   expect volume.free_blocks() == 10
+}
+
+test "a loss that's thrown away shows at most 4096 bytes of its path" {
+  var volume = classroom()
+  for name in ["a".repeat(4096), "b".repeat(4097)] { lose(edit volume, "ann", name, "") }
+  expect volume.throw_away("ann", 1).path == "a".repeat(4096)
+  expect volume.throw_away("ann", 2).path == "…{"b".repeat(4093)}"
 }
 
 test "an earlier loss outlives the folder that it left, even once the volume is full" {
