@@ -161,37 +161,37 @@ pub fn Volume.write(
 
   // Saving what a file already has changes nothing. It replaces nothing, and needs no blocks.
   spec is_unchanged = (old self).contents_at(student, path) == contents
+  spec replaced_node = if is_unchanged { none } else { (old self).node_at(student, path) }
+  spec needed_blocks = if is_unchanged { 0 } else { contents.size.ceil_div(old @disk.block_size) }
   claim if is_unchanged { identical(self, old self) }
   claim if is_unchanged and (old self).can_hold_file(student, path) {
     succeeds and result.replaced is none and result.purged.is_empty()
   }
 
   // The file reads back, and the only live file that goes is the one that it replaces.
-  spec previous_node = if is_unchanged { none } else { (old self).node_at(student, path) }
   claim if succeeds { @contents_at(student, path) == contents }
-  claim @keeps_live_work(old self, [previous_node])
-  claim if succeeds { (result.replaced is none) == (previous_node is none) }
+  claim @keeps_live_work(old self, [replaced_node])
+  claim if succeeds { (result.replaced is none) == (replaced_node is none) }
   claim if succeeds and result.replaced is some(id) {
     id == @baskets.last_id
       and if @is_listed(student, id) {
-        @lists(old self, @homes.position(student), id, previous_node, :replaced, now)
+        @lists(old self, @homes.position(student), id, replaced_node, :replaced, now)
       } else {
         result.purged.any(loss => loss.id == id)
       }
   }
 
   // Discarded work never keeps a file from being saved.
-  spec needed_blocks = if is_unchanged { 0 } else { contents.size.ceil_div(old @disk.block_size) }
   claim succeeds
     == ((old self).can_hold_file(student, path)
-      and needed_blocks <= (old self).room_for(previous_node))
+      and needed_blocks <= (old self).room_for(replaced_node))
 
   // Once the previous version is on its list, the losses that go are just the fair choices, one
   // after another. The last of them had to go, since less than it freed is left over.
   claim if succeeds {
     any listed: Baskets {
       adds_only(listed, old @baskets, @homes.position(student), result.replaced)
-        and listed.blocks == old @baskets.blocks + (old self).blocks_of(previous_node)
+        and listed.blocks == old @baskets.blocks + (old self).blocks_of(replaced_node)
         and purges_fairly(listed, result.purged, @baskets, @homes)
     }
   }
@@ -202,7 +202,8 @@ pub fn Volume.write(
       == old @disk.free_count + result.purged.sum(loss => loss.blocks) - needed_blocks
   }
 
-  // However long a classmate's paths are, each adds little to the result.
+  // However long a classmate's paths are, each adds little to the result. Callers are promised 256
+  // bytes, so that's written out. Naming `max_purged_path_size` would let any value of it pass.
   claim if succeeds {
     every loss in result.purged { loss.path.size <= 256 }
   }
@@ -212,33 +213,23 @@ pub fn Volume.write(
     @baskets.has_all_of(old @baskets)
   }
 
-  claim if succeeds {
-    every seat: Size {
-      every id: LossId {
-        if (old @baskets).has(seat, id) and not @baskets.has(seat, id) {
-          result.purged.any(loss => loss.id == id)
-        }
-      }
-    }
-  }
+  claim if succeeds { lacks_only(@baskets, old @baskets, result.purged) }
 
+  // The order of the refusals is a rule (NOTES.md): the student, the path, what's at it, a last
+  // slash, and then room. Even an unchanged save is refused for any but room.
   seat = @seat_of(student)
   spot = @tree.locate(@home(seat), path)
   previous = @tree.at(spot)
   if previous is some(id) and @tree.is_folder(id) { fail :not_a_file }
-  if path.ends_with("/") { fail :not_a_folder }
+  refuse_last_slash(path)
 
-  var available = @disk.free_count + @baskets.blocks
-  if previous is some(id) {
-    if @tree.nodes[id].body is :file(chain) and @disk.holds(chain, contents) {
-      proof purging_nothing_is_fair(@baskets, @homes)
-      return Saved {}
-    }
-
-    available += @tree.nodes[id].blocks
+  if previous is some(id) and @file_holds(id, contents) {
+    proof purging_nothing_is_fair(@baskets, @homes)
+    return Saved {}
   }
 
   needed = @disk.blocks_for(contents.size)
+  available = @available_blocks(previous)
   if needed > available { fail :no_room(Shortage { needed, available }) }
 
   replaced = @vacate(seat, spot, now)
@@ -250,6 +241,27 @@ pub fn Volume.write(
   proof tree.path_is_kept(@tree, old @tree, @home(seat), tree.folder_path_of(path), spot.folder)
   proof tree.path_ends_in_name(@tree.nodes, @home(seat), path)
   Saved { replaced, purged }
+}
+
+// Checks a file's new path. One that ends in a slash looks like a folder for the file to go into,
+// so making it the file's own name would surprise the student.
+fn refuse_last_slash(path: Str) fails Problem {
+  if path.ends_with("/") { fail :not_a_folder }
+}
+
+// Whether this node is a file with just these contents.
+fn Volume.file_holds(self, id: NodeId, contents: [u8]) -> Bool {
+  proved require tree.is_node(@tree.nodes, id)
+  claim result == (@contents_of(id) == contents)
+
+  @tree.nodes[id].body is :file(chain) and @disk.holds(chain, contents)
+}
+
+// Returns the most blocks that a save could have, if all discarded work were purged, including the
+// file that it replaces.
+fn Volume.available_blocks(self, previous: NodeId?) -> Int {
+  previous_blocks = if previous is some(id) { @tree.nodes[id].blocks } else { 0 }
+  @disk.free_count + @baskets.blocks + previous_blocks
 }
 
 // Discards the file at a spot as replaced, if there is one.
@@ -412,6 +424,8 @@ pub fn Volume.move(edit self, student: Str, path: Str, to: Str, now: Moment) -> 
     @lists(old self, @homes.position(student), loss, in_the_way, :replaced, now)
   }
 
+  // The order of the refusals is a rule (NOTES.md): the student, each path and what's at it, and
+  // then a last slash. Even a file that would stay where it is can be refused for that.
   seat = @seat_of(student)
   id = @tree.at(@tree.locate(@home(seat), path)) else fail :missing
   target = @tree.locate(@home(seat), to)
@@ -421,7 +435,8 @@ pub fn Volume.move(edit self, student: Str, path: Str, to: Str, now: Moment) -> 
     if @tree.is_folder(id) or @tree.is_folder(other) { fail :already_exists }
   }
 
-  if to.ends_with("/") and not @tree.is_folder(id) { fail :not_a_folder }
+  if not @tree.is_folder(id) { refuse_last_slash(to) }
+
   if occupant == id { return none }
 
   replaced = @vacate(seat, target, now)
