@@ -3,7 +3,9 @@
 // A node is discarded by taking it out of its folder. Nothing under it is visited, and it keeps its
 // name and its link to that folder, so its path goes on following the folders above it. If one of
 // those is erased, it leaves a stub, which has just its name and its own link.
-part tree_erasing, tree_paths, tree_showing
+//
+// This file has the nodes, their links and their totals. Each other job has a part of its own.
+part tree_erasing, tree_paths, tree_showing, tree_restoring
 part tree_terms, proofs/tree_erasing, proofs/tree_paths, proofs/tree_stubs, proofs/tree_totals
 
 import ./blocks { BlockStore, Chain, max_disk_size }
@@ -270,158 +272,4 @@ internal fn Tree.is_within(self, id: NodeId, outer: NodeId) -> Bool {
   claim result == @links.contains(outer, id)
 
   @lineage(id).has(outer)
-}
-
-// Attaches a detached node at its remembered path, or as near as it can without replacing anything.
-// If its own name is taken, the new name has `number` in it. That differs for each loss, which
-// keeps this quick when many versions of one file are restored.
-internal fn Tree.put_back(edit self, home: NodeId, id: NodeId, number: Int) {
-  proved require @is_home(home) and @is_detached(id)
-  claim never panics except [counter_is_full]
-  claim @keeps_all_of(old self) and has_same_files(@nodes, old @nodes)
-  claim live_blocks(@nodes) == live_blocks(old @nodes) + (old @nodes)[id].blocks
-
-  claim @has_same_under(old self, id) and @keeps_anchors(old self, id)
-
-  // If its folder is still live, it goes there, and under its own name unless that's taken.
-  claim if (old @nodes)[id].parent is some(folder) and (old @links).top(folder) == home {
-    @links.parent(id) == folder
-      and if child_of(old @nodes, folder, (old @nodes)[id].name) is none {
-        @nodes[id].name == (old @nodes)[id].name
-      }
-  }
-
-  claim every other: NodeId {
-    @is_detached(other) == ((old self).is_detached(other) and other != id)
-      and @is_home(other) == (old self).is_home(other)
-  }
-
-  claim every other: NodeId {
-    if is_node(old @nodes, other) {
-      @links.top(other)
-          == (if (old @links).top(other) == id { home } else { (old @links).top(other) })
-        and (other == id or @has_same_place(old self, other))
-        and ((old @links).top(other) == home
-          or other == id
-          or is_untouched(@nodes, old @nodes, other))
-    }
-  }
-
-  former = @nodes[id].parent else panic("a home folder is never detached")
-  folder = @reopen_folders(home, id)
-  name = @vacant_name(folder, id, number)
-  spec before = @links
-  @attach(id, Spot { folder, name })
-  @let_go_of(former)
-  prove every other: NodeId {
-    if before.top(other) == id { @links.contains(id, other) }
-  } by {
-    forest.contains_after_attaching(before, @links, id, folder, id, other)
-  }
-}
-
-// Takes a node from under the detached node `root`, and puts it back as if it had been discarded.
-internal fn Tree.take_back(edit self, home: NodeId, root: NodeId, id: NodeId, number: Int) {
-  proved require @is_home(home) and @is_under(id, root) and id != root
-  claim never panics except [counter_is_full]
-  claim has_same_files(@nodes, old @nodes) and @has_same_under(old self, id)
-  claim @keeps_anchors(old self, id)
-  claim live_blocks(@nodes) == live_blocks(old @nodes) + (old @nodes)[id].blocks
-  claim @nodes[root].size == (old @nodes)[root].size - (old @nodes)[id].size
-  claim @nodes[root].blocks == (old @nodes)[root].blocks - (old @nodes)[id].blocks
-  claim every other: NodeId {
-    @is_detached(other) == (old self).is_detached(other)
-      and @is_home(other) == (old self).is_home(other)
-  }
-
-  claim every other: NodeId {
-    if is_node(old @nodes, other) {
-      @links.top(other)
-          == (if (old @links).contains(id, other) { home } else { (old @links).top(other) })
-        and (other == id or @has_same_place(old self, other))
-        and ((old @links).top(other) == home
-          or (old @links).top(other) == root
-          or is_untouched(@nodes, old @nodes, other))
-    }
-  }
-
-  @detach(id, root)
-  @put_back(home, id, number)
-}
-
-// Returns the live folder that stands for a detached node's parent.
-fn Tree.reopen_folders(edit self, home: NodeId, id: NodeId) -> NodeId {
-  proved require @is_home(home) and @is_detached(id)
-  claim @only_adds_folders(old self, home)
-  claim is_folder_in(@nodes, result) and @links.top(result) == home
-  claim if (old @nodes)[id].parent is some(former) and (old @links).top(former) == home {
-    identical(self, old self) and @nodes[id].parent == result
-  }
-
-  parent = @nodes[id].parent else panic("a home folder is never detached")
-  steps = @lineage(parent)
-  var folder = home
-  for depth, step in steps {
-    invariant @only_adds_folders(old self, home)
-    invariant is_folder_in(@nodes, folder) and @links.top(folder) == home
-    invariant if (old @links).top(parent) == home {
-      identical(self, old self) and folder == if depth == 0 { home } else { steps[depth - 1] }
-    }
-
-    folder = @reopen_folder(folder, copy @nodes[step].name)
-  }
-
-  folder
-}
-
-fn Tree.vacant_name(self, folder: NodeId, id: NodeId, number: Int) -> Text {
-  proved require is_folder_in(@nodes, folder) and @is_detached(id)
-  claim child_of(@nodes, folder, result) is none and is_name(result)
-  claim if child_of(@nodes, folder, @nodes[id].name) is none { result == @nodes[id].name }
-
-  original = @nodes[id].name
-  var name = copy original, attempt = 1
-  while @at(Spot { folder, name }) is not none {
-    name = restored_name(original, number, is_file: not @is_folder(id), attempt: attempt)
-    attempt = attempt.checked_add(1) else counter_is_full()
-  }
-
-  name
-}
-
-// Finds or makes the folder that stands for a remembered one. If a file has taken its name,
-// counting from 1 every time brings the files that shared that folder back together.
-fn Tree.reopen_folder(edit self, folder: NodeId, original: Str) -> NodeId {
-  proved require @is_live_folder(folder) and is_name(original)
-  claim if child_of(old @nodes, folder, original) is some(id) and is_folder_in(old @nodes, id) {
-    result == id and identical(self, old self)
-  }
-
-  claim @only_adds_folders(old self, (old @links).top(folder))
-  claim is_folder_in(@nodes, result) and @links.top(result) == (old @links).top(folder)
-
-  if @open_folder(Spot { folder, name: original }) is some(id) { return id }
-  var number = 1
-  loop {
-    invariant identical(self, old self)
-
-    name = restored_name(original, number, is_file: false)
-    if @open_folder(Spot { folder, name }) is some(id) { return id }
-    number = number.checked_add(1) else counter_is_full()
-  }
-}
-
-// Returns a name such as "heron (restored 7).png", or "heron (restored 7-2).png" at the second
-// attempt. A file keeps its extension, so that it still opens in the same program.
-fn restored_name(name: Str, number: Int, is_file: Bool = true, attempt: Int = 1) -> Text {
-  claim if is_name(name) { is_name(result) }
-
-  stem = match name.cut_last('.') {
-    (before, some(_)) if is_file and not before.is_empty() => before
-    else => name
-  }
-
-  extension = name[stem.size..]
-  if attempt == 1 { return "{stem} (restored {number}){extension}" }
-  "{stem} (restored {number}-{attempt}){extension}"
 }
