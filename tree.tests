@@ -93,8 +93,8 @@ test "erased folders leave stubs for just as long as a detached node's path need
 test "putting back the last node that needs some stubs drops them" {
   var disk = BlockStore.new(2, 4) else panic("the shape is valid")
   var (tree, home, heron, wren) = with_stubs(edit disk)
-  tree.put_back(home, heron, 1)
+  tree.restore_detached(home, heron, 1)
   expect tree.find(home, "art/oil/heron") == heron and tree.used_count() == 7
-  tree.put_back(home, wren, 2)
+  tree.restore_detached(home, wren, 2)
   expect tree.find(home, "art/oil/wren") == wren and tree.used_count() == 5
 }

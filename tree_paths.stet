@@ -95,12 +95,12 @@ internal fn Tree.make_folders(edit self, home: NodeId, path: Str) fails Problem 
     invariant is_folder_in(@nodes, folder) and @links.top(folder) == home
 
     if name.is_empty() { continue }
-    folder = @open_folder(Spot { folder, name }) else fail :not_a_folder
+    folder = @find_or_make_folder(Spot { folder, name }) else fail :not_a_folder
   }
 }
 
 // Returns the folder at a spot, making one if the spot is vacant. Returns none if a file is there.
-fn Tree.open_folder(edit self, spot: Spot) -> NodeId? {
+fn Tree.find_or_make_folder(edit self, spot: Spot) -> NodeId? {
   proved require @is_live_folder(spot.folder) and is_name(spot.name)
   claim if child_of(old @nodes, spot.folder, spot.name) is some(id)
       and is_folder_in(old @nodes, id) {

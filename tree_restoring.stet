@@ -4,7 +4,7 @@ part of tree
 // Attaches a detached node at its remembered path, or as near as it can without replacing anything.
 // If its own name is taken, the new name has `number` in it. That differs for each loss, which
 // keeps this quick when many versions of one file are restored.
-internal fn Tree.put_back(edit self, home: NodeId, id: NodeId, number: Int) {
+internal fn Tree.restore_detached(edit self, home: NodeId, id: NodeId, number: Int) {
   proved require @is_home(home) and @is_detached(id)
   claim never panics except [counter_is_full]
   claim @keeps_all_of(old self) and has_same_files(@nodes, old @nodes)
@@ -37,7 +37,7 @@ internal fn Tree.put_back(edit self, home: NodeId, id: NodeId, number: Int) {
   }
 
   former = @nodes[id].parent else panic("a home folder is never detached")
-  folder = @reopen_folders(home, id)
+  folder = @prepare_destination(home, id)
   name = @vacant_name(folder, id, number)
   spec before = @links
   @attach(id, Spot { folder, name })
@@ -49,8 +49,14 @@ internal fn Tree.put_back(edit self, home: NodeId, id: NodeId, number: Int) {
   }
 }
 
-// Takes a node from under the detached node `root`, and puts it back as if it had been discarded.
-internal fn Tree.take_back(edit self, home: NodeId, root: NodeId, id: NodeId, number: Int) {
+// Takes a node from under the detached node `root`, and restores it as if it had been discarded.
+internal fn Tree.detach_and_restore(
+  edit self,
+  home: NodeId,
+  root: NodeId,
+  id: NodeId,
+  number: Int,
+) {
   proved require @is_home(home) and @is_under(id, root) and id != root
   claim never panics except [counter_is_full]
   claim has_same_files(@nodes, old @nodes) and @has_same_under(old self, id)
@@ -75,11 +81,12 @@ internal fn Tree.take_back(edit self, home: NodeId, root: NodeId, id: NodeId, nu
   }
 
   @detach(id, root)
-  @put_back(home, id, number)
+  @restore_detached(home, id, number)
 }
 
-// Returns the live folder that stands for a detached node's parent.
-fn Tree.reopen_folders(edit self, home: NodeId, id: NodeId) -> NodeId {
+// Returns the live folder that a detached node goes back to, making any that are missing on the
+// way.
+fn Tree.prepare_destination(edit self, home: NodeId, id: NodeId) -> NodeId {
   proved require @is_home(home) and @is_detached(id)
   claim @only_adds_folders(old self, home)
   claim is_folder_in(@nodes, result) and @links.top(result) == home
@@ -97,15 +104,15 @@ fn Tree.reopen_folders(edit self, home: NodeId, id: NodeId) -> NodeId {
       identical(self, old self) and folder == if depth == 0 { home } else { steps[depth - 1] }
     }
 
-    folder = @reopen_folder(folder, copy @nodes[step].name)
+    folder = @stand_in_folder(folder, copy @nodes[step].name)
   }
 
   folder
 }
 
-// Finds or makes the folder that stands for a remembered one. If a file has taken its name,
-// counting from 1 every time brings the files that shared that folder back together.
-fn Tree.reopen_folder(edit self, folder: NodeId, original: Str) -> NodeId {
+// Finds or makes the live folder that stands in for one on a remembered path. If a file has taken
+// its name, counting from 1 every time brings the files that shared that folder back together.
+fn Tree.stand_in_folder(edit self, folder: NodeId, original: Str) -> NodeId {
   proved require @is_live_folder(folder) and is_name(original)
   claim if child_of(old @nodes, folder, original) is some(id) and is_folder_in(old @nodes, id) {
     result == id and identical(self, old self)
@@ -114,13 +121,13 @@ fn Tree.reopen_folder(edit self, folder: NodeId, original: Str) -> NodeId {
   claim @only_adds_folders(old self, (old @links).top(folder))
   claim is_folder_in(@nodes, result) and @links.top(result) == (old @links).top(folder)
 
-  if @open_folder(Spot { folder, name: original }) is some(id) { return id }
+  if @find_or_make_folder(Spot { folder, name: original }) is some(id) { return id }
   var number = 1
   loop {
     invariant identical(self, old self)
 
     name = restored_name(original, number, is_file: false)
-    if @open_folder(Spot { folder, name }) is some(id) { return id }
+    if @find_or_make_folder(Spot { folder, name }) is some(id) { return id }
     number = number.checked_add(1) else counter_is_full()
   }
 }

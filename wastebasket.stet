@@ -79,7 +79,7 @@ pub type Volume { disk: BlockStore, tree: Tree, baskets: Baskets, homes: Map<Tex
   // The last three are laws that call `restore_part`.
   claim every method except [
     restore_part,
-    take_out,
+    restore_inner_node,
     make,
     listed_work_comes_back,
     what_is_seen_comes_back,
@@ -666,7 +666,7 @@ pub fn Volume.restore(edit self, student: Str, id: LossId) -> Text fails Problem
   seat = @seat_of(student)
   home = @home(seat)
   tombstone = @baskets.remove(seat, id) else fail :not_restorable
-  @tree.put_back(home, tombstone.node, id)
+  @tree.restore_detached(home, tombstone.node, id)
   proof other_losses_are_untouched(old self, self, home, tombstone.node)
   @tree.path_of(tombstone.node)
 }
@@ -704,12 +704,12 @@ pub fn Volume.restore_part(edit self, student: Str, id: LossId, inner: Str) -> T
   root = @root_of(seat, id)
   node = @tree.find(root, inner)
   if node == root { return @restore(student, id) }
-  @take_out(seat, id, root, node)
+  @restore_inner_node(seat, id, root, node)
   @tree.path_of(node)
 }
 
 // Restores a node from inside a loss, whose own node is `root`.
-fn Volume.take_out(edit self, seat: Size, id: LossId, root: NodeId, node: NodeId) {
+fn Volume.restore_inner_node(edit self, seat: Size, id: LossId, root: NodeId, node: NodeId) {
   proved require seat < @homes.size and @baskets.find(seat, id)?.node == root
   proved require @tree.links.top(node) == root and node != root
   claim never panics except [counter_is_full]
@@ -722,7 +722,7 @@ fn Volume.take_out(edit self, seat: Size, id: LossId, root: NodeId, node: NodeId
   proof tree.totals_above_are_larger(@tree, node)
   home = @home(seat)
   @baskets.lighten(seat, id, @tree.nodes[node].blocks)
-  @tree.take_back(home, root, node, id)
+  @tree.detach_and_restore(home, root, node, id)
   proof other_losses_are_untouched(old self, self, home, root)
 }
 
