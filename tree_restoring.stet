@@ -2,9 +2,9 @@
 part of tree
 
 // Attaches a detached node at its remembered path, or as near as it can without replacing anything.
-// If its own name is taken, the new name has `number` in it. That differs for each loss, which
-// keeps this quick when many versions of one file are restored.
-internal fn Tree.restore_detached(edit self, home: NodeId, id: NodeId, number: Int) {
+// If its own name is taken, the new name has its loss's id, which keeps this quick when many
+// versions of one file are restored.
+internal fn Tree.restore_detached(edit self, home: NodeId, id: NodeId, loss_id: Int) {
   proved require @is_home(home) and @is_detached(id)
   claim never panics except [counter_is_full]
   claim @keeps_all_of(old self) and has_same_files(@nodes, old @nodes)
@@ -38,7 +38,7 @@ internal fn Tree.restore_detached(edit self, home: NodeId, id: NodeId, number: I
 
   former = @nodes[id].parent else panic("a home folder is never detached")
   folder = @prepare_destination(home, id)
-  name = @vacant_name(folder, id, number)
+  name = @vacant_name(folder, id, loss_id)
   spec before = @links
   @attach(id, Spot { folder, name })
   @let_go_of(former)
@@ -55,7 +55,7 @@ internal fn Tree.detach_and_restore(
   home: NodeId,
   root: NodeId,
   id: NodeId,
-  number: Int,
+  loss_id: Int,
 ) {
   proved require @is_home(home) and @is_under(id, root) and id != root
   claim never panics except [counter_is_full]
@@ -81,7 +81,7 @@ internal fn Tree.detach_and_restore(
   }
 
   @detach(id, root)
-  @restore_detached(home, id, number)
+  @restore_detached(home, id, loss_id)
 }
 
 // Returns the live folder that a detached node goes back to, making any that are missing on the
@@ -122,17 +122,26 @@ fn Tree.stand_in_folder(edit self, folder: NodeId, original: Str) -> NodeId {
   claim is_folder_in(@nodes, result) and @links.top(result) == (old @links).top(folder)
 
   if @find_or_make_folder(Spot { folder, name: original }) is some(id) { return id }
-  var number = 1
+  var attempt = 1
   loop {
     invariant identical(self, old self)
 
-    name = restored_name(original, number, is_file: false)
+    name = stand_in_name(original, attempt)
     if @find_or_make_folder(Spot { folder, name }) is some(id) { return id }
-    number = number.checked_add(1) else counter_is_full()
+    attempt = attempt.checked_add(1) else counter_is_full()
   }
 }
 
-fn Tree.vacant_name(self, folder: NodeId, id: NodeId, number: Int) -> Text {
+// Returns a name such as "art (restored 2)" at the second attempt. It has no loss's id, since the
+// folder is for any loss that remembers the original.
+fn stand_in_name(name: Str, attempt: Int) -> Text {
+  claim if is_name(name) { is_name(result) }
+
+  "{name} (restored {attempt})"
+}
+
+// Returns a detached node's own name if that's free in this folder, or else its first free new one.
+fn Tree.vacant_name(self, folder: NodeId, id: NodeId, loss_id: Int) -> Text {
   proved require is_folder_in(@nodes, folder) and @is_detached(id)
   claim child_of(@nodes, folder, result) is none and is_name(result)
   claim if child_of(@nodes, folder, @nodes[id].name) is none { result == @nodes[id].name }
@@ -140,16 +149,16 @@ fn Tree.vacant_name(self, folder: NodeId, id: NodeId, number: Int) -> Text {
   original = @nodes[id].name
   var name = copy original, attempt = 1
   while @at(Spot { folder, name }) is not none {
-    name = restored_name(original, number, is_file: not @is_folder(id), attempt: attempt)
+    name = restored_name(original, loss_id, attempt, is_file: not @is_folder(id))
     attempt = attempt.checked_add(1) else counter_is_full()
   }
 
   name
 }
 
-// Returns a name such as "heron (restored 7).png", or "heron (restored 7-2).png" at the second
-// attempt. A file keeps its extension, so that it still opens in the same program.
-fn restored_name(name: Str, number: Int, is_file: Bool = true, attempt: Int = 1) -> Text {
+// Returns a name such as "heron (restored 7).png" for loss 7, or "heron (restored 7-2).png" at the
+// second attempt. A file keeps its extension, so that it still opens in the same program.
+fn restored_name(name: Str, loss_id: Int, attempt: Int, is_file: Bool) -> Text {
   claim if is_name(name) { is_name(result) }
 
   stem = match name.cut_last('.') {
@@ -158,6 +167,6 @@ fn restored_name(name: Str, number: Int, is_file: Bool = true, attempt: Int = 1)
   }
 
   extension = name[stem.size..]
-  if attempt == 1 { return "{stem} (restored {number}){extension}" }
-  "{stem} (restored {number}-{attempt}){extension}"
+  if attempt == 1 { return "{stem} (restored {loss_id}){extension}" }
+  "{stem} (restored {loss_id}-{attempt}){extension}"
 }
