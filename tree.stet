@@ -17,7 +17,8 @@ pub type NodeId = u32
 pub type Body = file(Chain) | folder(Map<Text, NodeId>) | stub | erased
 
 // For a folder, `size` and `blocks` are the totals of the files that are under it. They're kept up
-// to date so that deleting it doesn't have to count them. Only a home folder has no parent.
+// to date so that deleting it doesn't have to count them. A home folder has no parent, and nor has
+// an erased node, or a new one until it's attached. A detached node or a stub keeps its own.
 pub data Node {
   parent: NodeId? = none,
   name: Text = "",
@@ -49,7 +50,8 @@ pub type Tree {
   claim every node in @nodes { is_measured(node) }
   claim file_total(@nodes, :bytes) <= max_disk_size
 
-// Proof-only fields can't be compared as a program runs, so this leaves them out.
+// This leaves out the proof-only fields, which can't be compared as a program runs, and
+// `dependents`, which follows from the nodes.
 pub Tree is Equal {
   fn equals(self, other: Self) -> Bool { @nodes == other.nodes and @vacant == other.vacant }
 }

@@ -60,7 +60,7 @@ pub data Saved { replaced: LossId? = none, purged: List<Loss> = [] }
 pub type Volume { disk: BlockStore, tree: Tree, baskets: Baskets, homes: Map<Text, NodeId> }
   claim tree.are_stored_on(@tree.nodes, @disk)
   claim @homes.size == @baskets.seat_count() and are_homes(@tree, @homes)
-  // Nothing but a student's home is without a parent, so no work is out of everyone's reach.
+  // Every file and folder but a student's home has a parent, so none is out of everyone's reach.
   claim every node: NodeId {
     if tree.is_node(@tree.nodes, node) and @tree.nodes[node].parent is none {
       @homes.entry_list().any(entry => entry.value == node)
@@ -76,7 +76,7 @@ pub type Volume { disk: BlockStore, tree: Tree, baskets: Baskets, homes: Map<Tex
   claim @disk.free_count + tree.file_total(@tree.nodes, :blocks) == @disk.block_count
   claim @disk.free_count + tree.live_blocks(@tree.nodes) + @baskets.blocks == @disk.block_count
   // Whatever stays on a list stays as it was, byte for byte, unless a part of it is taken back.
-  // The last three are laws that call `restore_part`.
+  // The last three are in laws.stet: a helper that can make any call, and two laws that take parts.
   claim every method except [
     restore_part,
     restore_inner_node,
@@ -339,8 +339,7 @@ fn Volume.add_file(edit self, spot: Spot, contents: [u8]) {
   @tree.attach(file, spot)
 }
 
-// Destroys one loss for good. Any other loss that remembered a folder in it was an older one of the
-// same student's, and was purged first.
+// Destroys the oldest loss of the student whose discarded work occupies the most blocks.
 fn Volume.purge(edit self) -> Loss {
   proved require @baskets.blocks > 0
   claim never panics
