@@ -71,7 +71,7 @@ fn Search.pass_stubs(edit self, files: Tree, folder: NodeId, home: ProofOnly<Nod
   var stubs = List<NodeId>(), id = folder
   while files.nodes[id].body is :stub and not @judged.has(id) {
     invariant identical(self, old self) and files.anchor(id) == files.anchor(folder)
-    invariant leads_up(files.nodes, folder, stubs, id)
+    invariant is_stub_chain(files.nodes, folder, stubs, id)
 
     // The lower half are too deep to be on the path. Stopping here keeps a short search from
     // climbing a long way, and judging that many keeps each loss from making the same climb.

@@ -132,7 +132,7 @@ internal fn Tree.attach(edit self, id: NodeId, spot: Spot) {
       == (old @links).top(if (old @links).top(other) == id { spot.folder } else { other })
   }
 
-  proof folder_leads_up(self, spot.folder, none)
+  proof folder_is_attached_upward(self, spot.folder, none)
   proof totals_fit_the_disk(self)
   proof no_more_blocks_than_bytes(@nodes, @links, id, @nodes.size)
   :folder(children) = edit @nodes[spot.folder].body else panic("a spot is in a folder")
@@ -161,7 +161,7 @@ internal fn Tree.detach(edit self, id: NodeId, root: NodeId? = none) {
   claim @is_after_detaching(old self, id)
 
   folder = @nodes[id].parent else panic("a home folder is never detached")
-  proof folder_leads_up(self, folder, root)
+  proof folder_is_attached_upward(self, folder, root)
   proof totals_above_are_larger(self, id)
   proof no_more_blocks_than_bytes(@nodes, @links, id, @nodes.size)
   name = copy @nodes[id].name
@@ -204,7 +204,7 @@ fn add_to_totals(
   blocks: Int,
   links: ProofOnly<Forest>,
 ) {
-  proved require leads_up(nodes, links, folder, root) and if size == 0 { blocks == 0 }
+  proved require is_attached_upward(nodes, links, folder, root) and if size == 0 { blocks == 0 }
   proved require every id: NodeId {
     if links.contains(id, folder) {
       0 <= nodes[id].size + size <= 1 << 56 and 0 <= nodes[id].blocks + blocks <= 1 << 56

@@ -38,7 +38,8 @@ internal fn Tree.erase(edit self, root: NodeId, edit disk: BlockStore) {
   var next: NodeId? = root, waiting = List<NodeId>()
   while next is some(id) {
     invariant are_stored_on(@nodes, disk) and keeps_contents(@nodes, disk, old disk)
-    invariant is_tidy(@nodes, @vacant, @dependents) and keeps_paths(@nodes, old @nodes)
+    invariant have_true_parents_and_counts(@nodes, @vacant, @dependents)
+      and keeps_paths(@nodes, old @nodes)
     invariant is_erasing(@nodes, old @nodes, @links, root)
 
     // So each node under the root is visited once.
@@ -84,10 +85,10 @@ fn destroy(
   edit dependents: List<Size>,
   id: NodeId,
 ) -> Body {
-  proved require is_tidy(nodes, vacant, dependents)
+  proved require have_true_parents_and_counts(nodes, vacant, dependents)
   proved require is_node(nodes, id) and nodes[id].parent is not none
   claim never panics
-  claim is_tidy(nodes, vacant, dependents) and keeps_paths(nodes, old nodes)
+  claim have_true_parents_and_counts(nodes, vacant, dependents) and keeps_paths(nodes, old nodes)
   claim identical(result, (old nodes)[id].body) and not is_node(nodes, id)
   claim only_drops_stubs(nodes, old nodes, id) and live_blocks(nodes) == live_blocks(old nodes)
   claim file_total(nodes, :blocks) == file_total(old nodes, :blocks) - (old nodes)[id].own(:blocks)
@@ -108,14 +109,16 @@ fn drop_stubs(
   edit dependents: List<Size>,
   lowest: NodeId,
 ) {
-  proved require is_tidy(nodes, vacant, dependents) and lowest < nodes.size
+  proved require have_true_parents_and_counts(nodes, vacant, dependents) and lowest < nodes.size
   claim never panics
-  claim is_tidy(nodes, vacant, dependents) and only_drops_stubs(nodes, old nodes, none)
+  claim have_true_parents_and_counts(nodes, vacant, dependents)
+    and only_drops_stubs(nodes, old nodes, none)
   claim have_same_totals(nodes, old nodes)
 
   var id = lowest
   while nodes[id].body is :stub and dependents[id] == 0 {
-    invariant is_tidy(nodes, vacant, dependents) and only_drops_stubs(nodes, old nodes, none)
+    invariant have_true_parents_and_counts(nodes, vacant, dependents)
+      and only_drops_stubs(nodes, old nodes, none)
 
     spec (before, counts) = (nodes, dependents)
     proof parents_are_counted(nodes, dependents)

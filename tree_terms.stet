@@ -244,7 +244,7 @@ pub spec fn keeps_paths(nodes: [Node], before: [Node]) -> Bool {
 
 // From this folder up, each node is a folder that's attached to its parent, as far as the detached
 // `root`, or else until one has no parent.
-spec fn leads_up(nodes: [Node], links: Forest, folder: NodeId, root: NodeId?) -> Bool {
+spec fn is_attached_upward(nodes: [Node], links: Forest, folder: NodeId, root: NodeId?) -> Bool {
   every id: NodeId {
     if links.contains(id, folder) {
       is_folder_in(nodes, id)
@@ -392,9 +392,9 @@ pub proof fn file_is_alone(files: Tree, file: NodeId) {
   }
 }
 
-proof fn folder_leads_up(files: Tree, folder: NodeId, root: NodeId?) {
+proof fn folder_is_attached_upward(files: Tree, folder: NodeId, root: NodeId?) {
   require is_folder_in(files.nodes, folder), files.is_under(folder, root)
-  claim leads_up(files.nodes, files.links, folder, root)
+  claim is_attached_upward(files.nodes, files.links, folder, root)
 
   prove every id: NodeId {
     if files.links.contains(id, folder) { is_folder_in(files.nodes, id) }

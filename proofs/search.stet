@@ -123,7 +123,7 @@ proof fn enters_from_folder(
 }
 
 // The stubs start at `folder`, each one's parent is the next, and the last one's is `end`.
-spec fn leads_up(nodes: [Node], folder: NodeId, stubs: [NodeId], end: NodeId) -> Bool {
+spec fn is_stub_chain(nodes: [Node], folder: NodeId, stubs: [NodeId], end: NodeId) -> Bool {
   (if stubs.is_empty() { end } else { stubs[0] }) == folder and every i, stub in stubs {
     tree.is_stub(nodes, stub)
       and nodes[stub].parent == if i + 1 < stubs.size { stubs[i + 1] } else { end }
@@ -141,7 +141,9 @@ proof fn stub_is_deep(
   at: Int,
   depth: Int,
 ) {
-  require leads_up(nodes, folder, stubs, end), not tree.is_stub(nodes, home), 0 <= at < stubs.size
+  require is_stub_chain(nodes, folder, stubs, end),
+    not tree.is_stub(nodes, home),
+    0 <= at < stubs.size
   decreases stubs.size - at
   claim if has_path(nodes, home, names, depth, stubs[at]) { depth >= stubs.size - at }
 
@@ -158,7 +160,7 @@ proof fn lower_stubs_are_too_deep(
   stubs: [NodeId],
   end: NodeId,
 ) {
-  require leads_up(nodes, folder, stubs, end),
+  require is_stub_chain(nodes, folder, stubs, end),
     not tree.is_stub(nodes, home),
     stubs.size == 2 * names.size
   claim every at in 0..names.size {

@@ -1,8 +1,10 @@
 // Why a stub stays while anything depends on it, and always has a folder somewhere above it.
 part of tree
 
-// These of a tree's claims hold even while some of it is being erased.
-spec fn is_tidy(nodes: [Node], vacant: [NodeId], dependents: [Size]) -> Bool {
+// Each parent is a folder or a stub, each count of dependents and each file's size is true, and
+// each vacant id is erased. Those are the claims of a tree that hold even while some of it is being
+// erased, when its folders' lists and totals don't.
+spec fn have_true_parents_and_counts(nodes: [Node], vacant: [NodeId], dependents: [Size]) -> Bool {
   nodes.size <= 1 << 32
     and are_vacant(nodes, vacant)
     and have_parents(nodes)
