@@ -13,10 +13,10 @@ pub data Tombstone { node: NodeId, blocks: Size, cause: Cause, when: Moment }
 // never used again. So a lower number is older, whatever the caller's clock says.
 pub type LossId = Int
 
-type Basket { tombstones: SortedMap<LossId, Tombstone>, blocks: Size }
+type Basket { tombstones: SortedMap<LossId, Tombstone> }
   claim @tombstones.is_valid()
-  claim @blocks == @tombstones.entries().sum(entry => entry.value.blocks)
 
+// Each student's total of blocks is in their standing in the ranking, and `blocks` is the class's.
 // `places` says where each node's tombstone is.
 pub type Baskets {
   baskets: List<Basket>,
@@ -25,9 +25,14 @@ pub type Baskets {
   pub readonly blocks: Size,
   places: ProofOnly<SpecMap<NodeId, Place>>,
 }
-  claim @blocks == @baskets.sum(basket => basket.blocks)
+  claim @blocks == @baskets.sum(basket => basket.weight())
   claim @ranking.standings.size == @baskets.size
-  claim every seat, basket in @baskets { @ranking.standings[seat] == standing_of(seat, basket) }
+  claim every seat, basket in @baskets {
+    standing = @ranking.standings[seat]
+    standing.seat == seat
+      and standing.blocks == basket.weight()
+      and standing.oldest == basket.oldest()
+  }
   claim every basket in @baskets {
     every entry in basket.tombstones.entries() { entry.key <= @last_id }
   }
@@ -68,11 +73,11 @@ pub fn Baskets.add_seat(edit self) {
     and @blocks == old @blocks
     and @last_id == old @last_id
 
-  @baskets.push(Basket { tombstones: SortedMap.new(), blocks: 0 })
+  @baskets.push(Basket { tombstones: SortedMap.new() })
   @ranking.add_seat()
 }
 
-pub fn Baskets.blocks_of(self, seat: Size) -> Size { @baskets[seat].blocks }
+pub fn Baskets.blocks_of(self, seat: Size) -> Size { @ranking.standings[seat].blocks }
 
 pub fn Baskets.tombstones(self, seat: Size) -> read SortedMap<LossId, Tombstone> {
   @baskets[seat].tombstones
@@ -98,9 +103,7 @@ internal fn Baskets.add(edit self, seat: Size, tombstone: Tombstone) -> LossId {
   @last_id = @last_id.checked_add(1) else counter_is_full()
   edit basket = @baskets[seat]
   put(edit basket.tombstones, @last_id, tombstone)
-  basket.blocks += tombstone.blocks
-  @blocks += tombstone.blocks
-  @ranking.update(standing_of(seat, @baskets[seat]))
+  update_totals(edit @ranking, edit @blocks, seat, basket, tombstone.blocks)
   @places = proof_only(@places.with_entry(tombstone.node, Place { seat, id: @last_id }))
   @last_id
 }
@@ -128,9 +131,7 @@ internal fn Baskets.remove(edit self, seat: Size, id: LossId) -> Tombstone? {
   tombstone = try @baskets[seat].tombstones.get(id)
   edit basket = @baskets[seat]
   _ = basket.tombstones.remove(id)
-  basket.blocks -= tombstone.blocks
-  @blocks -= tombstone.blocks
-  @ranking.update(standing_of(seat, @baskets[seat]))
+  update_totals(edit @ranking, edit @blocks, seat, basket, -tombstone.blocks)
   @places = proof_only(@places.without(tombstone.node))
   tombstone
 }
@@ -149,14 +150,27 @@ internal fn Baskets.lighten(edit self, seat: Size, id: LossId, blocks: Size) {
   edit basket = @baskets[seat]
   edit tombstone = basket.tombstones.get(id) else panic("the loss is listed")
   tombstone.blocks -= blocks
-  basket.blocks -= blocks
-  @blocks -= blocks
-  @ranking.update(standing_of(seat, @baskets[seat]))
+  update_totals(edit @ranking, edit @blocks, seat, basket, -blocks)
 }
 
-fn standing_of(seat: Size, basket: Basket) -> Standing {
-  Standing { seat, blocks: basket.blocks, oldest: basket.tombstones.first()?.key else 0 }
+// Brings the totals and the ranking up to date, once a basket's blocks have changed by this much.
+// It isn't a method, since the claims of `Baskets` don't hold until it's done.
+inline fn update_totals(
+  edit ranking: Ranking,
+  edit class_blocks: Size,
+  seat: Size,
+  basket: Basket,
+  change: Int,
+) {
+  proved require seat < ranking.standings.size and 0 <= class_blocks + change <= 1 << 56
+  proved require 0 <= ranking.standings[seat].blocks + change <= 1 << 56
+
+  class_blocks += change
+  blocks = ranking.standings[seat].blocks + change
+  ranking.update(Standing { seat, blocks, oldest: basket.oldest() })
 }
+
+fn Basket.oldest(self) -> LossId { @tombstones.first()?.key else 0 }
 
 pub data Victim { seat: Size, id: LossId, tombstone: Tombstone }
 
@@ -207,8 +221,10 @@ pub spec fn Baskets.moves_only(self, before: Baskets, node: NodeId, to: Place?) 
 // The blocks that a student's tombstones hold, counted afresh.
 pub spec fn Baskets.weight(self, seat: Int) -> Int {
   if not 0 <= seat < @baskets.size { return 0 }
-  @baskets[seat].tombstones.entries().sum(entry => entry.value.blocks)
+  @baskets[seat].weight()
 }
+
+spec fn Basket.weight(self) -> Int { @tombstones.entries().sum(entry => entry.value.blocks) }
 
 // It's this student's oldest item, and nobody's tombstones hold more blocks. On a tie, nobody who
 // is as heavy has anything older.
