@@ -86,7 +86,7 @@ internal fn Tree.detach_and_restore(
 
 // Returns the live folder that a detached node goes back to, making any that are missing on the
 // way.
-fn Tree.prepare_destination(edit self, home: NodeId, id: NodeId) -> NodeId {
+inline fn Tree.prepare_destination(edit self, home: NodeId, id: NodeId) -> NodeId {
   proved require @is_home(home) and @is_detached(id)
   claim @only_adds_folders(old self, home)
   claim is_folder_in(@nodes, result) and @links.top(result) == home
@@ -141,7 +141,7 @@ fn stand_in_name(name: Str, attempt: Int) -> Text {
 }
 
 // Returns a detached node's own name if that's free in this folder, or else its first free new one.
-fn Tree.vacant_name(self, folder: NodeId, id: NodeId, loss_id: Int) -> Text {
+inline fn Tree.vacant_name(self, folder: NodeId, id: NodeId, loss_id: Int) -> Text {
   proved require is_folder_in(@nodes, folder) and @is_detached(id)
   claim child_of(@nodes, folder, result) is none and is_name(result)
   claim if child_of(@nodes, folder, @nodes[id].name) is none { result == @nodes[id].name }

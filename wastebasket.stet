@@ -250,7 +250,7 @@ fn refuse_last_slash(path: Str) fails Problem {
 }
 
 // Whether this node is a file with just these contents.
-fn Volume.file_holds(self, id: NodeId, contents: [u8]) -> Bool {
+inline fn Volume.file_holds(self, id: NodeId, contents: [u8]) -> Bool {
   proved require tree.is_node(@tree.nodes, id)
   claim result == (@contents_of(id) == contents)
 
@@ -259,7 +259,7 @@ fn Volume.file_holds(self, id: NodeId, contents: [u8]) -> Bool {
 
 // Returns the most blocks that a save could have, if all discarded work were purged, including the
 // file that it replaces.
-fn Volume.available_blocks(self, previous: NodeId?) -> Int {
+inline fn Volume.available_blocks(self, previous: NodeId?) -> Int {
   previous_blocks = if previous is some(id) { @tree.nodes[id].blocks } else { 0 }
   @disk.free_count + @baskets.blocks + previous_blocks
 }
