@@ -9,18 +9,36 @@ fn check(holds: Bool, what: Str) {
   if not holds { fail Wrong { what } }
 }
 
-fn timed<E>(label: Str, work: fn() fails E) -> ignorable Duration fails E {
+// Prints how long some rounds of work take in all. Any limit is checked after each round, so that
+// work which has become far too slow fails without running to its end.
+fn timed_rounds<E>(label: Str, rounds: Int, limit: Duration?, work: fn(Int) fails E) {
   start = Clock.monotonic()
-  work()
-  elapsed = Clock.monotonic() - start
-  Console.print("{label}: {elapsed}")
-  elapsed
+  for round in 0..rounds {
+    work(round)
+    if limit is some(most) and Clock.monotonic() - start >= most {
+      fail Wrong { what: "{label}, in under {most}" }
+    }
+  }
+
+  Console.print("{label}: {Clock.monotonic() - start}")
+}
+
+fn timed<E>(label: Str, limit: Duration? = none, work: fn() fails E) {
+  timed_rounds(label, 1, limit, _ => work())
 }
 
 fn volume_for_ann(block_count: Int, block_size: Int) -> Volume {
   var volume = Volume.new(block_count, block_size)
   volume.enroll("ann")
   volume
+}
+
+// Moves Ann's art down that many folders called a, and returns their path, which ends in a slash.
+fn bury_art(edit volume: Volume, depth: Size) -> ignorable Text {
+  folder = "a/".repeat(depth)
+  volume.make_folders("ann", folder)
+  volume.move("ann", "art", "{folder}art", now)
+  folder
 }
 
 fn wide_tree() {
@@ -33,14 +51,13 @@ fn wide_tree() {
   })
 
   // Visiting the files each time would be 10^11 steps.
-  elapsed = timed("delete and restore their folder 100,000 times", () => {
+  timed("delete and restore their folder 100,000 times", limit: 10s, () => {
     for _ in 0..100_000 {
       id = volume.delete("ann", "art", now)
       _ = volume.restore("ann", id)
     }
   })
 
-  check(elapsed < 10s, "deleting is instant")
   timed("read them all", () => {
     for week in 0..1000 {
       for n in 0..1000 {
@@ -59,13 +76,14 @@ fn flat_folder() {
   var volume = volume_for_ann(1_000_000, 16)
   volume.make_folders("ann", "art")
   for n in 0..1_000_000 { volume.write("ann", "art/{n}", "hi", now) }
-  timed("delete and restore a folder of 1,000,000 names, and one of them, 100,000 times", () => {
-    deadline = Clock.monotonic() + 10s
-    for n in 0..100_000 {
+  timed_rounds(
+    "delete and restore a folder of 1,000,000 names, and one of them, 100,000 times",
+    100_000,
+    limit: 10s,
+    n => {
       for path in ["art", "art/{n}"] { _ = volume.restore("ann", volume.delete("ann", path, now)) }
-      check(Clock.monotonic() < deadline, "deleting is instant")
-    }
-  })
+    },
+  )
 }
 
 // Visiting the other files, or those in the part, would be 10^11 steps.
@@ -74,13 +92,9 @@ fn parts_of_a_large_loss() {
   volume.make_folders("ann", "art/oil")
   for n in 0..1_000_000 { volume.write("ann", "art/oil/{n}", "{n}", now) }
   var id = volume.delete("ann", "art", now)
-  timed("take back a part with 1,000,000 files, 100,000 times", () => {
-    deadline = Clock.monotonic() + 10s
-    for _ in 0..100_000 {
-      check(volume.restore_part("ann", id, "oil") == "art/oil", "the part comes back")
-      id = volume.delete("ann", "art", now)
-      check(Clock.monotonic() < deadline, "a part's size doesn't slow taking it")
-    }
+  timed_rounds("take back a part with 1,000,000 files, 100,000 times", 100_000, limit: 10s, _ => {
+    check(volume.restore_part("ann", id, "oil") == "art/oil", "the part comes back")
+    id = volume.delete("ann", "art", now)
   })
 
   // The emptied folders would each be looked at by every search.
@@ -89,15 +103,11 @@ fn parts_of_a_large_loss() {
     check(volume.list_lost("ann", id, "oil").size == 1_000_000, "they're all listed")
   })
 
-  timed("find, read and take back each of them", () => {
-    deadline = Clock.monotonic() + 30s
-    for n in 0..1_000_000 {
-      inner = volume.versions("ann", "art/oil/{n}")[0].inner
-      check(volume.read_lost("ann", id, inner) == "{n}".bytes, "a file is found")
-      path = volume.restore_part("ann", id, inner)
-      check(volume.read("ann", path) == "{n}".bytes, "it comes back")
-      check(Clock.monotonic() < deadline, "the rest doesn't slow finding or taking a part")
-    }
+  timed_rounds("find, read and take back each of them", 1_000_000, limit: 30s, n => {
+    inner = volume.versions("ann", "art/oil/{n}")[0].inner
+    check(volume.read_lost("ann", id, inner) == "{n}".bytes, "a file is found")
+    path = volume.restore_part("ann", id, inner)
+    check(volume.read("ann", path) == "{n}".bytes, "it comes back")
   })
 
   check(volume.discarded_blocks("ann") == 0, "nothing is left")
@@ -123,18 +133,14 @@ fn versions_on_a_long_path() {
   var volume = volume_for_ann(10_001, 16)
   volume.make_folders("ann", "art")
   for n in 0..=10_000 { volume.write("ann", "art/wren", "{n}", now) }
-  folder = "a/".repeat(1_000_000)
-  volume.make_folders("ann", folder)
-  volume.move("ann", "art", "{folder}art", now)
+  folder = bury_art(edit volume, depth: 1_000_000)
   id = volume.delete("ann", "a", now)
-  elapsed = timed("find 10,001 versions that are 1,000,000 folders deep, and take one", () => {
+  timed("find 10,001 versions that are 1,000,000 folders deep, and take one", limit: 10s, () => {
     versions = volume.versions("ann", "{folder}art/wren")
     check(versions.size == 10_001 and versions[0].loss.id == id, "they're all found")
     check(volume.versions("ann", "b/{folder[2..]}art/wren").is_empty(), "the whole path counts")
     check(volume.restore_part("ann", id, versions[0].inner) == "{folder}art/wren", "it comes back")
   })
-
-  check(elapsed < 10s, "a long path doesn't slow each version")
 }
 
 // Their whole paths would take 20 GB.
@@ -142,10 +148,10 @@ fn many_losses_on_a_long_path() {
   var volume = volume_for_ann(10_000, 16)
   volume.make_folders("ann", "art")
   for n in 0..10_000 { volume.write("ann", "art/wren", "{n}", now) }
-  folder = "a/".repeat(1_000_000)
-  volume.make_folders("ann", folder)
-  volume.move("ann", "art", "{folder}art", now)
-  elapsed = timed("list and purge 10,000 losses that are 1,000,000 folders deep", () => {
+  bury_art(edit volume, depth: 1_000_000)
+
+  // Walking each whole path, only to cut it, would be 2 * 10^10 steps.
+  timed("list and purge 10,000 losses that are 1,000,000 folders deep", limit: 10s, () => {
     losses = volume.losses("ann")
     check(losses.size == 9999, "they're all listed")
     check(losses.all(loss => loss.path.ends_with("/a/art/wren")), "a path's end is shown")
@@ -153,9 +159,6 @@ fn many_losses_on_a_long_path() {
     shortened = losses.map(loss => Loss { ..loss, path: "…{loss.path.last_bytes(253)}" })
     check(purged == shortened.reversed(), "they're all purged")
   })
-
-  // Walking each whole path, only to cut it, would be 2 * 10^10 steps.
-  check(elapsed < 10s, "a long path doesn't slow each loss")
 }
 
 // Showing as much of each path as a list does would take over 4 GB.
@@ -168,15 +171,12 @@ fn empty_losses_on_a_long_path() {
     volume.delete("ann", "art/x", now)
   }
 
-  folder = "a/".repeat(2045)
-  volume.make_folders("ann", folder)
-  volume.move("ann", "art", "{folder}art", now)
+  bury_art(edit volume, depth: 2045)
   var purged = List<Loss>()
-  elapsed = timed("purge 1,000,001 losses that are 2,045 folders deep, to save 1 byte", () => {
+  timed("purge 1,000,001 losses that are 2,045 folders deep, to save 1 byte", limit: 3s, () => {
     purged = volume.write("bo", "dot", ".", now).purged
   })
 
-  check(elapsed < 3s, "a classmate's long path doesn't slow a save")
   check(purged.size == 1_000_001, "they're all purged")
   for loss in purged {
     check(loss.path.size == 256 and loss.path.ends_with("a/art/x"), "a path's end is shown")
@@ -202,11 +202,10 @@ fn throwing_away_folders() {
   }
 
   last = volume.delete("ann", "a", now)
-  elapsed = timed("throw away 100,000 folders that are each above 100,000 earlier losses", () => {
+  timed("throw away 100,000 folders that are each above 100,000 earlier losses", limit: 20s, () => {
     for n in 0..100_000 { volume.throw_away("ann", last - n) }
   })
 
-  check(elapsed < 20s, "other losses don't slow throwing one away")
   check(volume.versions("ann", "{"a/".repeat(100_000)}wren").size == 100_000, "they're all kept")
 }
 
@@ -219,25 +218,23 @@ fn losses_under_folders_that_were_thrown_away() {
     volume.delete("ann", "art/{n}/wren", now)
   }
 
-  folder = "a/".repeat(1_000_000)
-  volume.make_folders("ann", folder)
-  volume.move("ann", "art", "{folder}art", now)
+  folder = bury_art(edit volume, depth: 1_000_000)
   id = volume.delete("ann", "a", now)
   timed("throw away a path of 1,000,000 folders", () => { volume.throw_away("ann", id) })
-  elapsed = timed("search the 10,000 losses under it", () => {
+  timed("search the 10,000 losses under it", limit: 10s, () => {
     check(volume.versions("ann", "{folder}art/7/wren").size == 1, "one is found")
     check(volume.versions("ann", "a/".repeat(400_000)).is_empty(), "a folder isn't")
   })
 
-  check(elapsed < 10s, "a long path doesn't slow each loss")
   for n in 2..=10_000 { volume.throw_away("ann", n) }
-  timed("search for a short path 100,000 times, with one of them left", () => {
-    deadline = Clock.monotonic() + 10s
-    for _ in 0..100_000 {
+  timed_rounds(
+    "search for a short path 100,000 times, with one of them left",
+    100_000,
+    limit: 10s,
+    _ => {
       check(volume.versions("ann", "a/wren").is_empty(), "nothing is found")
-      check(Clock.monotonic() < deadline, "what was thrown away doesn't slow finding")
-    }
-  })
+    },
+  )
 
   check(volume.restore("ann", 1) == "{folder}art/0/wren", "it comes back")
 }
@@ -269,11 +266,10 @@ fn drafts_whose_new_names_are_taken() {
   volume.write("ann", "h (restored 2-2).png", "", now)
   for n in 1..=20_001 { volume.write("ann", "h.png", "{n}", now) }
   var paths = List<Text>()
-  elapsed = timed("restore 20,000 drafts whose new names are taken", () => {
+  timed("restore 20,000 drafts whose new names are taken", limit: 1s, () => {
     for id in 1..=20_000 { paths.push(volume.restore("ann", id)) }
   })
 
-  check(elapsed < 1s, "the other losses' names don't slow restoring")
   for id in 1..=20_000 {
     path = paths[id - 1]
     check(path == "h (restored {id}-{if id == 2 { 3 } else { 2 }}).png", "a name has its own id")
