@@ -51,6 +51,23 @@ test "one student's churn doesn't push out another's small loss" {
   expect volume.restore("bo", id) == "art/wren" and volume.read("bo", "art/wren") == "brown".bytes
 }
 
+test "one large save can empty everyone's list" {
+  var volume = classroom()
+  lose(edit volume, "ann", "heron", filling(1))
+  lose(edit volume, "bo", "gull", filling(2))
+  expect paths(paint(edit volume, "bo", "mural", 10)) == ["gull", "heron"]
+  expect volume.losses("ann").is_empty() and volume.losses("bo").is_empty()
+}
+
+test "a student can dodge a purge by restoring first" {
+  var volume = classroom()
+  mural = lose(edit volume, "bo", "mural", filling(8))
+  lose(edit volume, "ann", "heron", filling(2))
+  (restores_first, purged) = each((false, "mural"), (true, "heron"))
+  if restores_first { _ = volume.restore("bo", mural) }
+  expect paths(paint(edit volume, "bo", "dot", 1)) == [purged]
+}
+
 test "a save that can't fit purges nothing, and keeps the previous version live" {
   var volume = classroom(6)
   lose(edit volume, "bo", "old", filling(2))
