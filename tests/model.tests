@@ -1,5 +1,5 @@
-// A slow, plain volume, written from SPEC.md and NOTES.md. It has no blocks, links or running
-// totals: each item has its whole path and its contents, and everything is found by searching.
+// A slow, plain volume, written from SPEC.md, README.md and NOTES.md. It has no blocks, links or
+// running totals: each item has its whole path and contents, and everything is found by searching.
 import wastebasket { Cause, Entry, Kind, Loss, Problem, Saved, Shortage, Version }
 
 // A path starts with the student's name. A folder has no contents.
