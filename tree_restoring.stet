@@ -85,7 +85,7 @@ internal fn Tree.detach_and_restore(
 }
 
 // Returns the live folder that a detached node goes back to, making any that are missing on the
-// way.
+// way. This and `vacant_name` are inline because every restore calls them.
 inline fn Tree.prepare_destination(edit self, home: NodeId, id: NodeId) -> NodeId {
   proved require @is_home(home) and @is_detached(id)
   claim @only_adds_folders(old self, home)

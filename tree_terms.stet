@@ -419,8 +419,7 @@ spec fn Node.own(self, unit: Unit) -> Int {
 // What all the files take, whether they're live or discarded.
 pub spec fn file_total(nodes: [Node], unit: Unit) -> Int { nodes.sum(node => node.own(unit)) }
 
-// The blocks of the nodes that have no parent. Only a home folder or a new file among those has
-// any.
+// The blocks of the home folders, and of any new file that's about to be attached.
 pub spec fn live_blocks(nodes: [Node]) -> Int {
   nodes.sum(node => if node.parent is none { node.blocks } else { 0 })
 }
